@@ -1,0 +1,82 @@
+// Reads a log, which is a CSV file with the columns time, source and value.
+import csv
+import time
+
+pub type Microsiemens = Decimal(2)  // per centimetre
+pub type Conductivity = Microsiemens where it > 0
+
+pub type Probe = makeup | basin
+
+pub type Change =
+  | opened
+  | closed
+  | sampled(Probe, Conductivity?)  // none if the probe gave no reading
+
+pub data Event { at: Moment, change: Change }
+
+pub data BadLine { line: Int, problem: Text }
+
+const column_names: [Str] = ["time", "source", "value"]
+
+// Returns the log's events in the order of its lines.
+pub fn parse(log: Str) -> List<Event> {
+  read_rows(log) catch csv.ParseError(e) {
+    fail BadLine { line: e.line, problem: "{e.kind.message()}" }
+  }
+}
+
+fn read_rows(log: Str) -> List<Event> {
+  var rows = csv.named_reader(log, ','), events = List<Event>()
+  rows.rename_columns(name => name.trim().lower_ascii())
+  [time_at, source_at, value_at] = column_names.filter_map(name => rows.names.find(name))
+    else fail BadLine {
+      line: 1,
+      problem: "expected a header with the columns time, source and value",
+    }
+
+  while rows.next() {
+    cells = rows.row
+    event = parse_event(
+      cells[time_at].trim(),
+      cells[source_at].trim(),
+      cells[value_at].trim(),
+    ) catch problem {
+      fail BadLine { line: rows.line, problem: problem.message }
+    }
+
+    events.push(event)
+  }
+
+  events
+}
+
+table Problem       | message: Str {
+  bad_time          | "expected a time with its offset, such as 2027-01-05T08:30:00Z"
+  bad_source        | "expected the source to be valve, makeup or basin"
+  bad_position      | "expected the valve's value to be open or close"
+  bad_conductivity  | "expected a conductivity, which is a number that isn't negative"
+  huge_conductivity | "the conductivity is too large to work with"
+}
+
+fn parse_event(timestamp: Str, source: Str, value: Str) -> Event {
+  at = time.parse(timestamp) else fail Problem.bad_time
+  change: Change = match (source.lower_ascii(), value.lower_ascii()) {
+    ("valve", "open") => :opened
+    ("valve", "close" | "closed") => :closed
+    ("valve", _) => fail Problem.bad_position
+    ("makeup", _) => :sampled(:makeup, parse_reading(value))
+    ("basin", _) => :sampled(:basin, parse_reading(value))
+    else => fail Problem.bad_source
+  }
+
+  Event { at, change }
+}
+
+// All water conducts, so a probe that reads 0 is dry or unplugged, and has given no reading.
+fn parse_reading(value: Str) -> Conductivity? {
+  if value.is_empty() { return none }
+  number = value.to_float() else fail Problem.bad_conductivity
+  if not (number >= 0) { fail Problem.bad_conductivity }
+  rounded = Microsiemens.from_float(number, :half_up) else fail Problem.huge_conductivity
+  Conductivity.of(rounded)
+}

@@ -1,0 +1,55 @@
+import tasks
+
+const header = "time,source,value\n"
+
+fn change_of(source_and_value: Str) -> Change {
+  parse("{header}2027-01-05T08:00:00Z,{source_and_value}\n")[0].change
+}
+
+test "each kind of line is read" {
+  expect change_of("valve,open") == :opened
+  expect change_of(each("valve,close", "valve,closed", " Valve , CLOSE ")) == :closed
+  expect change_of("makeup,412.5") == :sampled(:makeup, 412.5)
+  expect change_of("basin,1500.005") == :sampled(:basin, 1500.01)
+}
+
+test "a blank or zero sample is no reading" {
+  expect change_of("basin," + each("", "0", "0.004")) == :sampled(:basin, none)
+}
+
+test "columns are found by name, and a time may have any offset" {
+  log = "\u{feff}Value,note,Time,Source\r\n\r\nopen,\"a, b\",1970-01-01T02:00:01.5+02:00,valve\r\n"
+  expect parse(log) == [Event { at: Moment.epoch() + 1.5s, change: :opened }]
+}
+
+test "a bad line is refused, with its number" {
+  bad = each(
+    "2027-01-05T08:00:00,valve,open",
+    "2027-02-30T08:00:00Z,valve,open",
+    "2027-01-05T08:00:00Z,pump,open",
+    "2027-01-05T08:00:00Z,valve,",
+    "2027-01-05T08:00:00Z,valve",
+    "2027-01-05T08:00:00Z,basin,1,500",
+    "2027-01-05T08:00:00Z,basin,-0.001",
+    "2027-01-05T08:00:00Z,basin,NaN",
+    "2027-01-05T08:00:00Z,basin,inf",
+    "2027-01-05T08:00:00Z,basin,1e30",
+    "2027-01-05T08:00:00Z,basin,open",
+  )
+  expect parse("{header}2027-01-05T07:00:00Z,valve,open\n\n{bad}\n") fails BadLine { line: 4, .. }
+}
+
+test "a log needs its header" {
+  log = each("", "time,value\n", "2027-01-05T08:00:00Z,valve,open\n")
+  expect parse(log) fails BadLine { line: 1, .. }
+  expect parse(header).is_empty()
+}
+
+test "a damaged log is read or refused, without a panic or a hang" (position: u16, byte: u8?) {
+  var log = concat([header, "2027-01-05T08:00:00Z,valve,open\n2027-01-05T08:00:00Z,basin,1.5\n"])
+  index = Int(position) % log.size
+  if byte is some(new) { log[index] = new } else { log.truncate(index) }
+  _ = tasks.isolated(limits: tasks.Limits { cpu: :total(1s), memory: 1 << 28 }, () => {
+    _ = parse(log.utf8_lossy()) catch BadLine(_) {}
+  })
+}
