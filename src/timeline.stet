@@ -1,0 +1,51 @@
+// The clock's hours, and how a length of time is split among them. An hour is known by its number,
+// which counts hours since the start of 1970 in UTC.
+
+const micros_per_hour = 3_600_000_000
+
+pub data Interval { from: Moment, to: Moment } where from <= to
+
+pub spec fn Interval.micros(self) -> Int { @to.micros() - @from.micros() }
+
+// How much of the interval lies in this hour.
+spec fn Interval.micros_in(self, hour: Int) -> Int {
+  max(min(@to.micros(), (hour + 1) * 3_600_000_000) - max(@from.micros(), hour * 3_600_000_000), 0)
+}
+
+pub fn hour_of(at: Moment) -> Int {
+  claim result * 3_600_000_000 <= at.micros() < (result + 1) * 3_600_000_000
+
+  at.micros().floor_div(micros_per_hour)
+}
+
+pub fn start_of(hour: Int) -> Moment { Moment.from_seconds(hour * 3600) }
+
+// Returns how many microseconds of the intervals lie in each hour from `first` to `last`.
+pub fn split(intervals: [Interval], first: Int, last: Int) -> List<Int> {
+  require first <= last
+  require intervals.all(part => first <= hour_of(part.from) and hour_of(part.to) <= last)
+  claim result.size == last - first + 1
+  claim result.sum() == intervals.sum(interval => interval.micros())
+  claim every i in 0..result.size {
+    result[i] == intervals.sum(interval => interval.micros_in(first + i))
+  }
+
+  var by_hour = List.filled(last - first + 1, 0)
+  for interval in intervals { add_interval(edit by_hour, first, interval) }
+  by_hour
+}
+
+fn add_interval(edit by_hour: [Int], first: Int, interval: Interval) {
+  require first <= hour_of(interval.from) and hour_of(interval.to) - first < by_hour.size
+  claim by_hour.sum() == (old by_hour).sum() + interval.micros()
+  claim every i in 0..by_hour.size {
+    by_hour[i] == (old by_hour)[i] + interval.micros_in(first + i)
+  }
+
+  var from = interval.from.micros()
+  for hour in hour_of(interval.from)..hour_of(interval.to) + 1 {
+    to = min(interval.to.micros(), (hour + 1) * micros_per_hour)
+    by_hour[hour - first] += to - from
+    from = to
+  }
+}
