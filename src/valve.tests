@@ -1,0 +1,32 @@
+fn minute(n: Int) -> Moment { Moment.epoch() + n * 1m }
+
+// Replays one event a minute.
+fn history_of(changes: [events.Change]) -> History {
+  replay(List.filled_by(changes.size, n => Event { at: minute(n), change: changes[n] }))
+}
+
+fn minutes(from: Int, to: Int) -> Interval { Interval { from: minute(from), to: minute(to) } }
+
+test "each open is paired with the next close" {
+  expect history_of([:opened, :sampled(:basin, 900), :closed, :opened, :closed])
+    == History { open: [minutes(0, 2), minutes(3, 4)], warnings: [] }
+}
+
+test "a second open doesn't restart the interval" {
+  history = history_of([:opened, :opened, :closed])
+  expect history.open == [minutes(0, 2)]
+  expect history.warnings == [Warning { oddity: :opened_twice, at: minute(1) }]
+}
+
+test "a close with no open counts nothing" {
+  expect history_of([:sampled(:basin, 900), :closed])
+    == History { open: [], warnings: [Warning { oddity: :never_opened, at: minute(1) }] }
+}
+
+test "a valve that's stuck open counts until the last event" {
+  history = history_of([:opened, :sampled(:basin, 900), :sampled(:makeup, none)])
+  expect history.open == [minutes(0, 2)]
+  expect history.warnings == [Warning { oddity: :never_closed, at: minute(0) }]
+}
+
+expect history_of([]) == History { open: [], warnings: [] }
