@@ -1,0 +1,98 @@
+// One hour's water balance. Minerals come in with the makeup and leave only with the blowdown, so
+//
+//     cycles = basin conductivity / makeup conductivity
+//     makeup = blowdown * cycles
+//     evaporation = makeup - blowdown
+//
+// Each figure is kept exactly as it's printed, so the claims hold of what the operator sees.
+import ./events { Conductivity }
+
+pub type Seconds = Decimal(6) where it >= 0
+pub type Flow = Decimal(3) where it > 0  // litres a minute
+pub type Litres = Decimal(1)
+pub type Cycles = Decimal(2)
+
+const micros_per_minute = 60_000_000
+
+// The mean of each probe's readings in an hour, if it had any.
+pub data Readings { makeup: Conductivity? = none, basin: Conductivity? = none }
+
+pub type Hour {
+  pub readonly number: Int,
+  pub readonly open: Seconds,
+  pub readonly readings: Readings,
+  pub readonly cycles: Cycles?,
+  pub readonly blowdown: Litres,
+  pub readonly makeup: Litres?,
+  pub readonly evaporation: Litres?,
+}
+  claim (@cycles is none) == (@readings.makeup is none or @readings.basin is none)
+  claim (@makeup is none) == (@cycles is none or @blowdown == 0)
+  claim (@evaporation is none) == (@makeup is none)
+
+  // Cycles never exceed makeup / blowdown.
+  claim if @cycles is some(cycles) and @makeup is some(makeup) {
+    cycles.units * @blowdown.units <= 100 * makeup.units
+  }
+
+  // All of the water is accounted for, and no volume is negative.
+  claim @blowdown >= 0
+  claim if @makeup is some(makeup) and @evaporation is some(evaporation) {
+    evaporation >= 0 and makeup.units == @blowdown.units + evaporation.units
+  }
+
+// One of this hour's figures needs more digits than a Decimal has.
+pub data TooLarge { hour: Int }
+
+pub fn Hour.new(number: Int, open: Seconds, flow: Flow, readings: Readings) -> Hour {
+  claim if succeeds {
+    result.number == number and result.open == open and result.readings == readings
+  }
+
+  blowdown = blowdown_of(open, flow) else fail TooLarge { hour: number }
+  var cycles: Cycles? = none, makeup: Litres? = none, evaporation: Litres? = none
+  if readings.makeup is some(incoming) and readings.basin is some(basin) {
+    ratio = cycles_of(incoming, basin) else fail TooLarge { hour: number }
+    cycles = ratio
+    if blowdown > 0 {
+      volume = makeup_of(blowdown, incoming, basin) else fail TooLarge { hour: number }
+      proof rounded_apart(ratio.units, volume.units, blowdown.units, incoming.units, basin.units)
+      makeup = volume
+      evaporation = volume - blowdown
+    }
+  }
+
+  Hour { number, open, readings, cycles, blowdown, makeup, evaporation }
+}
+
+fn blowdown_of(open: Seconds, flow: Flow) -> Litres? {
+  // A flow's units are a hundredth of a volume's.
+  Litres.units(try flow.units.mul_div(open.units, 100 * micros_per_minute, :half_up))
+}
+
+// Cycles round down and makeup rounds up, or else rounding could put cycles above their ratio.
+fn cycles_of(incoming: Conductivity, basin: Conductivity) -> Cycles? {
+  claim if result is some(cycles) {
+    cycles.units * incoming.units <= 100 * basin.units < (cycles.units + 1) * incoming.units
+  }
+
+  Cycles.from_ratio(basin.units, incoming.units, :floor)
+}
+
+// A basin that reads below its makeup, as after rain, still needs its blowdown replaced.
+fn makeup_of(blowdown: Litres, incoming: Conductivity, basin: Conductivity) -> Litres? {
+  require blowdown > 0
+  claim if result is some(makeup) {
+    makeup >= blowdown and makeup.units * incoming.units >= blowdown.units * basin.units
+  }
+
+  if basin <= incoming { return blowdown }
+  blowdown.mul_div(basin.units, incoming.units, :ceiling)
+}
+
+// The conductivities' exact ratio lies between the rounded cycles and the volumes' ratio.
+proof fn rounded_apart(cycles: Int, makeup: Int, blowdown: Int, incoming: Int, basin: Int) {
+  require blowdown > 0, incoming > 0
+  require cycles * incoming <= 100 * basin, blowdown * basin <= makeup * incoming
+  claim cycles * blowdown <= 100 * makeup
+}
