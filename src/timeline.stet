@@ -8,7 +8,7 @@ pub data Interval { from: Moment, to: Moment } where from <= to
 pub spec fn Interval.micros(self) -> Int { @to.micros() - @from.micros() }
 
 // How much of the interval lies in this hour.
-spec fn Interval.micros_in(self, hour: Int) -> Int {
+pub spec fn Interval.micros_in(self, hour: Int) -> Int {
   max(min(@to.micros(), (hour + 1) * 3_600_000_000) - max(@from.micros(), hour * 3_600_000_000), 0)
 }
 

@@ -1,0 +1,94 @@
+// Rebuilds every hour of the logs.
+import ./balance { Flow, Hour, Readings, Seconds }
+import ./events { Conductivity, Event, Probe }
+import ./timeline { hour_of }
+import ./valve
+
+pub data Rebuilt { hours: List<Hour>, valve: valve.History }
+
+// The events may be in any order. Those at the same moment count in the order that they're given.
+pub fn rebuild(log: [Event], flow: Flow) -> Rebuilt {
+  // The hours follow one another, from the first event's to the last event's.
+  claim if succeeds {
+    every i in 0..result.hours.size { result.hours[i].number == result.hours[0].number + i }
+  }
+
+  claim if succeeds { result.hours.is_empty() == log.is_empty() }
+  claim if succeeds and not log.is_empty() {
+    spans(log, result.hours[0].number, result.hours[result.hours.size - 1].number)
+  }
+
+  // Each hour has just the open time that lies in it, and none is lost.
+  claim if succeeds {
+    every hour in result.hours {
+      hour.open.units == result.valve.open.sum(interval => interval.micros_in(hour.number))
+    }
+  }
+
+  claim if succeeds {
+    result.hours.sum(hour => hour.open.units)
+      == result.valve.open.sum(interval => interval.micros())
+  }
+
+  in_order = log.sorted_by(event => event.at)
+  history = valve.replay(in_order)
+  if in_order.is_empty() { return Rebuilt { hours: [], valve: history } }
+
+  first = hour_of(in_order[0].at)
+  last = hour_of(in_order[in_order.size - 1].at)
+  open_micros = timeline.split(history.open, first, last)
+  Rebuilt { hours: balance_each(first, open_micros, Samples(log), flow), valve: history }
+}
+
+// Whether these are the hours of the earliest event and of the latest.
+spec fn spans(log: [Event], first: Int, last: Int) -> Bool {
+  log.all(event => first <= hour_of(event.at) <= last)
+    and log.any(event => hour_of(event.at) == first)
+    and log.any(event => hour_of(event.at) == last)
+}
+
+fn balance_each(first: Int, open_micros: [Int], samples: Samples, flow: Flow) -> List<Hour> {
+  claim if succeeds { result.size == open_micros.size }
+  claim if succeeds {
+    every i in 0..result.size {
+      result[i].number == first + i and result[i].open.units == open_micros[i]
+    }
+  }
+
+  claim if succeeds { result.sum(hour => hour.open.units) == open_micros.sum() }
+
+  var hours = List<Hour>()
+  hours.reserve(open_micros.size)
+  for i, micros in open_micros {
+    number = first + i
+    readings = Readings {
+      makeup: samples.mean(number, :makeup),
+      basin: samples.mean(number, :basin),
+    }
+
+    hours.push(Hour(number, Seconds.units(micros), flow, readings))
+  }
+
+  hours
+}
+
+// Each probe's readings, by their hour.
+type Samples { readings: Map<(Int, Probe), List<Conductivity>> }
+
+fn Samples.new(log: [Event]) -> Samples {
+  var readings = Map<(Int, Probe), List<Conductivity>>()
+  for event in log {
+    if event.change is :sampled(probe, some(reading)) {
+      readings.get_or_insert((hour_of(event.at), probe), []).push(reading)
+    }
+  }
+
+  Samples { readings }
+}
+
+// Rounds half up. A reading says nothing about any hour but its own.
+fn Samples.mean(self, hour: Int, probe: Probe) -> Conductivity? {
+  readings = try @readings.get((hour, probe))
+  total = readings.sum(reading => i128(reading.units))
+  Conductivity.units(Int((total + readings.size / 2) / readings.size))
+}

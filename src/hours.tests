@@ -1,0 +1,43 @@
+fn event(since_1970: Duration, change: events.Change) -> Event {
+  Event { at: Moment.epoch() + since_1970, change }
+}
+
+fn hours_of(log: [Event]) -> List<Hour> { rebuild(log, 60).hours }
+
+expect hours_of([]).is_empty()
+
+test "hours with no events still appear" {
+  hours = hours_of([event(4h, :sampled(:basin, none)), event(119m, :sampled(:basin, 900))])
+  expect hours.map(hour => hour.number) == [1, 2, 3, 4]
+  expect hours.all(hour => hour.open == 0 and hour.cycles is none)
+}
+
+test "events are put in time order" {
+  hours = hours_of([event(2h + 0.25s, :closed), event(59m, :opened)])
+  expect hours.map(hour => hour.open) == [60, 3600, 0.25]
+}
+
+test "events at the same moment keep their order" {
+  end = event(10m, :sampled(:basin, none))
+  expect hours_of([end, event(0s, :opened), event(0s, :closed)])[0].open == 0
+  expect hours_of([end, event(0s, :closed), event(0s, :opened)])[0].open == 600
+}
+
+test "an hour has the mean of its own readings, and no others" {
+  hours = hours_of([
+    event(0s, :sampled(:makeup, 400)),
+    event(10m, :sampled(:basin, 1000)),
+    event(20m, :sampled(:basin, none)),
+    event(1h - 1us, :sampled(:basin, 1400.01)),
+    event(1h, :sampled(:basin, 2000)),
+  ])
+  expect hours.map(hour => hour.readings)
+    == [Readings { makeup: 400, basin: 1200.01 }, Readings { basin: 2000 }]
+  expect hours[0].cycles == 3 and hours[1].cycles is none
+}
+
+test "the mean of the largest readings doesn't overflow" {
+  largest = Conductivity.units(Int.max_value())
+  sample = event(0s, :sampled(:basin, largest))
+  expect hours_of([sample, sample])[0].readings.basin == largest
+}
