@@ -30,6 +30,14 @@ pub fn rebuild(log: [Event], flow: Flow) -> Rebuilt {
       == result.valve.open.sum(interval => interval.micros())
   }
 
+  // An hour has cycles just when both probes gave a reading in it.
+  claim if succeeds {
+    every hour in result.hours {
+      (hour.cycles is not none)
+        == (was_read(log, hour.number, :makeup) and was_read(log, hour.number, :basin))
+    }
+  }
+
   in_order = log.sorted_by(event => event.at)
   history = valve.replay(in_order)
   if in_order.is_empty() { return Rebuilt { hours: [], valve: history } }
@@ -47,6 +55,14 @@ spec fn spans(log: [Event], first: Int, last: Int) -> Bool {
     and log.any(event => hour_of(event.at) == last)
 }
 
+spec fn was_read(log: [Event], hour: Int, probe: Probe) -> Bool {
+  log.any(
+    event => event.change is :sampled(source, some(_))
+      and source == probe
+      and hour_of(event.at) == hour
+  )
+}
+
 fn balance_each(first: Int, open_micros: [Int], samples: Samples, flow: Flow) -> List<Hour> {
   claim if succeeds { result.size == open_micros.size }
   claim if succeeds {
@@ -56,6 +72,13 @@ fn balance_each(first: Int, open_micros: [Int], samples: Samples, flow: Flow) ->
   }
 
   claim if succeeds { result.sum(hour => hour.open.units) == open_micros.sum() }
+  claim if succeeds {
+    every hour in result {
+      (hour.cycles is not none)
+        == (samples.readings.has((hour.number, :makeup))
+          and samples.readings.has((hour.number, :basin)))
+    }
+  }
 
   var hours = List<Hour>()
   hours.reserve(open_micros.size)
@@ -76,6 +99,12 @@ fn balance_each(first: Int, open_micros: [Int], samples: Samples, flow: Flow) ->
 type Samples { readings: Map<(Int, Probe), List<Conductivity>> }
 
 fn Samples.new(log: [Event]) -> Samples {
+  claim every hour: Int {
+    every probe: Probe {
+      result.readings.has((hour, probe)) == was_read(log, hour, probe)
+    }
+  }
+
   var readings = Map<(Int, Probe), List<Conductivity>>()
   for event in log {
     if event.change is :sampled(probe, some(reading)) {
