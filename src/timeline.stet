@@ -1,5 +1,6 @@
 // The clock's hours, and how a length of time is split among them. An hour is known by its number,
 // which counts hours since the start of 1970 in UTC.
+import time
 
 const micros_per_hour = 3_600_000_000
 
@@ -48,4 +49,10 @@ fn add_interval(edit by_hour: [Int], first: Int, interval: Interval) {
     by_hour[hour - first] += to - from
     from = to
   }
+}
+
+// Returns the hour's start, as in 2027-01-05T08:00:00Z.
+pub fn label(hour: Int) -> Text {
+  start = start_of(hour)
+  "{time.date(start)}T{time.time_of_day(start).hour.zero_pad(2)}:00:00Z"
 }

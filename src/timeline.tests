@@ -18,3 +18,5 @@ test "hours before 1970 are split in the same way" {
   expect split([between(-1s, 2s)], -1, 0) == [1_000_000, 2_000_000]
   expect start_of(-1) == Moment.epoch() - 1h
 }
+
+expect label(-1) == "1969-12-31T23:00:00Z"

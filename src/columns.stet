@@ -1,0 +1,39 @@
+// The table's columns. Printing, searching and sorting all read an hour through these.
+import decimal
+import ./balance { Hour }
+import ./timeline
+
+pub type Column =
+  | hour
+  | open_s
+  | makeup_l
+  | blowdown_l
+  | evaporation_l
+  | makeup_us
+  | basin_us
+  | cycles
+
+// Returns the figure as a count of its smallest unit, or none if the hour lacks it.
+pub fn Column.units(self, hour: Hour) -> Int? {
+  match self {
+    :hour => hour.number
+    :open_s => hour.open.units
+    :makeup_l => hour.makeup?.units
+    :blowdown_l => hour.blowdown.units
+    :evaporation_l => hour.evaporation?.units
+    :makeup_us => hour.readings.makeup?.units
+    :basin_us => hour.readings.basin?.units
+    :cycles => hour.cycles?.units
+  }
+}
+
+// Returns the figure as it's printed, or none if the hour lacks it.
+pub fn Column.cell(self, hour: Hour) -> Text? {
+  units = try @units(hour)
+  match self {
+    :hour => timeline.label(units)
+    :open_s => decimal.text(units, 6).without_trailing_zeros()
+    :makeup_l | :blowdown_l | :evaporation_l => decimal.text(units, 1)
+    :makeup_us | :basin_us | :cycles => decimal.text(units, 2)
+  }
+}
