@@ -37,3 +37,13 @@ pub fn Column.cell(self, hour: Hour) -> Text? {
     :makeup_us | :basin_us | :cycles => decimal.text(units, 2)
   }
 }
+
+// The operator's condition or sort order can't be used.
+pub data Mistake { message: Text }
+
+pub fn named(name: Str) -> Column {
+  Column.from_name(name.lower_ascii()) else {
+    names = Column.all.map(column => column.name).join(", ")
+    fail Mistake { message: "there's no column called {name}. The columns are {names}" }
+  }
+}

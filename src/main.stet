@@ -3,22 +3,26 @@ import cli
 import io
 import system
 import ./balance
+import ./condition
 import ./events { Event }
 import ./hours
 import ./report
 import ./timeline
 
-// Rebuilds a cooling tower's hourly water balance from its logs, and lists the hours.
+// Rebuilds a cooling tower's hourly water balance from its logs, and lists the hours that match.
 data Options {
   // CSV files with the columns time, source and value (default: standard input)
   logs: List<cli.File>,
-  flow: balance.Flow,  // litres a minute through the open blowdown valve
+  flow: balance.Flow,        // litres a minute through the open blowdown valve
+  condition: Text = "true",  // which hours to list, as in 'cycles < 3 and blowdown_l > 400'
 }
 
-Options is cli.Cli { logs as "LOG", flow as "--flow LITRES" }
+Options is cli.Cli {
+  logs as "LOG", flow as "--flow LITRES", condition as "-w --where CONDITION"
+}
 
 // The ways that a run can fail. Each one holds the message for the user.
-type Failure = bad_log(Text) | read_failed(Text) | write_failed(Text)
+type Failure = bad_log(Text) | bad_option(Text) | read_failed(Text) | write_failed(Text)
 
 // Reads standard input if there's no file.
 fn read_log(file: cli.File?) -> List<Event> {
@@ -39,11 +43,17 @@ fn read_logs(files: [cli.File]) -> List<Event> {
 }
 
 fn run(options: Options) {
+  wanted = condition.parse(options.condition) catch e {
+    fail Failure.bad_option("--where: {e.message}")
+  }
+
   rebuilt = hours.rebuild(read_logs(options.logs), options.flow) catch balance.TooLarge(e) {
     fail Failure.bad_log("the figures for {timeline.label(e.hour)} are too large to work with")
   }
 
-  io.with_stdout(add => report.print_table(rebuilt.hours, line => add(line))) catch e {
+  var listed = take rebuilt.hours
+  listed.retain(hour => wanted.matches(hour))
+  io.with_stdout(add => report.print_table(listed, line => add(line))) catch e {
     fail Failure.write_failed("the output is incomplete: {e.text()}")
   }
 
@@ -62,7 +72,7 @@ fn main() -> u8 {
   run(options) catch failure {
     return match failure {
       :bad_log(message) => report_error(1, message)
-      :read_failed(message) => report_error(2, message)
+      :bad_option(message) | :read_failed(message) => report_error(2, message)
       :write_failed(message) => report_error(3, message)
     }
   }

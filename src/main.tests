@@ -33,6 +33,28 @@ test "the logs are merged, and every hour is listed" with scenarios {
   })
 }
 
+test "a condition chooses the hours" with scenarios {
+  with_tool(() => {
+    expect run_command("{both} --where 'cycles < 3 and blowdown_l > 400'").stdout == """
+      hour                  open_s  makeup_l  blowdown_l  evaporation_l  makeup_us  basin_us  cycles
+      2027-01-05T07:00:00Z     720    1393.2       480.0          913.2     410.00   1190.00    2.90
+      2027-01-05T08:00:00Z    1230    1802.0       820.0          982.0     405.00    890.00    2.19
+
+      """
+  })
+}
+
+test "a mistake in the condition is reported before any log is read" with scenarios {
+  with_tool(() => {
+    expect run_command("--flow 40 x -w 'cycles <'")
+      == refusal(2, "--where: expected a name or a value at byte 8")
+    expect run_command("--flow 40 x -w 'cycle < 3'") == refusal(
+      2,
+      "--where: there's no column called cycle. The columns are hour, open_s, makeup_l, blowdown_l, evaporation_l, makeup_us, basin_us, cycles",
+    )
+  })
+}
+
 test "a log with no events has no hours" with scenarios {
   with_tool(() => {
     expect run_command("--flow 40", input: header).stdout

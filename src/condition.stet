@@ -1,0 +1,110 @@
+// The operator's condition, such as `cycles < 3 and blowdown_l > 400`.
+//
+// In `filters`, a comparison with a null is false, so `cycles != 3` would be true of an hour that
+// has no cycles. Here an empty figure is given to it as unknown instead, which `not` leaves
+// unknown.
+import decimal
+import filters { Filter, Name, Operand, Value }
+import ./balance { Hour }
+import ./columns { Column, Mistake }
+import ./timeline
+
+pub type Condition { filter: Filter, compares_cycles: Bool }
+
+// Finds any mistake now, so that it can't pass for a search that matched nothing.
+pub fn parse(text: Str) -> Condition {
+  typed = filters.parse(text) catch e { fail Mistake { message: e.public_message() } }
+  var compared = Set<Column>()
+  filter = prepare(typed, edit compared)
+  if filter.paths() is none {
+    fail Mistake { message: "the condition is nested too deeply" }
+  }
+
+  Condition { filter, compares_cycles: compared.has(:cycles) }
+}
+
+pub fn Condition.matches(self, hour: Hour) -> Bool {
+  claim if @compares_cycles and (hour.readings.makeup is none or hour.readings.basin is none) {
+    not result
+  }
+
+  // Even if the other side of an `or` is true.
+  if @compares_cycles and hour.cycles is none { return false }
+
+  verdict = @filter.evaluate(
+    name => value_of(known_column(name), hour),
+    (name, _) => known_column(name).units(hour) is not none,
+  )
+  verdict == true
+}
+
+fn known_column(name: Name) -> Column {
+  columns.named(name.text) catch _ { panic("`prepare` has checked every name") }
+}
+
+// A number is read back from its cell, so that the condition is about just what's printed.
+fn value_of(column: Column, hour: Hour) -> Value? {
+  if column is :hour { return :time(timeline.start_of(hour.number)) }
+  :decimal(decimal.Unbounded.read(try column.cell(hour)) else panic("a cell is a number"))
+}
+
+// Checks the filter's names and values, and adds each column that it compares to `compared`. In the
+// result, `x = null` is replaced by `not exists x`, since whether x is there is never unknown.
+fn prepare(filter: Filter, edit compared: Set<Column>) -> Filter {
+  match filter {
+    :all_of(parts) => :all_of(parts.map(part => prepare(part, edit compared)))
+    :any_of(parts) => :any_of(parts.map(part => prepare(part, edit compared)))
+    :none_of(parts) => :none_of(parts.map(part => prepare(part, edit compared)))
+    :compare(_, :contains | :starts_with | :like, _) => {
+      fail Mistake { message: "no column holds text, so use =, !=, <, <=, > or >=" }
+    }
+    :compare(left, _, right) => {
+      check_comparable([left, right], edit compared)
+      filter
+    }
+    :one_of(operand, values) => {
+      check_comparable([operand] + values.map(value => Operand.value(value)), edit compared)
+      filter
+    }
+    :is_null(:field(name)) => {
+      _ = column_of(name)
+      :none_of([:exists(name, filters.everything())])
+    }
+    :is_null(:value(_)) => fail Mistake { message: "only a column can be null" }
+    :exists(name, _) => fail Mistake { message: "{name.text} can't be followed by a dot" }
+  }
+}
+
+type Kind = number | time
+
+fn check_comparable(operands: [Operand], edit compared: Set<Column>) {
+  kinds = operands.map(operand => kind_of(operand))
+  if kinds.has(:number) and kinds.has(:time) {
+    fail Mistake {
+      message: "compare hour with a time such as 2027-01-05T08:00:00Z, and the other columns with numbers",
+    }
+  }
+
+  for operand in operands {
+    if operand is :field(name) { compared.add(column_of(name)) }
+  }
+}
+
+fn kind_of(operand: Operand) -> Kind {
+  match operand {
+    :field(name) => if column_of(name) is :hour { :time } else { :number }
+    :value(:int(_) | :float(_) | :decimal(_)) => :number
+    :value(:date(_) | :time(_)) => :time
+    :value(:null | :bool(_) | :text(_)) => {
+      fail Mistake { message: "compare each column with a number or a time, without quotes" }
+    }
+  }
+}
+
+fn column_of(name: Name) -> Column {
+  if name.levels_up > 0 {
+    fail Mistake { message: "a column's name can't start with ^" }
+  }
+
+  columns.named(name.text)
+}

@@ -1,0 +1,71 @@
+import ./balance { Readings }
+
+// Returns the numbers of the hours that match.
+fn search(text: Str) -> List<Int> {
+  condition = parse(text)
+  hours = [
+    Hour(0, 500, 60, Readings { makeup: 400, basin: 1000 }),    // 2.5 cycles
+    Hour(1, 100.5, 60, Readings { makeup: 400, basin: 1200 }),  // 3 cycles
+    Hour(2, 500, 60, Readings { makeup: 400 }),                 // no cycles
+    Hour(3, 0, 60, Readings { makeup: 400, basin: 2800 }),      // 7 cycles, and no makeup
+  ]
+  hours.filter(hour => condition.matches(hour)).map(hour => hour.number)
+}
+
+expect search("cycles < 3 and blowdown_l > 400") == [0]
+expect search("Cycles >= 3 AND open_s = 100.5") == [1]
+expect search("cycles in (2.5, 7)") == [0, 3]
+expect search("evaporation_l > blowdown_l") == [0, 1]
+expect search("hour > 1970-01-01 and hour < 1970-01-01T05:00:00+02:00") == [1, 2]
+expect search("true") == [0, 1, 2, 3]
+
+test "no condition that compares cycles matches an hour without them" {
+  expect search("cycles != 3") == [0, 3]
+  expect search("not cycles < 3") == [1, 3]
+  expect search("cycles not in (3)") == [0, 3]
+  expect search("3 > CYCLES or blowdown_l > 400") == [0]
+  expect search("not (cycles < 3 and blowdown_l < 0)") == [0, 1, 3]
+  expect search("cycles = null or cycles > 5") == [3]
+}
+
+test "any other empty figure is unknown, so the rest of the condition has to decide" {
+  expect search("makeup_l != 1250") == [1]
+  expect search("not basin_us > 1100") == [0]
+  expect search("makeup_l > 1000 or cycles > 5") == [0, 3]
+  expect search("makeup_l > 1000 or blowdown_l > 400") == [0, 2]
+}
+
+test "null finds the empty figures" {
+  expect search("cycles = null") == [2]
+  expect search("makeup_l = null and cycles != null") == [3]
+}
+
+test "a mistake is refused, even in a part that wouldn't be reached" {
+  mistake = each(
+    "",
+    "cycles <",
+    "cycle < 3",
+    "cycle = null",
+    "cycles",
+    "^cycles < 3",
+    "cycles.x = 3",
+    `cycles = "3"`,
+    "cycles contains 3",
+    "cycles in (3, 2027-01-05)",
+    "hour > 8",
+    "hour = cycles",
+    "1 = null",
+  )
+  expect parse(each("", "true or ") + mistake) fails Mistake { .. }
+}
+
+test "a deeply nested condition is answered or refused, and never misread" {
+  depth = each(0..=110)
+  text = "false or true and not (".repeat(depth) + "cycles != null" + ")".repeat(depth)
+  found = search(text) catch Mistake(_) {
+    expect depth > 30
+    return
+  }
+
+  expect found == if depth % 2 == 0 { [0, 1, 3] } else { [2] }
+}
