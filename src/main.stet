@@ -6,6 +6,7 @@ import ./balance
 import ./condition
 import ./events { Event }
 import ./hours
+import ./order
 import ./report
 import ./timeline
 
@@ -15,10 +16,14 @@ data Options {
   logs: List<cli.File>,
   flow: balance.Flow,        // litres a minute through the open blowdown valve
   condition: Text = "true",  // which hours to list, as in 'cycles < 3 and blowdown_l > 400'
+  sort: cli.AnyText?,        // columns to sort by, with - for descending, as in -blowdown_l,cycles
 }
 
 Options is cli.Cli {
-  logs as "LOG", flow as "--flow LITRES", condition as "-w --where CONDITION"
+  logs as "LOG",
+  flow as "--flow LITRES",
+  condition as "-w --where CONDITION",
+  sort as "-s --sort COLUMNS"
 }
 
 // The ways that a run can fail. Each one holds the message for the user.
@@ -47,12 +52,17 @@ fn run(options: Options) {
     fail Failure.bad_option("--where: {e.message}")
   }
 
+  keys = order.parse(options.sort?.text() else "") catch e {
+    fail Failure.bad_option("--sort: {e.message}")
+  }
+
   rebuilt = hours.rebuild(read_logs(options.logs), options.flow) catch balance.TooLarge(e) {
     fail Failure.bad_log("the figures for {timeline.label(e.hour)} are too large to work with")
   }
 
   var listed = take rebuilt.hours
   listed.retain(hour => wanted.matches(hour))
+  order.sort(edit listed, keys)
   io.with_stdout(add => report.print_table(listed, line => add(line))) catch e {
     fail Failure.write_failed("the output is incomplete: {e.text()}")
   }

@@ -44,8 +44,23 @@ test "a condition chooses the hours" with scenarios {
   })
 }
 
-test "a mistake in the condition is reported before any log is read" with scenarios {
+test "the matching hours are sorted" with scenarios {
   with_tool(() => {
+    expect run_command("{both} --where 'blowdown_l > 400' --sort -cycles").stdout == """
+      hour                  open_s  makeup_l  blowdown_l  evaporation_l  makeup_us  basin_us  cycles
+      2027-01-05T07:00:00Z     720    1393.2       480.0          913.2     410.00   1190.00    2.90
+      2027-01-05T08:00:00Z    1230    1802.0       820.0          982.0     405.00    890.00    2.19
+      2027-01-05T09:00:00Z     660                 440.0                    402.00
+
+      """
+    expect run_command("{both} -s -cycles").stdout.lines()[1].starts_with("2027-01-05T11")
+  })
+}
+
+test "a mistake in the condition or the order is reported before any log is read" with scenarios {
+  with_tool(() => {
+    expect run_command("--flow 40 x -s 'cycles desc'")
+      == refusal(2, "--sort: expected the end at byte 7")
     expect run_command("--flow 40 x -w 'cycles <'")
       == refusal(2, "--where: expected a name or a value at byte 8")
     expect run_command("--flow 40 x -w 'cycle < 3'") == refusal(

@@ -1,0 +1,30 @@
+import ./balance { Readings }
+
+// Returns the numbers of the hours, once they're sorted.
+fn sorted(text: Str) -> List<Int> {
+  var hours = [
+    Hour(0, 500, 60, Readings { makeup: 100, basin: 1000 }),
+    Hour(1, 90, 60, Readings {}),
+    Hour(2, 500, 60, Readings { makeup: 100, basin: 250 }),
+    Hour(3, 0, 60, Readings { makeup: 100, basin: 250 }),
+  ]
+  sort(edit hours, parse(text))
+  hours.map(hour => hour.number)
+}
+
+expect sorted("") == [0, 1, 2, 3]
+expect sorted("-hour") == [3, 2, 1, 0]
+
+test "ties stay in time order, and empty figures go last, in both directions" {
+  expect sorted("cycles") == [2, 3, 0, 1]
+  expect sorted("-cycles") == [0, 2, 3, 1]
+}
+
+test "a later key breaks an earlier one's ties" {
+  expect sorted("-blowdown_l, cycles") == [2, 0, 1, 3]
+  expect sorted("cycles,blowdown_l") == [3, 2, 0, 1]
+}
+
+test "a mistake is refused" {
+  expect parse(each("cycle", "cycles desc", "cycles.x", "cycles,", "-")) fails Mistake { .. }
+}
