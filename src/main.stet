@@ -60,6 +60,7 @@ fn run(options: Options) {
     fail Failure.bad_log("the figures for {timeline.label(e.hour)} are too large to work with")
   }
 
+  hour_count = rebuilt.hours.size
   var listed = take rebuilt.hours
   listed.retain(hour => wanted.matches(hour))
   order.sort(edit listed, keys)
@@ -67,6 +68,7 @@ fn run(options: Options) {
     fail Failure.write_failed("the output is incomplete: {e.text()}")
   }
 
+  for line in report.summary_lines(listed, hour_count) { io.print_error(line) }
   for line in report.warning_lines(rebuilt.valve.warnings) {
     io.print_error("blowdown: warning: {line}")
   }

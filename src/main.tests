@@ -57,6 +57,21 @@ test "the matching hours are sorted" with scenarios {
   })
 }
 
+test "the listed hours are totalled, on standard error" with scenarios {
+  with_tool(() => {
+    expect run_command("{both} -w 'cycles < 3'").stderr
+      == "2 of 6 hours listed: makeup 3195.2 l, blowdown 1300.0 l, evaporation 1895.2 l.\n"
+    expect run_command(both).stderr == """
+      6 of 6 hours listed: makeup 4095.2 l, blowdown 1940.0 l, evaporation 2595.2 l.
+      Makeup and evaporation leave out 3 hours with no estimate.
+
+      """
+
+    nothing = run_command("{both} -w 'cycles > 9'")
+    expect nothing.exit_code == 0 and nothing.stderr == "0 of 6 hours listed.\n"
+  })
+}
+
 test "a mistake in the condition or the order is reported before any log is read" with scenarios {
   with_tool(() => {
     expect run_command("--flow 40 x -s 'cycles desc'")

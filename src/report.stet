@@ -2,6 +2,7 @@
 import ./balance { Hour }
 import ./columns { Column }
 import ./valve
+import ./volumes
 
 // Passes `print` one line at a time. A clock that was once set wrong can put millions of hours in a
 // log, so the cells are measured and then made again, rather than kept.
@@ -25,6 +26,22 @@ fn line(widths: [Int], cell_in: fn(Column) -> Text) -> Text {
   }
 
   "{text.trim_end()}\n"
+}
+
+// Says how many hours were listed, and what their volumes add up to.
+pub fn summary_lines(listed: [Hour], hour_count: Int) -> List<Text> {
+  count = "{listed.size} of {hour_count.with_noun("hour", "hours")} listed"
+  if listed.is_empty() { return ["{count}."] }
+
+  var lines: List<Text> = ["{count}: {volumes.total(listed).in_words()}."]
+  unknown = listed.count(hour => hour.makeup is none)
+  if unknown > 0 {
+    lines.push(
+      "Makeup and evaporation leave out {unknown.with_noun("hour", "hours")} with no estimate."
+    )
+  }
+
+  lines
 }
 
 // Returns one line for each kind of warning, however often it arose.
