@@ -15,15 +15,15 @@ data Options {
   // CSV files with the columns time, source and value (default: standard input)
   logs: List<cli.File>,
   flow: balance.Flow,        // litres a minute through the open blowdown valve
-  condition: Text = "true",  // which hours to list, as in 'cycles < 3 and blowdown_l > 400'
-  sort: cli.AnyText?,        // columns to sort by, with - for descending, as in -blowdown_l,cycles
+  conditions: List<Text>,    // which hours to list, as in 'cycles < 3 and blowdown_l > 400'
+  sorts: List<cli.AnyText>,  // columns to sort by, with - for descending, as in -blowdown_l,cycles
 }
 
 Options is cli.Cli {
   logs as "LOG",
   flow as "--flow LITRES",
-  condition as "-w --where CONDITION",
-  sort as "-s --sort COLUMNS"
+  conditions as "-w --where CONDITION",
+  sorts as "-s --sort COLUMNS"
 }
 
 // The ways that a run can fail. Each one holds the message for the user.
@@ -48,11 +48,11 @@ fn read_logs(files: [cli.File]) -> List<Event> {
 }
 
 fn run(options: Options) {
-  wanted = condition.parse(options.condition) catch e {
+  wanted = options.conditions.map(text => condition.parse(text)) catch e {
     fail Failure.bad_option("--where: {e.message}")
   }
 
-  keys = order.parse(options.sort?.text() else "") catch e {
+  keys = options.sorts.flat_map(typed => order.parse(typed.text())) catch e {
     fail Failure.bad_option("--sort: {e.message}")
   }
 
@@ -62,7 +62,7 @@ fn run(options: Options) {
 
   hour_count = rebuilt.hours.size
   var listed = take rebuilt.hours
-  listed.retain(hour => wanted.matches(hour))
+  listed.retain(hour => wanted.all(rule => rule.matches(hour)))
   order.sort(edit listed, keys)
   io.with_stdout(add => report.print_table(listed, line => add(line))) catch e {
     fail Failure.write_failed("the output is incomplete: {e.text()}")

@@ -57,6 +57,14 @@ test "the matching hours are sorted" with scenarios {
   })
 }
 
+test "a second --where or --sort adds to the first" with scenarios {
+  with_tool(() => {
+    expect run_command("{both} -w 'cycles < 3' -w 'blowdown_l > 400'")
+      == run_command("{both} -w 'cycles < 3 and blowdown_l > 400'")
+    expect run_command("{both} -s open_s -s -hour") == run_command("{both} -s open_s,-hour")
+  })
+}
+
 test "the listed hours are totalled, on standard error" with scenarios {
   with_tool(() => {
     expect run_command("{both} -w 'cycles < 3'").stderr

@@ -30,7 +30,7 @@ fn line(widths: [Int], cell_in: fn(Column) -> Text) -> Text {
 
 // Says how many hours were listed, and what their volumes add up to.
 pub fn summary_lines(listed: [Hour], hour_count: Int) -> List<Text> {
-  count = "{listed.size} of {hour_count.with_noun("hour", "hours")} listed"
+  count = "{listed.size.with_commas()} of {hour_count.with_noun("hour", "hours")} listed"
   if listed.is_empty() { return ["{count}."] }
 
   var lines: List<Text> = ["{count}: {volumes.total(listed).in_words()}."]
