@@ -19,3 +19,20 @@
 5. Every hour from the first event to the last is there once, in time order until I sort them.
 6. Sorting never loses or repeats an hour.
 7. A line or a condition that can't be understood is reported, and never skipped.
+
+## Other rules
+- A log needs its header, but its columns may be in any order, and others are ignored. Letter case
+  and spaces around a cell don't matter, and `closed` means `close`.
+- One bad line stops the run, with its file and line number, and no table is printed.
+- A sample that's blank or rounds to 0 is no reading, but still counts as an event. A negative one is
+  a bad line. Samples and their means are rounded half up to 0.01, and times are kept to a microsecond.
+- A reading isn't carried into later hours.
+- Events at the same moment count in the order of their files and lines.
+- The valve is closed until its first open. An open while it's open, or a close while it's closed,
+  changes nothing. If it never closes, it's open until the last event in any log. Each of these three
+  gets one warning, however often it happens.
+- The first and last hours aren't scaled up for the part that the logs don't cover.
+- A condition tests the figures as they're printed. A date in one means its midnight in UTC.
+- A second `--where` has to match too, and a second `--sort` breaks the first one's ties.
+- The totals are of the listed hours. An hour with no makeup adds only its blowdown, and the summary
+  says how many of those there were.
