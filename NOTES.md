@@ -10,6 +10,8 @@
   says that no condition that compares cycles matches it, so it doesn't. `cycles = null` isn't
   counted as a comparison, so that such hours can still be listed.
 - **Whose hours?** They're UTC's. In a zone that's off by half an hour, they aren't the wall clock's.
+- **Should a wildly wrong year be refused?** SPEC.md wants every hour and gives no limit, so it isn't.
+  Each year that the logs span takes about 0.6 MB, so a stray year 0001 takes over a gigabyte.
 
 ## Rules that must always hold
 1. When the valve stays open across hours, those hours' open seconds add up to exactly that time.
@@ -35,4 +37,4 @@
 - A condition tests the figures as they're printed. A date in one means its midnight in UTC.
 - A second `--where` has to match too, and a second `--sort` breaks the first one's ties.
 - The totals are of the listed hours. An hour with no makeup adds only its blowdown, and the summary
-  says how many of those there were.
+  says how many of those there were. If none has a makeup, only blowdown is totalled.

@@ -23,6 +23,10 @@ fn volumes_of(hour: Hour) -> Volumes {
 
 pub fn Volumes.in_words(self) -> Text {
   litres = self / 10
+
+  // An estimate of makeup is never 0, so this is a total of hours that had none.
+  if @makeup == 0 { return "blowdown {litres.blowdown.to_fixed(1)} l" }
+
   "makeup {litres.makeup.to_fixed(1)} l, blowdown {litres.blowdown.to_fixed(1)} l, "
     + "evaporation {litres.evaporation.to_fixed(1)} l"
 }

@@ -1,6 +1,10 @@
 import ./balance { Readings }
 
-expect total([]).in_words() == "makeup 0.0 l, blowdown 0.0 l, evaporation 0.0 l"
+expect total([]) == Volumes { makeup: 0, blowdown: 0, evaporation: 0 }
+
+test "hours with no estimate aren't said to have used no makeup" {
+  expect total([Hour(0, 440, 60, Readings {})]).in_words() == "blowdown 440.0 l"
+}
 
 test "an hour with no estimate adds only its blowdown" {
   hours = [Hour(0, 100, 60, Readings { makeup: 400, basin: 1000 }), Hour(1, 0.5, 60, Readings {})]
