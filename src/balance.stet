@@ -30,9 +30,26 @@ pub type Hour {
   claim (@makeup is none) == (@cycles is none or @blowdown == 0)
   claim (@evaporation is none) == (@makeup is none)
 
+  // Cycles are basin / makeup conductivity, rounded down to a hundredth.
+  claim if @readings.makeup is some(incoming) and @readings.basin is some(basin) {
+    @cycles is some(cycles) and cycles.units == 100 * basin.units / incoming.units
+  }
+
+  // Makeup is the blowdown times that ratio, rounded up to a tenth, and at least the blowdown.
+  claim if @readings.makeup is some(incoming) and @readings.basin is some(basin) {
+    if @makeup is some(makeup) {
+      makeup.units == exact_makeup(@blowdown.units, incoming.units, basin.units)
+    }
+  }
+
   // Cycles never exceed makeup / blowdown.
   claim if @cycles is some(cycles) and @makeup is some(makeup) {
     cycles.units * @blowdown.units <= 100 * makeup.units
+  }
+
+  // Nor is makeup overstated. It's within a rounding of the cycles times the blowdown.
+  claim if @cycles is some(cycles) and @makeup is some(makeup) {
+    100 * (makeup.units - 1) < max(cycles.units + 1, 100) * @blowdown.units
   }
 
   // All of the water is accounted for, and no volume is negative.
@@ -40,6 +57,26 @@ pub type Hour {
   claim if @makeup is some(makeup) and @evaporation is some(evaporation) {
     evaporation >= 0 and makeup.units == @blowdown.units + evaporation.units
   }
+
+// In tenths of a litre, to the nearest. A flow is in thousandths of a litre for each 60 seconds.
+pub spec fn exact_blowdown(open: Seconds, flow: Flow) -> Int {
+  (open.units * flow.units + 3_000_000_000) / 6_000_000_000
+}
+
+spec fn exact_makeup(blowdown: Int, incoming: Int, basin: Int) -> Int {
+  if basin <= incoming or incoming <= 0 { return blowdown }
+  (blowdown * basin).ceil_div(incoming)
+}
+
+// Whether each of an hour's figures would fit in a Decimal.
+pub spec fn fits(open: Seconds, flow: Flow, readings: Readings) -> Bool {
+  blowdown = exact_blowdown(open, flow)
+  if blowdown > Int.max_value() { return false }
+  incoming = readings.makeup else return true
+  basin = readings.basin else return true
+  100 * basin.units / incoming.units <= Int.max_value()
+    and exact_makeup(blowdown, incoming.units, basin.units) <= Int.max_value()
+}
 
 // One of this hour's figures needs more digits than a Decimal has.
 pub data TooLarge { hour: Int }
@@ -49,6 +86,11 @@ pub fn Hour.new(number: Int, open: Seconds, flow: Flow, readings: Readings) -> H
     result.number == number and result.open == open and result.readings == readings
   }
 
+  claim if succeeds { result.blowdown.units == exact_blowdown(open, flow) }
+
+  // An hour is only refused if a figure really is too large.
+  claim succeeds == fits(open, flow, readings)
+
   blowdown = blowdown_of(open, flow) else fail TooLarge { hour: number }
   var cycles: Cycles? = none, makeup: Litres? = none, evaporation: Litres? = none
   if readings.makeup is some(incoming) and readings.basin is some(basin) {
@@ -57,6 +99,7 @@ pub fn Hour.new(number: Int, open: Seconds, flow: Flow, readings: Readings) -> H
     if blowdown > 0 {
       volume = makeup_of(blowdown, incoming, basin) else fail TooLarge { hour: number }
       proof rounded_apart(ratio.units, volume.units, blowdown.units, incoming.units, basin.units)
+      proof rounded_close(ratio.units, volume.units, blowdown.units, incoming.units, basin.units)
       makeup = volume
       evaporation = volume - blowdown
     }
@@ -66,6 +109,9 @@ pub fn Hour.new(number: Int, open: Seconds, flow: Flow, readings: Readings) -> H
 }
 
 fn blowdown_of(open: Seconds, flow: Flow) -> Litres? {
+  spec exact = exact_blowdown(open, flow)
+  claim if result is some(blowdown) { blowdown.units == exact } else { exact > Int.max_value() }
+
   // A flow's units are a hundredth of a volume's.
   Litres.units(try flow.units.mul_div(open.units, 100 * micros_per_minute, :half_up))
 }
@@ -86,6 +132,9 @@ fn makeup_of(blowdown: Litres, incoming: Conductivity, basin: Conductivity) -> L
     makeup >= blowdown and makeup.units * incoming.units >= blowdown.units * basin.units
   }
 
+  spec exact = exact_makeup(blowdown.units, incoming.units, basin.units)
+  claim if result is some(makeup) { makeup.units == exact } else { exact > Int.max_value() }
+
   if basin <= incoming { return blowdown }
   blowdown.mul_div(basin.units, incoming.units, :ceiling)
 }
@@ -95,4 +144,12 @@ proof fn rounded_apart(cycles: Int, makeup: Int, blowdown: Int, incoming: Int, b
   require blowdown > 0, incoming > 0
   require cycles * incoming <= 100 * basin, blowdown * basin <= makeup * incoming
   claim cycles * blowdown <= 100 * makeup
+}
+
+// Each of the two is only a rounding away from that ratio.
+proof fn rounded_close(cycles: Int, makeup: Int, blowdown: Int, incoming: Int, basin: Int) {
+  require blowdown > 0, incoming > 0
+  require 100 * basin < (cycles + 1) * incoming
+  require makeup == blowdown or (makeup - 1) * incoming < blowdown * basin
+  claim 100 * (makeup - 1) < max(cycles + 1, 100) * blowdown
 }

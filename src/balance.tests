@@ -39,3 +39,9 @@ test "a figure that doesn't fit is refused" {
   expect hour_with(0, 0.01, 90_000_000_000_000_000) fails TooLarge { hour: 0 }
   expect hour_with(3600, 1, 9_000_000_000_000_000) fails TooLarge { hour: 0 }
 }
+
+test "the largest blowdown that fits is accepted, and the next is refused" {
+  largest = Flow.units(Int.max_value())
+  expect Hour(0, 6000, largest, Readings {}).blowdown.units == Int.max_value()
+  expect Hour(0, 6000.000001, largest, Readings {}) fails TooLarge { hour: 0 }
+}
