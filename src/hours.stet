@@ -38,6 +38,11 @@ pub fn rebuild(log: [Event], flow: Flow) -> Rebuilt {
     }
   }
 
+  // Its conductivities are the means of those readings, and its blowdown follows from the flow.
+  claim if succeeds {
+    every hour in result.hours { is_measured(hour, log, flow) }
+  }
+
   in_order = log.sorted_by(event => event.at)
   history = valve.replay(in_order)
   if in_order.is_empty() { return Rebuilt { hours: [], valve: history } }
@@ -63,6 +68,32 @@ spec fn was_read(log: [Event], hour: Int, probe: Probe) -> Bool {
   )
 }
 
+// What the probe read in this hour.
+spec fn readings_in(log: [Event], hour: Int, probe: Probe) -> List<Conductivity> {
+  log.flat_map(event => {
+    if event.change is :sampled(source, some(reading))
+        and source == probe
+        and hour_of(event.at) == hour {
+      [reading]
+    } else {
+      []
+    }
+  })
+}
+
+// The mean is to the nearest hundredth, and a half goes up. Without readings there's none.
+spec fn is_mean(mean: Conductivity?, readings: [Conductivity]) -> Bool {
+  found = mean else return readings.is_empty()
+  total = readings.sum(reading => reading.units)
+  (2 * found.units - 1) * readings.size <= 2 * total < (2 * found.units + 1) * readings.size
+}
+
+spec fn is_measured(hour: Hour, log: [Event], flow: Flow) -> Bool {
+  is_mean(hour.readings.makeup, readings_in(log, hour.number, :makeup))
+    and is_mean(hour.readings.basin, readings_in(log, hour.number, :basin))
+    and hour.blowdown.units == balance.exact_blowdown(hour.open, flow)
+}
+
 fn balance_each(first: Int, open_micros: [Int], samples: Samples, flow: Flow) -> List<Hour> {
   claim if succeeds { result.size == open_micros.size }
   claim if succeeds {
@@ -77,6 +108,14 @@ fn balance_each(first: Int, open_micros: [Int], samples: Samples, flow: Flow) ->
       (hour.cycles is not none)
         == (samples.readings.has((hour.number, :makeup))
           and samples.readings.has((hour.number, :basin)))
+    }
+  }
+
+  claim if succeeds {
+    every hour in result {
+      is_mean(hour.readings.makeup, samples.of(hour.number, :makeup))
+        and is_mean(hour.readings.basin, samples.of(hour.number, :basin))
+        and hour.blowdown.units == balance.exact_blowdown(hour.open, flow)
     }
   }
 
@@ -98,11 +137,19 @@ fn balance_each(first: Int, open_micros: [Int], samples: Samples, flow: Flow) ->
 // Each probe's readings, by their hour.
 type Samples { readings: Map<(Int, Probe), List<Conductivity>> }
 
+spec fn Samples.of(self, hour: Int, probe: Probe) -> List<Conductivity> {
+  @readings.get((hour, probe)) else []
+}
+
 fn Samples.new(log: [Event]) -> Samples {
   claim every hour: Int {
     every probe: Probe {
       result.readings.has((hour, probe)) == was_read(log, hour, probe)
     }
+  }
+
+  claim every hour: Int {
+    every probe: Probe { result.of(hour, probe) == readings_in(log, hour, probe) }
   }
 
   var readings = Map<(Int, Probe), List<Conductivity>>()
@@ -117,6 +164,8 @@ fn Samples.new(log: [Event]) -> Samples {
 
 // Rounds half up. A reading says nothing about any hour but its own.
 fn Samples.mean(self, hour: Int, probe: Probe) -> Conductivity? {
+  claim is_mean(result, @of(hour, probe))
+
   readings = try @readings.get((hour, probe))
   total = readings.sum(reading => i128(reading.units))
   Conductivity.units(Int((total + readings.size / 2) / readings.size))
