@@ -18,6 +18,13 @@ pub fn rebuild(log: [Event], flow: Flow) -> Rebuilt {
     spans(log, result.hours[0].number, result.hours[result.hours.size - 1].number)
   }
 
+  // An hour's open time counts each of its microseconds in which the log has the valve open.
+  claim if succeeds {
+    every hour in result.hours {
+      hour.open.units == micros_open(in_time_order(log), hour.number)
+    }
+  }
+
   // Each hour has just the open time that lies in it, and none is lost.
   claim if succeeds {
     every hour in result.hours {
@@ -43,14 +50,32 @@ pub fn rebuild(log: [Event], flow: Flow) -> Rebuilt {
     every hour in result.hours { is_measured(hour, log, flow) }
   }
 
-  in_order = log.sorted_by(event => event.at)
+  in_order = in_time_order(log)
   history = valve.replay(in_order)
   if in_order.is_empty() { return Rebuilt { hours: [], valve: history } }
 
   first = hour_of(in_order[0].at)
   last = hour_of(in_order[in_order.size - 1].at)
   open_micros = timeline.split(history.open, first, last)
+  prove every hour in first..last + 1 {
+    history.open.sum(interval => interval.micros_in(hour)) == micros_open(in_order, hour)
+  } by {
+    timeline.micros_are_counted(history.open, hour, micro => valve.was_open(in_order, micro))
+  }
+
   Rebuilt { hours: balance_each(first, open_micros, Samples(log), flow), valve: history }
+}
+
+fn in_time_order(log: [Event]) -> List<Event> {
+  claim result.sorted((a, b) => a.at < b.at)
+  claim keeps_ties(result, log, (a, b) => a.at < b.at)
+
+  log.sorted_by(event => event.at)
+}
+
+spec fn micros_open(in_order: [Event], hour: Int) -> Int {
+  range_list(hour * 3_600_000_000, (hour + 1) * 3_600_000_000)
+    .count(micro => valve.was_open(in_order, micro))
 }
 
 // Whether these are the hours of the earliest event and of the latest.

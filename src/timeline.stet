@@ -8,6 +8,8 @@ pub data Interval { from: Moment, to: Moment } where from <= to
 
 pub spec fn Interval.micros(self) -> Int { @to.micros() - @from.micros() }
 
+pub spec fn Interval.has(self, micro: Int) -> Bool { @from.micros() <= micro < @to.micros() }
+
 // How much of the interval lies in this hour.
 pub spec fn Interval.micros_in(self, hour: Int) -> Int {
   max(min(@to.micros(), (hour + 1) * 3_600_000_000) - max(@from.micros(), hour * 3_600_000_000), 0)
@@ -55,4 +57,45 @@ fn add_interval(edit by_hour: [Int], first: Int, interval: Interval) {
 pub fn label(hour: Int) -> Text {
   start = start_of(hour)
   "{time.date(start)}T{time.time_of_day(start).hour.zero_pad(2)}:00:00Z"
+}
+
+// Intervals that don't overlap have as much time in an hour as they have microseconds there.
+pub proof fn micros_are_counted(intervals: [Interval], hour: Int, is_open: fn(Int) -> Bool) {
+  spec start = hour * 3_600_000_000
+  spec end = (hour + 1) * 3_600_000_000
+
+  require every micro in start..end {
+    intervals.count(interval => interval.has(micro)) == Int(is_open(micro))
+  }
+
+  claim intervals.sum(interval => interval.micros_in(hour)) == range_list(start, end).count(is_open)
+
+  counted_between(intervals, start, end, is_open)
+}
+
+spec fn Interval.micros_between(self, start: Int, end: Int) -> Int {
+  max(min(@to.micros(), end) - max(@from.micros(), start), 0)
+}
+
+proof fn counted_between(intervals: [Interval], start: Int, end: Int, is_open: fn(Int) -> Bool) {
+  decreases end - start
+  require start <= end
+  require every micro in start..end {
+    intervals.count(interval => interval.has(micro)) == Int(is_open(micro))
+  }
+
+  claim intervals.sum(interval => interval.micros_between(start, end))
+    == range_list(start, end).count(is_open)
+
+  if start < end {
+    counted_between(intervals, start, end - 1, is_open)
+    one_more_micro(intervals, start, end - 1)
+  }
+}
+
+proof fn one_more_micro(intervals: [Interval], start: Int, micro: Int) {
+  require start <= micro
+  claim intervals.sum(interval => interval.micros_between(start, micro + 1))
+    == intervals.sum(interval => interval.micros_between(start, micro))
+      + intervals.count(interval => interval.has(micro))
 }

@@ -13,6 +13,26 @@ pub data Warning { oddity: Oddity, at: Moment }
 
 pub data History { open: List<Interval>, warnings: List<Warning> }
 
+// Whether the valve was open in this microsecond, by a log that's in time order. Nothing is known
+// of the time after the log's last event.
+pub spec fn was_open(log: [Event], micro: Int) -> Bool {
+  is_left_open(log, micro) and log.any(event => micro < event.at.micros())
+}
+
+// Whether the valve's latest event, up to this microsecond, is an open.
+spec fn is_left_open(log: [Event], micro: Int) -> Bool {
+  latest = log.last() else return false
+  if latest.change is :opened | :closed and latest.at.micros() <= micro {
+    return latest.change is :opened
+  }
+
+  is_left_open(log[..log.size - 1], micro)
+}
+
+spec fn count_of(warnings: [Warning], oddity: Oddity) -> Int {
+  warnings.count(warning => warning.oddity == oddity)
+}
+
 // The valve is taken to be closed until its first event.
 pub fn replay(log: [Event]) -> History {
   proved require every i in 0..log.size {
@@ -26,8 +46,44 @@ pub fn replay(log: [Event]) -> History {
   // No moment is counted twice.
   claim every i in 1..result.open.size { result.open[i - 1].to <= result.open[i].from }
 
+  // A moment is in one interval if the valve was open then, and otherwise in none.
+  claim every micro: Int {
+    result.open.count(interval => interval.has(micro)) == Int(was_open(log, micro))
+  }
+
+  // No open or close is dropped in silence. Each one bounds an interval or has a warning.
+  claim log.count(event => event.change is :opened)
+    == result.open.size + count_of(result.warnings, :opened_twice)
+
+  claim log.count(event => event.change is :closed) + count_of(result.warnings, :never_closed)
+    == result.open.size + count_of(result.warnings, :never_opened)
+
   var open = List<Interval>(), warnings = List<Warning>(), open_since: Moment? = none
-  for event in log {
+  for done, event in log {
+    invariant if open_since is some(from) { done > 0 and log[0].at <= from <= log[done - 1].at }
+    invariant every interval in open {
+      done > 0 and log[0].at <= interval.from and interval.to <= (open_since else log[done - 1].at)
+    }
+
+    invariant every i in 1..open.size { open[i - 1].to <= open[i].from }
+    invariant every micro: Int {
+      open.count(interval => interval.has(micro))
+          + Int(open_since is some(from) and from.micros() <= micro)
+        == Int(is_left_open(log[..done], micro))
+    }
+
+    invariant log[..done].count(seen => seen.change is :opened)
+      == open.size + Int(open_since is not none) + count_of(warnings, :opened_twice)
+
+    invariant log[..done].count(seen => seen.change is :closed)
+      == open.size + count_of(warnings, :never_opened)
+
+    invariant count_of(warnings, :never_closed) == 0
+
+    prove every micro: Int {
+      if micro >= event.at.micros() { open.count(interval => interval.has(micro)) == 0 }
+    }
+
     match (event.change, open_since) {
       (:opened, none) => open_since = event.at
       (:opened, some(_)) => warnings.push(Warning { oddity: :opened_twice, at: event.at })
