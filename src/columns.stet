@@ -42,6 +42,8 @@ pub fn Column.cell(self, hour: Hour) -> Text? {
 pub data Mistake { message: Text }
 
 pub fn named(name: Str) -> Column {
+  claim if succeeds { result.name == name.lower_ascii() }
+
   Column.from_name(name.lower_ascii()) else {
     names = Column.all.map(column => column.name).join(", ")
     fail Mistake { message: "there's no column called {name}. The columns are {names}" }

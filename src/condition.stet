@@ -9,10 +9,36 @@ import ./balance { Hour }
 import ./columns { Column, Mistake }
 import ./timeline
 
-pub type Condition { filter: Filter, compares_cycles: Bool }
+pub type Condition {
+  pub readonly typed: ProofOnly<Filter>,  // as `filters` read it, before `prepare`
+  filter: Filter,
+  compares_cycles: Bool,
+}
+  claim @compares_cycles == has_cycles_comparison(@typed)
+
+// Whether cycles are on either side of a comparison, or before an `in`, anywhere in the filter.
+pub spec fn has_cycles_comparison(filter: Filter) -> Bool {
+  match filter {
+    :all_of(parts) | :any_of(parts) | :none_of(parts) => {
+      parts.any(part => has_cycles_comparison(part))
+    }
+    :compare(left, _, right) => is_cycles(left) or is_cycles(right)
+    :one_of(operand, _) => is_cycles(operand)
+    :is_null(_) => false
+    :exists(_, inner) => has_cycles_comparison(inner)
+  }
+}
+
+spec fn is_cycles(operand: Operand) -> Bool {
+  operand is :field(name) and name.text.lower_ascii() == "cycles"
+}
 
 // Finds any mistake now, so that it can't pass for a search that matched nothing.
 pub fn parse(text: Str) -> Condition {
+  claim if succeeds {
+    filters.parse(text) returns read and identical(result.typed, read)
+  }
+
   typed = filters.parse(text) catch e { fail Mistake { message: e.public_message() } }
   var compared = Set<Column>()
   filter = prepare(typed, edit compared)
@@ -20,11 +46,12 @@ pub fn parse(text: Str) -> Condition {
     fail Mistake { message: "the condition is nested too deeply" }
   }
 
-  Condition { filter, compares_cycles: compared.has(:cycles) }
+  Condition { typed: proof_only(typed), filter, compares_cycles: compared.has(:cycles) }
 }
 
 pub fn Condition.matches(self, hour: Hour) -> Bool {
-  claim if @compares_cycles and (hour.readings.makeup is none or hour.readings.basin is none) {
+  claim if has_cycles_comparison(@typed)
+      and (hour.readings.makeup is none or hour.readings.basin is none) {
     not result
   }
 
@@ -51,6 +78,10 @@ fn value_of(column: Column, hour: Hour) -> Value? {
 // Checks the filter's names and values, and adds each column that it compares to `compared`. In the
 // result, `x = null` is replaced by `not exists x`, since whether x is there is never unknown.
 fn prepare(filter: Filter, edit compared: Set<Column>) -> Filter {
+  claim if succeeds {
+    compared.has(:cycles) == ((old compared).has(:cycles) or has_cycles_comparison(filter))
+  }
+
   match filter {
     :all_of(parts) => :all_of(parts.map(part => prepare(part, edit compared)))
     :any_of(parts) => :any_of(parts.map(part => prepare(part, edit compared)))
@@ -78,6 +109,11 @@ fn prepare(filter: Filter, edit compared: Set<Column>) -> Filter {
 type Kind = number | time
 
 fn check_comparable(operands: [Operand], edit compared: Set<Column>) {
+  claim if succeeds {
+    compared.has(:cycles)
+      == ((old compared).has(:cycles) or operands.any(operand => is_cycles(operand)))
+  }
+
   kinds = operands.map(operand => kind_of(operand))
   if kinds.has(:number) and kinds.has(:time) {
     fail Mistake {
