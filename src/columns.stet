@@ -13,8 +13,24 @@ pub type Column =
   | basin_us
   | cycles
 
+// What each heading stands for, in the figure's smallest unit.
+pub spec fn figure(hour: Hour, column: Column) -> Int? {
+  match column {
+    :hour => hour.number
+    :open_s => hour.open.units
+    :blowdown_l => hour.blowdown.units
+    :makeup_l => hour.makeup?.units
+    :evaporation_l => hour.evaporation?.units
+    :cycles => hour.cycles?.units
+    :makeup_us => hour.readings.makeup?.units
+    :basin_us => hour.readings.basin?.units
+  }
+}
+
 // Returns the figure as a count of its smallest unit, or none if the hour lacks it.
 pub fn Column.units(self, hour: Hour) -> Int? {
+  claim result == figure(hour, self)
+
   match self {
     :hour => hour.number
     :open_s => hour.open.units

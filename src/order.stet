@@ -13,13 +13,37 @@ pub fn parse(text: Str) -> List<SortKey> {
   })
 }
 
+// The first key on which two hours differ decides, with an empty figure last. If they differ on
+// none, the earlier hour is first.
+pub spec fn goes_before(a: Hour, b: Hour, keys: [SortKey]) -> Bool {
+  key = keys.first() else return a.number < b.number
+  in_a = columns.figure(a, key.column)
+  in_b = columns.figure(b, key.column)
+  if in_a == in_b { return goes_before(a, b, keys[1..]) }
+  x = in_a else return false
+  y = in_b else return true
+  if key.descending { x > y } else { x < y }
+}
+
+// With no keys, this is time order.
+pub spec fn is_sorted_by(hours: [Hour], keys: [SortKey]) -> Bool {
+  every j in 0..hours.size {
+    every i in 0..j { goes_before(hours[i], hours[j], keys) }
+  }
+}
+
 // Hours that tie on every key stay in the order that they had.
 pub fn sort(edit hours: [Hour], keys: [SortKey]) {
   claim is_permutation(hours, old hours)
   claim if keys.is_empty() { hours == old hours }
+  claim if is_sorted_by(old hours, []) { is_sorted_by(hours, keys) }
 
   // Each sort is stable, so the last one to run decides first.
-  for key in reverse keys { hours.sort_by(hour => key.rank(hour)) }
+  for at, key in reverse keys {
+    invariant if is_sorted_by(old hours, []) { is_sorted_by(hours, keys[at..]) }
+
+    hours.sort_by(hour => key.rank(hour))
+  }
 }
 
 // An empty figure goes last in either direction, so that the extremes are at the top.
