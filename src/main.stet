@@ -6,6 +6,7 @@ import ./balance
 import ./condition
 import ./events { Event }
 import ./hours
+import ./listing
 import ./order
 import ./report
 import ./timeline
@@ -61,9 +62,7 @@ fn run(options: Options) {
   }
 
   hour_count = rebuilt.hours.size
-  var listed = take rebuilt.hours
-  listed.retain(hour => wanted.all(rule => rule.matches(hour)))
-  order.sort(edit listed, keys)
+  listed = listing.choose(take rebuilt.hours, wanted, keys)
   io.with_stdout(add => report.print_table(listed, line => add(line))) catch e {
     fail Failure.write_failed("the output is incomplete: {e.text()}")
   }

@@ -1,0 +1,18 @@
+import ./balance { Readings }
+
+// Returns the numbers of the hours that are listed.
+fn listed(conditions: [Str], sort: Str) -> List<Int> {
+  hours: List<Hour> = [
+    Hour(0, 100, 60, Readings { makeup: 100, basin: 250 }),
+    Hour(1, 500, 60, Readings {}),
+    Hour(2, 500, 60, Readings { makeup: 100, basin: 250 }),
+    Hour(3, 500, 60, Readings { makeup: 100, basin: 700 }),
+  ]
+  wanted = conditions.map(text => condition.parse(text))
+  choose(hours, wanted, order.parse(sort)).map(hour => hour.number)
+}
+
+expect listed([], "") == [0, 1, 2, 3]
+expect listed(["open_s > 100"], "-cycles") == [3, 2, 1]
+expect listed(["open_s > 100", "cycles < 3 or true"], "-hour") == [3, 2]
+expect listed(["cycles = null", "cycles != 3"], "").is_empty()
