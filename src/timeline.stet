@@ -55,6 +55,11 @@ fn add_interval(edit by_hour: [Int], first: Int, interval: Interval) {
 
 // Returns the hour's start, as in 2027-01-05T08:00:00Z.
 pub fn label(hour: Int) -> Text {
+  // Times can only be read or written in the years 0 to 9999.
+  claim if time.min_millis <= hour * 3_600_000 <= time.max_millis {
+    time.parse(result) is some(read) and read.micros() == hour * 3_600_000_000
+  }
+
   start = start_of(hour)
   "{time.date(start)}T{time.time_of_day(start).hour.zero_pad(2)}:00:00Z"
 }
