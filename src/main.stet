@@ -2,7 +2,7 @@
 import cli
 import io
 import system
-import ./balance
+import ./balance { Hour }
 import ./condition
 import ./events { Event }
 import ./hours
@@ -48,6 +48,17 @@ fn read_logs(files: [cli.File]) -> List<Event> {
   log
 }
 
+fn print_table(listed: [Hour], layout: report.Layout) {
+  claim if succeeds {
+    io.printed() == layout.headings().bytes + listed.flat_map(hour => layout.row(hour).bytes)
+  }
+
+  io.with_stdout(add => {
+    add(layout.headings())
+    for hour in listed { add(layout.row(hour)) }
+  })
+}
+
 fn run(options: Options) {
   wanted = options.conditions.map(text => condition.parse(text)) catch e {
     fail Failure.bad_option("--where: {e.message}")
@@ -63,7 +74,7 @@ fn run(options: Options) {
 
   hour_count = rebuilt.hours.size
   listed = listing.choose(take rebuilt.hours, wanted, keys)
-  io.with_stdout(add => report.print_table(listed, line => add(line))) catch e {
+  print_table(listed, report.Layout(listed)) catch e {
     fail Failure.write_failed("the output is incomplete: {e.text()}")
   }
 

@@ -4,9 +4,20 @@ import ./columns { Column }
 import ./valve
 import ./volumes
 
-// Passes `print` one line at a time. A clock that was once set wrong can put millions of hours in a
-// log, so the cells are measured and then made again, rather than kept.
-pub fn print_table<E>(hours: [Hour], print: fn(Str) fails E) {
+// The width of each column. A clock that was once set wrong can put millions of hours in a log, so
+// the cells are measured and then made again a row at a time, rather than kept.
+pub type Layout { widths: List<Int> }
+  claim @widths.size == Column.all.size
+
+pub fn Layout.new(hours: [Hour]) -> Layout {
+  // Every heading and cell fits, so none is pushed under another column.
+  claim every i, column in Column.all { column.name.size <= result.widths[i] }
+  claim every hour in hours {
+    every i, column in Column.all {
+      if column.cell(hour) is some(cell) { cell.size <= result.widths[i] }
+    }
+  }
+
   var widths = Column.all.map(column => column.name.size)
   for hour in hours {
     for i, column in Column.all {
@@ -14,18 +25,44 @@ pub fn print_table<E>(hours: [Hour], print: fn(Str) fails E) {
     }
   }
 
-  print(line(widths, column => copy column.name))
-  for hour in hours { print(line(widths, column => column.cell(hour) else "")) }
+  Layout { widths }
 }
 
-fn line(widths: [Int], cell_in: fn(Column) -> Text) -> Text {
+pub fn Layout.headings(self) -> Text {
+  claim result == laid_out(@widths, Column.all.map(column => copy column.name))
+
+  line(@widths, Column.all.map(column => copy column.name))
+}
+
+pub fn Layout.row(self, hour: Hour) -> Text {
+  claim result == laid_out(@widths, Column.all.map(column => column.cell(hour) else ""))
+
+  line(@widths, Column.all.map(column => column.cell(hour) else ""))
+}
+
+// The first cell is at its column's left. Each other one is at its right, after two spaces or more.
+spec fn laid_out(widths: [Int], cells: [Text]) -> [u8] {
+  padded(widths, cells, min(cells.size, widths.size)).trim_end_chars(" ") + "\n"
+}
+
+spec fn padded(widths: [Int], cells: [Text], count: Int) -> [u8] {
+  if count <= 0 or count > min(cells.size, widths.size) { return [] }
+  if count == 1 { return cells[0].pad_end(widths[0], ' ') }
+  padded(widths, cells, count - 1) + cells[count - 1].pad_start(widths[count - 1] + 2, ' ')
+}
+
+fn line(widths: [Int], cells: [Text]) -> Text {
+  require cells.size == widths.size
+  claim result == laid_out(widths, cells)
+
   var text = ""
-  for i, column in Column.all {
-    cell = cell_in(column)
-    text.add(if column is :hour { cell.pad_end(widths[i]) } else { cell.pad_start(widths[i] + 2) })
+  for i, cell in cells {
+    invariant text == padded(widths, cells, i)
+
+    text.add(if i == 0 { cell.pad_end(widths[i]) } else { cell.pad_start(widths[i] + 2) })
   }
 
-  "{text.trim_end()}\n"
+  "{text.trim_end_chars(" ")}\n"
 }
 
 // Says how many hours were listed, and what their volumes add up to.
