@@ -1,5 +1,6 @@
 // Reads the command line and the logs, and prints the report. No other module uses a port.
 import cli
+import filters
 import io
 import system
 import ./balance { Hour }
@@ -60,6 +61,48 @@ fn print_table(listed: [Hour], layout: report.Layout) {
 }
 
 fn run(options: Options) {
+  // A run that succeeds prints one table, and nothing else goes to standard output.
+  claim never uses Stdout except [print_table]
+  claim print_table.calls.size <= 1
+  claim if succeeds { print_table returned _ }
+
+  // There's no table if a log, a condition or a sort order was refused.
+  claim before print_table(_, _) {
+    read_log never failed
+      and events.parse never failed
+      and condition.parse never failed
+      and order.parse never failed
+  }
+
+  // The table is of the hours that were rebuilt from the logs, and chosen as the options say.
+  claim before hours.rebuild(log, flow) {
+    flow == options.flow
+      and any read_logs(files) returned read { identical(files, options.logs) and read == log }
+  }
+
+  claim before listing.choose(all, wanted, keys) {
+    any hours.rebuild(_, _) returned rebuilt { rebuilt.hours == all }
+      and wanted.size == options.conditions.size
+      and every i, text in options.conditions {
+        condition.parse(text) returns rule and identical(rule, wanted[i])
+      }
+      and keys == options.sorts.flat_map(typed => order.parse(typed.text()))
+  }
+
+  claim before print_table(listed, layout) {
+    (any listing.choose(_, _, _) returned chosen { chosen == listed })
+      and layout == report.Layout(listed)
+  }
+
+  // If any --where compares cycles, no hour without them is printed.
+  claim before print_table(listed, _) {
+    every text in options.conditions {
+      if filters.parse(text) returns typed and condition.has_cycles_comparison(typed) {
+        every hour in listed { hour.cycles is not none }
+      }
+    }
+  }
+
   wanted = options.conditions.map(text => condition.parse(text)) catch e {
     fail Failure.bad_option("--where: {e.message}")
   }
