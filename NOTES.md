@@ -38,3 +38,4 @@
 - A second `--where` has to match too, and a second `--sort` breaks the first one's ties.
 - The totals are of the listed hours. An hour with no makeup adds only its blowdown, and the summary
   says how many of those there were. If none has a makeup, only blowdown is totalled.
+- A total of 100 trillion litres or more isn't exact, and has "about" before it.

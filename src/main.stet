@@ -11,6 +11,7 @@ import ./listing
 import ./order
 import ./report
 import ./timeline
+import ./volumes
 
 // Rebuilds a cooling tower's hourly water balance from its logs, and lists the hours that match.
 data Options {
@@ -101,6 +102,11 @@ fn run(options: Options) {
         every hour in listed { hour.cycles is not none }
       }
     }
+  }
+
+  // The totals are of the hours in the table.
+  claim before volumes.total(totalled) {
+    any print_table(listed, _) returned _ { listed == totalled }
   }
 
   wanted = options.conditions.map(text => condition.parse(text)) catch e {

@@ -15,3 +15,16 @@ test "many tenths add up exactly" {
   hours = List.filled(1000, Hour(0, 0.1, 60, Readings { makeup: 1, basin: 3 }))
   expect total(hours) == Volumes { makeup: 3000, blowdown: 1000, evaporation: 2000 }
 }
+
+// An hour whose blowdown is this many tenths of a litre.
+fn losing(tenths: Int) -> Hour { Hour(0, 6000, balance.Flow.units(tenths), Readings {}) }
+
+test "a total is exact up to the limit, and past it is said to be rough" {
+  expect total([losing(999_999_999_999_998), losing(1)]).in_words() == "blowdown 99999999999999.9 l"
+  expect total([losing(999_999_999_999_999), losing(1)]).in_words()
+    == "blowdown about 100000000000000 l"
+
+  // These add up to 179999999999999999.7 litres, which was once given as 180000000000000000.0.
+  expect total(List.filled(3, losing(599_999_999_999_999_999))).in_words()
+    == "blowdown about 180000000000000000 l"
+}
