@@ -90,6 +90,7 @@ pub fn Hour.new(number: Int, open: Seconds, flow: Flow, readings: Readings) -> H
 
   // An hour is only refused if a figure really is too large.
   claim succeeds == fits(open, flow, readings)
+  claim if open <= 3600 and flow <= 1_000_000 and (readings.basin else 1) <= 1_000_000 { succeeds }
 
   blowdown = blowdown_of(open, flow) else fail TooLarge { hour: number }
   var cycles: Cycles? = none, makeup: Litres? = none, evaporation: Litres? = none

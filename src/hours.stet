@@ -50,6 +50,9 @@ pub fn rebuild(log: [Event], flow: Flow) -> Rebuilt {
     every hour in result.hours { is_measured(hour, log, flow) }
   }
 
+  // No real tower's logs are refused.
+  claim if flow <= 1_000_000 and log.all(event => is_plausible(event)) { succeeds }
+
   in_order = in_time_order(log)
   history = valve.replay(in_order)
   if in_order.is_empty() { return Rebuilt { hours: [], valve: history } }
@@ -63,6 +66,8 @@ pub fn rebuild(log: [Event], flow: Flow) -> Rebuilt {
     timeline.micros_are_counted(history.open, hour, micro => valve.was_open(in_order, micro))
   }
 
+  prove every i in 0..open_micros.size { open_micros[i] == micros_open(in_order, first + i) }
+  prove open_micros.all(micros => 0 <= micros <= 3_600_000_000)
   Rebuilt { hours: balance_each(first, open_micros, Samples(log), flow), valve: history }
 }
 
@@ -74,6 +79,8 @@ fn in_time_order(log: [Event]) -> List<Event> {
 }
 
 spec fn micros_open(in_order: [Event], hour: Int) -> Int {
+  claim 0 <= result <= 3_600_000_000
+
   range_list(hour * 3_600_000_000, (hour + 1) * 3_600_000_000)
     .count(micro => valve.was_open(in_order, micro))
 }
@@ -83,6 +90,11 @@ spec fn spans(log: [Event], first: Int, last: Int) -> Bool {
   log.all(event => first <= hour_of(event.at) <= last)
     and log.any(event => hour_of(event.at) == first)
     and log.any(event => hour_of(event.at) == last)
+}
+
+// Sea water is about 50,000 microsiemens.
+spec fn is_plausible(event: Event) -> Bool {
+  if event.change is :sampled(_, some(reading)) { reading <= 1_000_000 } else { true }
 }
 
 spec fn was_read(log: [Event], hour: Int, probe: Probe) -> Bool {
@@ -144,6 +156,12 @@ fn balance_each(first: Int, open_micros: [Int], samples: Samples, flow: Flow) ->
     }
   }
 
+  claim if flow <= 1_000_000
+      and samples.are_plausible()
+      and open_micros.all(micros => 0 <= micros <= 3_600_000_000) {
+    succeeds
+  }
+
   var hours = List<Hour>()
   hours.reserve(open_micros.size)
   for i, micros in open_micros {
@@ -166,6 +184,10 @@ spec fn Samples.of(self, hour: Int, probe: Probe) -> List<Conductivity> {
   @readings.get((hour, probe)) else []
 }
 
+spec fn Samples.are_plausible(self) -> Bool {
+  every _, readings in @readings { readings.all(reading => reading <= 1_000_000) }
+}
+
 fn Samples.new(log: [Event]) -> Samples {
   claim every hour: Int {
     every probe: Probe {
@@ -176,6 +198,8 @@ fn Samples.new(log: [Event]) -> Samples {
   claim every hour: Int {
     every probe: Probe { result.of(hour, probe) == readings_in(log, hour, probe) }
   }
+
+  claim if log.all(event => is_plausible(event)) { result.are_plausible() }
 
   var readings = Map<(Int, Probe), List<Conductivity>>()
   for event in log {
@@ -190,6 +214,8 @@ fn Samples.new(log: [Event]) -> Samples {
 // Rounds half up. A reading says nothing about any hour but its own.
 fn Samples.mean(self, hour: Int, probe: Probe) -> Conductivity? {
   claim is_mean(result, @of(hour, probe))
+
+  claim if @are_plausible() and result is some(mean) { mean <= 1_000_000 }
 
   readings = try @readings.get((hour, probe))
   total = readings.sum(reading => i128(reading.units))
