@@ -1,5 +1,6 @@
 // Reads a log, which is a CSV file with the columns time, source and value.
 import csv
+import decimal
 import time
 
 pub type Microsiemens = Decimal(2)  // per centimetre
@@ -75,8 +76,25 @@ fn parse_event(timestamp: Str, source: Str, value: Str) -> Event {
 // All water conducts, so a probe that reads 0 is dry or unplugged, and has given no reading.
 fn parse_reading(value: Str) -> Conductivity? {
   if value.is_empty() { return none }
-  number = value.to_float() else fail Problem.bad_conductivity
-  if not (number >= 0) { fail Problem.bad_conductivity }
-  rounded = Microsiemens.from_float(number, :half_up) else fail Problem.huge_conductivity
-  Conductivity.of(rounded)
+  number = decimal.split(value) else fail Problem.bad_conductivity
+  (digits, scale) = number.significant()
+  if digits.is_empty() { return none }
+  if number.is_negative { fail Problem.bad_conductivity }
+  units = hundredths(digits, scale) else fail Problem.huge_conductivity
+  Conductivity.of(Microsiemens.units(units))
+}
+
+// Rounds `digits` times 10^`scale` half up, or returns none if that's too large. Going through a
+// float would round twice. The first digit isn't 0, so the loop ends within 20 of them.
+fn hundredths(digits: Str, scale: Int) -> Int? {
+  kept = digits.size + scale + 2
+  if kept < 0 { return 0 }
+
+  var units = 0
+  for at in 0..kept {
+    digit = Int(digits.get(at) else '0') - '0'
+    units = try (try units.checked_mul(10)).checked_add(digit)
+  }
+
+  units.checked_add(Int((digits.get(kept) else '0') >= '5'))
 }

@@ -53,3 +53,29 @@ test "a damaged log is read or refused, without a panic or a hang" (position: u1
     _ = parse(log.utf8_lossy()) catch BadLine(_) {}
   })
 }
+
+test "a sample is rounded once, from the digits that were written" {
+  expect change_of("basin,1.00499999999999999999") == :sampled(:basin, 1)
+  expect change_of("basin,90000000000000.01") == :sampled(:basin, 90_000_000_000_000.01)
+  expect change_of("basin," + each("0.005", ".0149", "+5e-3", "0.00001E3"))
+    == :sampled(:basin, 0.01)
+  expect change_of("basin," + each("999.995", "1e3", "1000.", "0001000")) == :sampled(:basin, 1000)
+  expect change_of("basin," + each("-0", "0e999", "1e-999")) == :sampled(:basin, none)
+  expect change_of("basin,92233720368547758.074")
+    == :sampled(:basin, Conductivity.units(Int.max_value()))
+  expect change_of(
+    "basin," + each("-1e-999", "92233720368547758.075", "1e999", ".", "1e")
+  ) fails BadLine { line: 2, .. }
+}
+
+type Hundredths = Int where 1 <= it < Int.max_value()
+type Digit = Int where 0 <= it <= 9
+
+test "only a sample's third decimal place decides its rounding" (
+  units: Hundredths,
+  rest: List<Digit>,
+) {
+  written = "{units / 100}.{(units % 100).zero_pad(2)}" + rest.map(digit => "{digit}").join("")
+  rounded = if rest.first() is some(third) and third >= 5 { units + 1 } else { units }
+  expect change_of("basin,{written}") == :sampled(:basin, Conductivity.units(rounded))
+}
