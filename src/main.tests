@@ -1,5 +1,6 @@
 // These tests run the real main on a simulated machine.
 import server/scenarios { CommandResult, run_command, start_command }
+import ./model { Row, Site }
 
 const valve_log: Str = embed "../examples/valve.csv"
 const conductivity_log: Str = embed "../examples/conductivity.csv"
@@ -146,74 +147,26 @@ test "a reader that goes away ends the tool with 141" with scenarios {
   })
 }
 
-// The model below works from the rules, a second at a time, and calls none of the code.
-
-// Events fall on a coarse grid, so that they often tie and often land on the hour.
-type Step = Int where 0 <= it <= 15
-type Offset = Int where 0 <= it <= 2
-type Level = Int where 0 <= it <= 3000
-type Logged = open | close | makeup(Level) | basin(Level) | both(Level, Level)
-data Entry { quarter_hour: Step, seconds: Offset, logged: Logged }
-
-fn Entry.second(self) -> Int { @quarter_hour * 900 + @seconds }
-
-fn Entry.lines(self) -> Text {
-  at = Moment.from_seconds(@second())
-  match @logged {
-    :open => "{at},valve,open\n"
-    :close => "{at},valve,close\n"
-    :makeup(level) => "{at},makeup,{level}\n"
-    :basin(level) => "{at},basin,{level}\n"
-    :both(makeup, basin) => "{at},makeup,{makeup}\n{at},basin,{basin}\n"
-  }
+// Runs the tool on a site's logs, and compares all that it prints with the model's.
+fn check_against_model(site: Site, conditions: [Text], keys: [model.Key], matching: [Row]) {
+  names = model.files.map(file => "{file.name}.csv")
+  logs = model.files.map(file => site.log(file))
+  wheres = conditions.map(text => "--where '{text}'").join(" ")
+  sorts = keys.chunks(2).map(pair => "--sort " + pair.map(key => key.text()).join(",")).join(" ")
+  listed = model.sorted(matching, keys)
+  scenarios.run(main, autostart: false, () => {
+    for i, name in names { scenarios.write_file(name, logs[i]) }
+    result =
+      run_command("--flow {model.with_point(site.flow, 3)} {names.join(" ")} {wheres} {sorts}")
+    expect result.exit_code == 0
+    expect result.stdout == site.table(listed)
+    expect result.stderr == site.summary(listed) + site.warnings()
+  })
 }
 
-// Volumes are in tenths, and conductivities and cycles are in hundredths.
-data Row { hour: Int, open: Int, blowdown: Int, makeup: Int?, fed: Int?, basin: Int?, cycles: Int? }
-
-fn model_mean(levels: [Int]) -> Int? {
-  read = levels.filter(level => level > 0)
-  if read.is_empty() { none } else { (200 * read.sum() + read.size) / (2 * read.size) }
-}
-
-fn model_rows(entries: [Entry], flow: Int) -> List<Row> {
-  first = entries.map(entry => entry.second()).min() else return []
-  last = entries.map(entry => entry.second()).max() else return []
-  var rows = List<Row>(), is_open = false
-  for hour in first / 3600..=last / 3600 {
-    var open = 0, fed_levels = List<Int>(), basin_levels = List<Int>()
-    for second in hour * 3600..(hour + 1) * 3600 {
-      if second % 900 <= 2 {
-        for entry in entries.filter(entry => entry.second() == second) {
-          if entry.logged is :open | :close { is_open = entry.logged is :open }
-          if entry.logged is :makeup(level) | :both(level, _) { fed_levels.push(level) }
-          if entry.logged is :basin(level) | :both(_, level) { basin_levels.push(level) }
-        }
-      }
-
-      if is_open and second < last { open += 1 }
-    }
-
-    blowdown = (open * flow + 3) / 6
-    var row = Row {
-      hour,
-      open,
-      blowdown,
-      makeup: none,
-      fed: model_mean(fed_levels),
-      basin: model_mean(basin_levels),
-      cycles: none,
-    }
-
-    if row.fed is some(fed) and row.basin is some(basin) {
-      row.cycles = 100 * basin / fed
-      if blowdown > 0 { row.makeup = max(blowdown, (blowdown * basin).ceil_div(fed)) }
-    }
-
-    rows.push(row)
-  }
-
-  rows
+test "every hour, total and warning matches the model" (site: Site, keys: List<model.Key>)
+    with scenarios {
+  check_against_model(site, [], keys, site.rows())
 }
 
 table Search | text: Str {
@@ -226,68 +179,18 @@ table Search | text: Str {
 }
 
 fn Search.wants(self, row: Row) -> Bool {
+  open = row[:open_s]
   match self {
     :all => true
-    :wasteful => row.cycles is some(cycles) and cycles < 300 and row.blowdown > 4000
-    :not_low => row.cycles is some(cycles) and cycles >= 150
-    :either => row.cycles is some(cycles) and (cycles != 100 or row.open > 0)
-    :thirsty => (row.makeup is some(makeup) and makeup > 5000) or row.open == 0
-    :unsampled => row.cycles is none
+    :wasteful => row.get(:cycles) is some(cycles) and cycles < 300 and row[:blowdown_l] > 4000
+    :not_low => row.get(:cycles) is some(cycles) and cycles >= 150
+    :either => row.get(:cycles) is some(cycles) and (cycles != 100 or open > 0)
+    :thirsty => (row.get(:makeup_l) is some(makeup) and makeup > 5000) or open == 0
+    :unsampled => not row.has(:cycles)
   }
 }
 
-fn tenths(n: Int?) -> Text { n.map(units => "{units / 10}.{units % 10}") else "" }
-
-fn hundredths(n: Int?) -> Text {
-  n.map(units => "{units / 100}.{(units % 100).zero_pad(2)}") else ""
-}
-
-fn Row.cells(self) -> List<Text> {
-  [
-    "1970-01-01T0{@hour}:00:00Z",
-    "{@open}",
-    tenths(@makeup),
-    tenths(@blowdown),
-    tenths(@makeup.map(makeup => makeup - @blowdown)),
-    hundredths(@fed),
-    hundredths(@basin),
-    hundredths(@cycles),
-  ]
-}
-
-// Cuts each line where the headings end, so that an empty cell is seen in its place.
-fn cells_of(printed: Str) -> List<List<Text>> {
-  lines = printed.lines()
-  headings = lines[0]
-  var ends: List<Int> = [0, 20]
-  for at in 21..=headings.size {
-    if headings[at - 1] != ' ' and (at == headings.size or headings[at] == ' ') { ends.push(at) }
-  }
-
-  lines[1..].map(line => {
-    padded = line.pad_end(headings.size)
-    List.filled_by(ends.size - 1, i => copy padded[ends[i]..ends[i + 1]].trim())
-  })
-}
-
-type ModelFlow = Int where 1 <= it <= 500
-
-test "the table matches a simple model" (
-  entries: List<Entry>,
-  flow: ModelFlow,
-  search: Search,
-  is_sorted: Bool,
-) with scenarios {
-  var expected = model_rows(entries, flow).filter(row => search.wants(row))
-  if is_sorted {
-    expected.sort_by(row => (-(row.cycles else -1), row.open, row.hour))
-  }
-
-  log = header + entries.map(entry => entry.lines()).join("")
-  sort = if is_sorted { "--sort -cycles,open_s" } else { "" }
-  with_tool(() => {
-    result = run_command("--flow {flow} --where '{search.text}' {sort}", input: log)
-    expect result.exit_code == 0
-    expect cells_of(result.stdout) == expected.map(row => row.cells())
-  })
+test "the usual searches match the model" (site: Site, search: Search, keys: List<model.Key>)
+    with scenarios {
+  check_against_model(site, [copy search.text], keys, site.rows().filter(row => search.wants(row)))
 }

@@ -1,0 +1,256 @@
+// A slow, plain model of the whole tool, for main.tests. It works from SPEC.md, README.md and
+// NOTES.md, and calls none of the code, nor std's calendar or decimals.
+
+const minute = 60_000_000
+const hour = 60 * minute
+
+// A log runs for four hours, from 22:00 on one day into the next. Times count from that first
+// day's midnight in UTC, in microseconds.
+pub table Night | today: Str   | tomorrow: Str {
+  new_year      | "2026-12-31" | "2027-01-01"
+  epoch         | "1969-12-31" | "1970-01-01"
+  leap_day      | "2028-02-28" | "2028-02-29"
+  no_leap_day   | "1900-02-28" | "1900-03-01"
+  earliest      | "0000-01-01" | "0000-01-02"
+  latest        | "9999-12-30" | "9999-12-31"
+}
+
+// To the second.
+fn Night.clock(self, at: Int) -> Text {
+  day = if at < 24 * hour { @today } else { @tomorrow }
+  parts = [at / hour % 24, at / minute % 60, at / 1_000_000 % 60]
+  "{day}T{parts.map(part => part.zero_pad(2)).join(":")}"
+}
+
+pub table Zone | suffix: Str | minutes: Int {
+  utc          | "Z"         | 0
+  india        | "+05:30"    | 330
+  pacific      | "-08:00"    | -480
+}
+
+// Events gather at the quarter hours, so that they often tie and often fall beside an hour's edge.
+pub type Quarter = Int where 0 <= it <= 15
+pub type Micros = Int where 0 <= it < 15 * minute
+pub type Offset = at_start | at_end | inside(Micros)
+
+// In thousandths. The usual ones give a few cycles, and the odd ones include 0 and what rounds to
+// it.
+pub type Usual = Int where 300_000 <= it <= 3_000_000
+pub type Odd = Int where 0 <= it <= 1_000_000_000
+pub type Level = usual(Usual) | odd(Odd) | blank
+pub type Flow = Int where 1 <= it <= 4_000_000  // volumes.tests has the totals that aren't exact
+
+pub type Logged = open | close | makeup(Level) | basin(Level) | both(Level, Level)
+pub type File = a | b | c
+pub data Entry { quarter: Quarter, offset: Offset, logged: Logged, zone: Zone, file: File }
+
+fn Entry.at(self) -> Int {
+  22 * hour + @quarter * 15 * minute + match @offset {
+    :at_start => 0
+    :at_end => 15 * minute - 1
+    :inside(micros) => micros
+  }
+}
+
+fn Level.thousandths(self) -> Int? {
+  match self {
+    :usual(level) => level
+    :odd(level) => level
+    :blank => none
+  }
+}
+
+pub fn with_point(units: Int, places: Int) -> Text {
+  digits = units.abs().zero_pad(places + 1)
+  sign = if units < 0 { "-" } else { "" }
+  "{sign}{digits[..digits.size - places]}.{digits[digits.size - places..]}"
+}
+
+fn Level.text(self) -> Text { @thousandths().map(level => with_point(level, 3)) else "" }
+
+fn Entry.lines(self, night: Night) -> Text {
+  local = @at() + @zone.minutes * minute
+  at = "{night.clock(local)}.{(local % 1_000_000).zero_pad(6)}{@zone.suffix}"
+  match @logged {
+    :open => "{at},valve,open\n"
+    :close => "{at},valve,close\n"
+    :makeup(level) => "{at},makeup,{level.text()}\n"
+    :basin(level) => "{at},basin,{level.text()}\n"
+    :both(makeup, basin) => "{at},makeup,{makeup.text()}\n{at},basin,{basin.text()}\n"
+  }
+}
+
+// The flow is in thousandths of a litre a minute.
+pub data Site { night: Night, entries: List<Entry>, flow: Flow }
+
+// The files are named in this order, which isn't that of their names.
+pub const files: [File] = [:b, :c, :a]
+
+pub fn Site.log(self, file: File) -> Text {
+  lines = @entries.filter(entry => entry.file == file).map(entry => entry.lines(@night))
+  "time,source,value\n" + lines.join("")
+}
+
+// The opens and closes, by time, then by file and then by line.
+fn Site.moves(self) -> List<Entry> {
+  @entries
+    .filter(entry => entry.logged is :open | :close)
+    .sorted_by(entry => (entry.at(), files.find(entry.file) else 0))
+}
+
+// Nothing changes between one event or edge of the hour and the next, so this adds up those spans.
+fn Site.micros_open(self, start: Int, last_event: Int) -> Int {
+  var cuts = @entries.map(entry => entry.at()).filter(at => start < at < start + hour)
+  cuts.extend([start, start + hour])
+  cuts.sort()
+
+  var open = 0
+  for i in 1..cuts.size {
+    latest = @moves().filter(entry => entry.at() <= cuts[i - 1]).last()?.logged
+    if latest == :open and cuts[i] <= last_event { open += cuts[i] - cuts[i - 1] }
+  }
+
+  open
+}
+
+pub table Field | places: Int {
+  hour          | 0
+  open_s        | 6
+  makeup_l      | 1
+  blowdown_l    | 1
+  evaporation_l | 1
+  makeup_us     | 2
+  basin_us      | 2
+  cycles        | 2
+}
+
+// Each figure counts its last decimal place, and an empty one is left out.
+pub type Row = Map<Field, Int>
+
+fn mean(levels: [Level]) -> Int? {
+  read = levels.map(level => ((level.thousandths() else 0) + 5) / 10).filter(level => level > 0)
+  if read.is_empty() { none } else { (2 * read.sum() + read.size) / (2 * read.size) }
+}
+
+pub fn Site.rows(self) -> List<Row> {
+  first = @entries.map(entry => entry.at()).min() else return []
+  last = @entries.map(entry => entry.at()).max() else return []
+  var rows = List<Row>()
+  for number in first / hour..=last / hour {
+    var fed_levels = List<Level>(), basin_levels = List<Level>()
+    for entry in @entries.filter(entry => entry.at() / hour == number) {
+      if entry.logged is :makeup(level) | :both(level, _) { fed_levels.push(level) }
+      if entry.logged is :basin(level) | :both(_, level) { basin_levels.push(level) }
+    }
+
+    open = @micros_open(number * hour, last)
+    blowdown = (open * @flow / minute + 50) / 100
+    var row = Map<Field, Int>()
+    row[:hour] = number
+    row[:open_s] = open
+    row[:blowdown_l] = blowdown
+    if mean(fed_levels) is some(fed) { row[:makeup_us] = fed }
+    if mean(basin_levels) is some(basin) { row[:basin_us] = basin }
+    if mean(fed_levels) is some(fed) and mean(basin_levels) is some(basin) {
+      row[:cycles] = 100 * basin / fed
+      if blowdown > 0 {
+        row[:makeup_l] = max(blowdown, (blowdown * basin).ceil_div(fed))
+        row[:evaporation_l] = row[:makeup_l] - blowdown
+      }
+    }
+
+    rows.push(row)
+  }
+
+  rows
+}
+
+pub data Key { field: Field, descending: Bool }
+
+pub fn Key.text(self) -> Text { "{if @descending { "-" } else { "" }}{@field.name}" }
+
+pub fn sorted(rows: [Row], keys: [Key]) -> List<Row> {
+  rows.sorted_by(row => {
+    ranks = keys.map(key => {
+      figure = row.get(key.field) else return Int.max_value()
+      if key.descending { -figure } else { figure }
+    })
+
+    (ranks, row[:hour])
+  })
+}
+
+fn Night.cell(self, field: Field, figure: Int) -> Text {
+  text = with_point(figure, field.places)
+  match field {
+    :hour => "{@clock(figure * hour)}Z"
+    :open_s => text.trim_end_chars("0").trim_suffix(".")
+    else => text
+  }
+}
+
+pub fn Site.table(self, listed: [Row]) -> Text {
+  var lines = List.filled(listed.size + 1, Text())
+  for field in Field.all {
+    var cells: List<Text> = [field.name]
+    for row in listed {
+      cells.push(row.get(field).map(figure => @night.cell(field, figure)) else "")
+    }
+
+    width = cells.map(cell => cell.size).max() else 0
+    for i, cell in cells {
+      gap = " ".repeat(width - cell.size)
+      lines[i].add(if field is :hour { "{cell}{gap}" } else { "  {gap}{cell}" })
+    }
+  }
+
+  lines.map(line => "{line.trim_end()}\n").join("")
+}
+
+fn counted(count: Int, noun: Str) -> Text { "{count} {noun}{if count == 1 { "" } else { "s" }}" }
+
+pub fn Site.summary(self, listed: [Row]) -> Text {
+  var text = "{listed.size} of {counted(@rows().size, "hour")} listed"
+  if listed.is_empty() { return "{text}.\n" }
+
+  unknown = listed.count(row => not row.has(:makeup_l))
+  totals = [Field.makeup_l, :blowdown_l, :evaporation_l]
+    .filter(field => field is :blowdown_l or unknown < listed.size)
+    .map(field => {
+      total = listed.sum(row => row.get(field) else 0)
+      "{field.name.trim_suffix("_l")} {with_point(total, 1)} l"
+    })
+
+  text.add(": {totals.join(", ")}.\n")
+  if unknown > 0 {
+    text.add("Makeup and evaporation leave out {counted(unknown, "hour")} with no estimate.\n")
+  }
+
+  text
+}
+
+pub fn Site.warnings(self) -> Text {
+  var twice = List<Int>(), stray = List<Int>(), unclosed = List<Int>()
+  for entry in @moves() {
+    match (entry.logged is :open, unclosed.is_empty()) {
+      (true, true) => unclosed.push(entry.at())
+      (true, false) => twice.push(entry.at())
+      (false, true) => stray.push(entry.at())
+      (false, false) => unclosed.clear()
+    }
+  }
+
+  @night.warning(twice, "opened while already open, and is counted as open throughout")
+    + @night.warning(stray, "closed with no open before it, so that time isn't counted")
+    + @night.warning(
+      unclosed,
+      "opened and never closed, and is counted as open until the last event",
+    )
+}
+
+fn Night.warning(self, times: [Int], what: Str) -> Text {
+  at = times.first() else return ""
+  fraction = (at % 1_000_000).zero_pad(6).trim_suffix("000")
+  also = if times.size > 1 { " and {counted(times.size - 1, "other time")}" } else { "" }
+  "blowdown: warning: at {@clock(at)}.{fraction}Z{also}, the valve {what}\n"
+}
