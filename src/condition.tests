@@ -1,4 +1,6 @@
 import ./balance { Readings }
+import ./model { Field, Row }
+import ./model_conditions { Term }
 
 // Returns the numbers of the hours that match.
 fn search(text: Str) -> List<Int> {
@@ -18,6 +20,7 @@ expect search("cycles in (2.5, 7)") == [0, 3]
 expect search("evaporation_l > blowdown_l") == [0, 1]
 expect search("hour > 1970-01-01 and hour < 1970-01-01T05:00:00+02:00") == [1, 2]
 expect search("true") == [0, 1, 2, 3]
+expect search("open_s = 0 or not open_s < 500 and basin_us = null") == [2, 3]
 
 test "no condition that compares cycles matches an hour without them" {
   expect search("cycles != 3") == [0, 3]
@@ -68,4 +71,28 @@ test "a deeply nested condition is answered or refused, and never misread" {
   }
 
   expect found == if depth % 2 == 0 { [0, 1, 3] } else { [2] }
+}
+
+fn row_of(hour: Hour) -> Row {
+  var row = Map<Field, Int>()
+  for column in Column.all {
+    field = Field.from_name(column.name) else panic("the model has every column")
+    if column.units(hour) is some(units) { row[field] = units }
+  }
+
+  row[:hour] += 24  // The model counts from the midnight before.
+  row
+}
+
+// Here every draw meets each way of lacking a figure, which a generated log seldom has at once.
+test "a generated condition means what the model says" (term: Term) {
+  hours = [
+    Hour(-2, 500.000001, 60, Readings { makeup: 400.01, basin: 1000 }),
+    Hour(-1, 2.5, 60, Readings { makeup: 400 }),
+    Hour(0, 0, 60, Readings { makeup: 400, basin: 2800 }),
+    Hour(1, 7, 60, Readings { basin: 7 }),
+  ]
+  rows = hours.map(hour => row_of(hour))
+  condition = parse(term.text(rows, :epoch))
+  expect hours.map(hour => condition.matches(hour)) == rows.map(row => term.wants(row, rows))
 }

@@ -1,6 +1,7 @@
 // These tests run the real main on a simulated machine.
 import server/scenarios { CommandResult, run_command, start_command }
 import ./model { Row, Site }
+import ./model_conditions { Term }
 
 const valve_log: Str = embed "../examples/valve.csv"
 const conductivity_log: Str = embed "../examples/conductivity.csv"
@@ -193,4 +194,13 @@ fn Search.wants(self, row: Row) -> Bool {
 test "the usual searches match the model" (site: Site, search: Search, keys: List<model.Key>)
     with scenarios {
   check_against_model(site, [copy search.text], keys, site.rows().filter(row => search.wants(row)))
+}
+
+type Terms = List<Term> where 1 <= it.size <= 2
+
+test "any conditions match the model" (site: Site, terms: Terms, keys: List<model.Key>)
+    with scenarios {
+  rows = site.rows()
+  matching = rows.filter(row => terms.all(term => term.wants(row, rows)))
+  check_against_model(site, terms.map(term => term.text(rows, site.night)), keys, matching)
 }

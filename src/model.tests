@@ -16,7 +16,7 @@ pub table Night | today: Str   | tomorrow: Str {
 }
 
 // To the second.
-fn Night.clock(self, at: Int) -> Text {
+pub fn Night.clock(self, at: Int) -> Text {
   day = if at < 24 * hour { @today } else { @tomorrow }
   parts = [at / hour % 24, at / minute % 60, at / 1_000_000 % 60]
   "{day}T{parts.map(part => part.zero_pad(2)).join(":")}"

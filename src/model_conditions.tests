@@ -1,0 +1,144 @@
+// Generated conditions, and what README.md says that they mean. Like model.tests, this calls none
+// of the code.
+import ./model { Field, Night, Row }
+
+pub table Sign | text: Str {
+  equal        | "="
+  unequal      | "!="
+  less         | "<"
+  at_most      | "<="
+  greater      | ">"
+  at_least     | ">="
+}
+
+// A value to compare with. It's one row's own figure, or a tenth of its last place to either side,
+// since those are where a comparison goes wrong.
+pub type Pick = Int where 0 <= it <= 3
+pub type Nudge = Int where -1 <= it <= 1
+pub data Near { row: Pick, nudge: Nudge }
+
+// Cycles have a rule of their own, so they're drawn more often than the other columns.
+pub type Name = cycles | shouted(Field) | plain(Field)
+
+pub type Term =
+  | constant(Bool)
+  | compare(Name, Sign, Near)
+  | flipped(Near, Sign, Name)
+  | between_columns(Name, Sign, Name)
+  | among(Name, List<Near>)
+  | not_among(Name, List<Near>)
+  | empty(Name)
+  | present(Name)
+  | negated(Term)
+  | both(Term, Term)
+  | either(Term, Term)
+
+fn Name.field(self) -> Field {
+  match self {
+    :cycles => :cycles
+    :shouted(field) | :plain(field) => field
+  }
+}
+
+fn Name.text(self) -> Text {
+  if self is :shouted(field) { field.name.upper_ascii() } else { copy @field().name }
+}
+
+// An hour can't be compared with a number, so the left column stands in for the right one there.
+fn right_of(left: Name, right: Name) -> Name {
+  if (left.field() is :hour) == (right.field() is :hour) { right } else { left }
+}
+
+// In tenths of the field's last place.
+fn Near.value(self, field: Field, rows: [Row]) -> Int {
+  if rows.is_empty() { return 10 + @nudge }
+  10 * (rows[@row % rows.size].get(field) else 0) + @nudge
+}
+
+fn Near.text(self, field: Field, rows: [Row], night: Night) -> Text {
+  value = @value(field, rows)
+  if field is :hour { return "{night.clock(value * 360_000_000)}Z" }
+  model.with_point(value, field.places + 1)
+}
+
+pub fn Term.text(self, rows: [Row], night: Night) -> Text {
+  match self {
+    :constant(answer) => "{answer}"
+    :compare(name, sign, near) => "{name.text()} {sign.text} {near.text(name.field(), rows, night)}"
+    :flipped(near, sign, name) => "{near.text(name.field(), rows, night)} {sign.text} {name.text()}"
+    :between_columns(left, sign, right) => "{left.text()}{sign.text}{right_of(left, right).text()}"
+    :among(name, values) | :not_among(name, values) => {
+      list = values.map(near => near.text(name.field(), rows, night)).join(", ")
+      "{name.text()} {if self is :among(_, _) { "in" } else { "not in" }} ({list})"
+    }
+    :empty(name) => "{name.text()} = null"
+    :present(name) => "{name.text()} != null"
+    :negated(term) => "not ({term.text(rows, night)})"
+    :both(a, b) => "({a.text(rows, night)}) and ({b.text(rows, night)})"
+    :either(a, b) => "({a.text(rows, night)}) or ({b.text(rows, night)})"
+  }
+}
+
+fn Term.compares_cycles(self) -> Bool {
+  match self {
+    :constant(_) | :empty(_) | :present(_) => false
+    :compare(name, _, _) | :flipped(_, _, name) | :among(name, _) | :not_among(name, _) => {
+      name.field() is :cycles
+    }
+    :between_columns(left, _, right) => {
+      left.field() is :cycles or right_of(left, right).field() is :cycles
+    }
+    :negated(term) => term.compares_cycles()
+    :both(a, b) | :either(a, b) => a.compares_cycles() or b.compares_cycles()
+  }
+}
+
+fn Sign.holds(self, left: i128, right: i128) -> Bool {
+  match self {
+    :equal => left == right
+    :unequal => left != right
+    :less => left < right
+    :at_most => left <= right
+    :greater => left > right
+    :at_least => left >= right
+  }
+}
+
+fn in_millionths(name: Name, row: Row) -> i128? {
+  i128(try row.get(name.field())) * Int(10).pow(6 - name.field().places)
+}
+
+// None is unknown.
+fn Term.verdict(self, row: Row, rows: [Row]) -> Bool? {
+  match self {
+    :constant(answer) => answer
+    :compare(name, sign, near) => {
+      sign.holds(10 * try row.get(name.field()), near.value(name.field(), rows))
+    }
+    :flipped(near, sign, name) => {
+      sign.holds(near.value(name.field(), rows), 10 * try row.get(name.field()))
+    }
+    :between_columns(left, sign, right) => {
+      sign.holds(try in_millionths(left, row), try in_millionths(right_of(left, right), row))
+    }
+    :among(name, values) | :not_among(name, values) => {
+      figure = try row.get(name.field())
+      values.any(near => near.value(name.field(), rows) == 10 * figure) == (self is :among(_, _))
+    }
+    :empty(name) => not row.has(name.field())
+    :present(name) => row.has(name.field())
+    :negated(term) => not try term.verdict(row, rows)
+    :both(a, b) => decided_by(false, a.verdict(row, rows), b.verdict(row, rows))
+    :either(a, b) => decided_by(true, a.verdict(row, rows), b.verdict(row, rows))
+  }
+}
+
+// One false decides an `and`, and one true decides an `or`, even if the other side is unknown.
+fn decided_by(decisive: Bool, a: Bool?, b: Bool?) -> Bool? {
+  if a == decisive or b == decisive { return decisive }
+  if a is none or b is none { none } else { not decisive }
+}
+
+pub fn Term.wants(self, row: Row, rows: [Row]) -> Bool {
+  (row.has(:cycles) or not @compares_cycles()) and @verdict(row, rows) == true
+}
