@@ -21,7 +21,7 @@ BEGIN {
   }
 }' > year.csv
 
-"$PROGRAM" --flow 37.3 year.csv > table
+"$PROGRAM" --flow 37.3 year.csv > table 2> summary
 tail -n +2 table | cut -c 1-20 | LC_ALL=C sort -cu
 
 # Without their points, the figures are whole numbers, so the comparison is exact.
@@ -36,6 +36,15 @@ END {
   }
   exit bad
 }'
+
+# The totals are the sums of the printed columns, in tenths.
+expected=$(tr -d . < table | awk 'NR > 1 {
+  if (NF == 8) { makeup += $3; blowdown += $4; evaporation += $5 } else blowdown += $3
+}
+END {
+  printf "8,760 of 8,760 hours listed: makeup %.0f l, blowdown %.0f l, evaporation %.0f l", makeup, blowdown, evaporation
+}')
+test "$(head -n 1 summary | tr -d .)" = "$expected" || { echo "expected $expected"; cat summary; exit 1; }
 
 # A logger whose clock was reset leaves half a million empty hours.
 printf 'time,source,value\n1970-01-01T00:00:00Z,basin,900\n2027-01-01T00:00:00Z,basin,900\n' > reset.csv
