@@ -32,6 +32,7 @@ pub fn total(hours: [Hour]) -> Volumes {
   for done, hour in hours {
     invariant sum.is_total_of(hours[..done])
 
+    // The vector adds each of its three parts on its own.
     proof adds_exactly(sum.makeup, column_sum(hours[..done], :makeup_l), hour.makeup?.units else 0)
     proof adds_exactly(sum.blowdown, column_sum(hours[..done], :blowdown_l), hour.blowdown.units)
     proof adds_exactly(
@@ -79,6 +80,7 @@ proof fn adds_exactly(tenths: F64, sum: Int, more: Int) {
   if sum >= exact_limit {
     stays_past_limit(tenths, F64(more))
   } else if more >= exact_limit {
+    // This figure may itself be rounded, but it reaches the limit alone.
     stays_past_limit(F64(more), tenths)
   } else {
     prove F64(sum) + F64(more) == F64(sum + more)
