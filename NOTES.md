@@ -21,6 +21,9 @@
 5. Every hour from the first event to the last is there once, in time order until I sort them.
 6. Sorting never loses or repeats an hour.
 7. A line or a condition that can't be understood is reported, and never skipped.
+8. An hour's open seconds are the time in it for which my logs have the valve open, no more or less.
+9. The table has every hour that matches and no other, in the order that I asked for.
+10. A total is the sum of its column in the table, unless it says "about".
 
 ## Other rules
 - A log needs its header, but its columns may be in any order, and others are ignored. Letter case

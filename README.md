@@ -53,17 +53,44 @@ hour. Use `= null` to find empty figures.
 and ties stay in time order.
 
 ## What's proved
-Whenever the hours are rebuilt:
-- Every hour from the first event to the last is there once, in time order.
-- Each hour has exactly the part of the valve's open intervals that lies in it, so the hours add up
-  to the intervals. Pairing opens with closes is only tested, apart from intervals never overlapping.
-- Where an hour has both cycles and blowdown, it has a makeup, and its cycles are at most makeup ÷
-  blowdown, after rounding. Makeup is blowdown plus evaporation, and no volume is negative.
-- An hour has cycles just when both probes gave a reading in it.
-- A condition that's found to compare cycles never matches an hour without them. Finding that it
-  compares them is only tested.
-- Sorting never loses or repeats an hour. The order itself is only tested.
+The proofs start from the events, conditions and sort keys once they've been read, and end at the
+table's text. They take Stet's libraries on trust, and say nothing of a run that panics or runs out of
+memory.
 
-Reading the logs, the sizes of the figures, the rest of what a condition means, the totals and the
-printing are only tested: by examples, against a second-by-second model, and on a year of logs. That a
-figure fits in 18 digits is checked on every run.
+**The hours**
+- Every hour from the first event to the last is there once, in time order.
+- An hour's open time counts just those microseconds at which the valve's latest event is an open, up
+  to the last event. Events at the same moment count in the order that they were read. An interval
+  that spans hours is split among them exactly.
+- The numbers of opens and closes tally with those of the intervals and of the oddities that are noted
+  for a warning.
+- An hour's conductivities are the means of its own readings. Its blowdown, cycles, makeup and
+  evaporation are what the table of columns says, rounding included, and are empty just when it says.
+  No volume is negative.
+- Where an hour has both cycles and blowdown, it has a makeup, and its cycles are at most makeup ÷
+  blowdown. That's also proved of the three cells' text.
+- Events are never refused if the flow and the readings are at most a million. Beyond that, whether
+  each figure fits in about 19 digits is checked on every run.
+
+**The listing**
+- If any `--where` compares cycles, however deep inside it, no hour without them is printed.
+- The listed hours are just those that every `--where` matches, each once. Apart from the rule above,
+  which hours a condition matches is only tested.
+- They're in the order of the sort keys, with empty figures last and ties in time order.
+
+**What's printed**
+- A run that succeeds prints the headings and one row for each listed hour, in order, and nothing else
+  on standard output. There's no table if a log, a condition or a sort order was refused.
+- Each cell fits its column, and is empty just when its figure is. Volumes, conductivities, cycles and
+  times in the years 0 to 9999 read back exactly. `open_s` is the exact figure with its trailing zeros
+  dropped. Dropping them is only tested.
+- The totals that are worked out are of the listed hours. One below 100 trillion litres is exact, and
+  a larger one is marked "about". Putting them into the summary's sentence is only tested.
+
+## What's only tested
+- Reading the logs: their CSV, times and numbers, refusing bad lines, and joining several files.
+- Reading the text of `--where` and `--sort`, and the rest of what a condition means.
+- The summary's wording and counts, the warnings' times and wording, error messages and exit codes.
+
+Besides examples, the tests compare all that a run prints with a plain model, on generated logs, sort
+orders and conditions. Those logs span up to four hours. A year of logs goes through the built program.
