@@ -38,6 +38,7 @@
   gets one warning, however often it happens.
 - The first and last hours aren't scaled up for the part that the logs don't cover.
 - A condition tests the figures as they're printed. A date in one means its midnight in UTC.
+- A condition is refused if a part of it is inside more than 100 parentheses and `not`s.
 - A second `--where` has to match too, and a second `--sort` breaks the first one's ties.
 - The totals are of the listed hours. An hour with no makeup adds only its blowdown, and the summary
   says how many of those there were. If none has a makeup, only blowdown is totalled.

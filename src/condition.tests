@@ -66,10 +66,11 @@ test "a deeply nested condition is answered or refused, and never misread" {
   depth = each(0..=110)
   text = "false or true and not (".repeat(depth) + "cycles != null" + ")".repeat(depth)
   found = search(text) catch Mistake(_) {
-    expect depth > 30
+    expect depth > 50
     return
   }
 
+  expect depth <= 50
   expect found == if depth % 2 == 0 { [0, 1, 3] } else { [2] }
 }
 
@@ -85,7 +86,7 @@ fn row_of(hour: Hour) -> Row {
 }
 
 // Here every draw meets each way of lacking a figure, which a generated log seldom has at once.
-test "a generated condition means what the model says" (term: Term) {
+fn check_term(term: Term) {
   hours = [
     Hour(-2, 500.000001, 60, Readings { makeup: 400.01, basin: 1000 }),
     Hour(-1, 2.5, 60, Readings { makeup: 400 }),
@@ -93,6 +94,18 @@ test "a generated condition means what the model says" (term: Term) {
     Hour(1, 7, 60, Readings { basin: 7 }),
   ]
   rows = hours.map(hour => row_of(hour))
-  condition = parse(term.text(rows, :epoch))
+  text = term.text(rows, :epoch)
+  if term.is_too_deep() {
+    expect parse(text) fails Mistake { message: "the filter is nested more than 100 deep" }
+    return
+  }
+
+  condition = parse(text)
   expect hours.map(hour => condition.matches(hour)) == rows.map(row => term.wants(row, rows))
+}
+
+test "a generated condition means what the model says" (term: Term) { check_term(term) }
+
+test "so does one at the limit of nesting, or just past it" {
+  check_term(model_conditions.nested(each(100, 101)))
 }

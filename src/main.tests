@@ -148,11 +148,15 @@ test "a reader that goes away ends the tool with 141" with scenarios {
   })
 }
 
+fn where_options(conditions: [Text]) -> Text {
+  conditions.map(text => "--where '{text}'").join(" ")
+}
+
 // Runs the tool on a site's logs, and compares all that it prints with the model's.
 fn check_against_model(site: Site, conditions: [Text], keys: [model.Key], matching: [Row]) {
   names = model.files.map(file => "{file.name}.csv")
   logs = model.files.map(file => site.log(file))
-  wheres = conditions.map(text => "--where '{text}'").join(" ")
+  wheres = where_options(conditions)
   sorts = keys.chunks(2).map(pair => "--sort " + pair.map(key => key.text()).join(",")).join(" ")
   listed = model.sorted(matching, keys)
   scenarios.run(main, autostart: false, () => {
@@ -198,9 +202,27 @@ test "the usual searches match the model" (site: Site, search: Search, keys: Lis
 
 type Terms = List<Term> where 1 <= it.size <= 2
 
+fn check_terms(site: Site, terms: [Term], keys: [model.Key]) {
+  rows = site.rows()
+  conditions = terms.map(term => term.text(rows, site.night))
+  if terms.any(term => term.is_too_deep()) {
+    with_tool(() => {
+      expect run_command("{both} {where_options(conditions)}")
+        == refusal(2, "--where: the filter is nested more than 100 deep")
+    })
+  } else {
+    matching = rows.filter(row => terms.all(term => term.wants(row, rows)))
+    check_against_model(site, conditions, keys, matching)
+  }
+}
+
 test "any conditions match the model" (site: Site, terms: Terms, keys: List<model.Key>)
     with scenarios {
-  rows = site.rows()
-  matching = rows.filter(row => terms.all(term => term.wants(row, rows)))
-  check_against_model(site, terms.map(term => term.text(rows, site.night)), keys, matching)
+  check_terms(site, terms, keys)
+}
+
+test "a condition is answered up to 100 deep, and refused from 101" with scenarios {
+  term = model_conditions.nested(each(100, 101))
+  entry = model.Entry { quarter: 0, offset: :at_start, logged: :open, zone: :utc, file: :a }
+  check_terms(Site { night: :leap_day, entries: [entry], flow: 1 }, [term], [])
 }

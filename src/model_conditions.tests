@@ -79,6 +79,25 @@ pub fn Term.text(self, rows: [Row], night: Night) -> Text {
   }
 }
 
+// The most parentheses and `not`s that are around any one part of the term's text.
+fn Term.depth(self) -> Int {
+  match self {
+    :negated(term) => term.depth() + 2
+    :both(a, b) | :either(a, b) => max(a.depth(), b.depth()) + 1
+    else => 0
+  }
+}
+
+pub fn Term.is_too_deep(self) -> Bool { @depth() > 100 }
+
+// Generated terms seldom come near that limit.
+pub fn nested(depth: Int) -> Term {
+  var term = Term.present(:cycles)
+  for _ in 0..depth / 3 { term = :either(:constant(false), :negated(term)) }
+  for _ in 0..depth % 3 { term = :both(:constant(true), term) }
+  term
+}
+
 fn Term.compares_cycles(self) -> Bool {
   match self {
     :constant(_) | :empty(_) | :present(_) => false
