@@ -148,6 +148,18 @@ test "a reader that goes away ends the tool with 141" with scenarios {
   })
 }
 
+test "a stuck valve is warned of, even if the reader goes away" with scenarios {
+  with_tool(() => {
+    log = "{header}2027-01-05T08:00:00Z,valve,open\n2027-03-05T08:00:00Z,basin,900\n"
+    scenarios.write_file("stuck.csv", log)
+    process = start_command("--flow 40 stuck.csv --sort -blowdown_l")
+    process.close_output()
+    expect process.wait_for_exit(1m) == 141
+    expect process.stderr()
+      == "blowdown: warning: at 2027-01-05T08:00:00.000Z, the valve opened and never closed, and is counted as open until the last event\n"
+  })
+}
+
 fn where_options(conditions: [Text]) -> Text {
   conditions.map(text => "--where '{text}'").join(" ")
 }

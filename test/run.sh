@@ -43,3 +43,15 @@ expect_text err 'no such file or folder'
 
 expect_exit 0 "$PROGRAM" --help
 expect_text out usage
+
+# A warning still comes when the table is cut short, by `head` or by a full disk.
+printf 'time,source,value\n2027-01-05T08:00:00Z,valve,open\n2028-01-05T08:00:00Z,basin,900\n' > stuck.csv
+"$PROGRAM" --flow 40 stuck.csv --sort -blowdown_l 2> err | head -n 3 > out
+expect_text out '2400.0'
+expect_text err 'never closed'
+
+if [ -w /dev/full ]; then
+  expect_exit 3 sh -c '"$0" --flow 40 stuck.csv > /dev/full' "$PROGRAM"
+  expect_text err 'never closed'
+  expect_text err 'the output is incomplete'
+fi
