@@ -37,6 +37,9 @@ pub fn rebuild(log: [Event], flow: Flow) -> Rebuilt {
       == result.valve.open.sum(interval => interval.micros())
   }
 
+  // The valve's history is the log's own, with all of its warnings.
+  claim if succeeds { result.valve == valve.replay(in_time_order(log)) }
+
   // An hour has cycles just when both probes gave a reading in it.
   claim if succeeds {
     every hour in result.hours {

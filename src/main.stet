@@ -11,6 +11,7 @@ import ./listing
 import ./order
 import ./report
 import ./timeline
+import ./valve
 import ./volumes
 
 // Rebuilds a cooling tower's hourly water balance from its logs, and lists the hours that match.
@@ -61,6 +62,12 @@ fn print_table(listed: [Hour], layout: report.Layout) {
   })
 }
 
+fn print_warnings(warnings: [valve.Warning]) {
+  claim io.print_error.calls.size == report.warning_lines(warnings).size
+
+  for line in report.warning_lines(warnings) { io.print_error("blowdown: warning: {line}") }
+}
+
 fn run(options: Options) {
   // A run that succeeds prints one table, and nothing else goes to standard output.
   claim never uses Stdout except [print_table]
@@ -104,6 +111,11 @@ fn run(options: Options) {
     }
   }
 
+  // However the table ends, the operator is told what was assumed in it. Any other way to write
+  // would end the program on the spot if the reader went away, as `head` does.
+  claim after hours.rebuild(_, _) returned rebuilt { print_warnings(rebuilt.valve.warnings) called }
+  claim never uses Stdout except [io.write_stdout]
+
   // The totals are of the hours in the table.
   claim before volumes.total(totalled) {
     any print_table(listed, _) returned _ { listed == totalled }
@@ -128,9 +140,7 @@ fn run(options: Options) {
   }
 
   for line in report.summary_lines(listed, hour_count) { io.print_error(line) }
-  for line in report.warning_lines(rebuilt.valve.warnings) {
-    io.print_error("blowdown: warning: {line}")
-  }
+  print_warnings(rebuilt.valve.warnings)
 }
 
 // Prints the message on standard error, with any control characters escaped, and returns the code.

@@ -83,6 +83,9 @@ pub fn summary_lines(listed: [Hour], hour_count: Int) -> List<Text> {
 
 // Returns one line for each kind of warning, however often it arose.
 pub fn warning_lines(warnings: [valve.Warning]) -> List<Text> {
+  claim result.size
+    == valve.Oddity.all.count(oddity => warnings.any(warning => warning.oddity == oddity))
+
   valve.Oddity.all.filter_map(oddity => {
     first = try warnings.first_where(warning => warning.oddity == oddity)
     others = warnings.count(warning => warning.oddity == oddity) - 1
