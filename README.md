@@ -13,7 +13,8 @@ Build it with `stet release -o out/blowdown`. Then:
 
 `--flow` is the litres a minute that pass through the open valve. The totals and any warnings go to
 standard error. The exit code is 0 even if nothing matches, 1 for a bad log, 2 for a bad option or a
-file that can't be read, and 3 if the output was lost.
+file that can't be read, 3 if the output was lost, and 141 if its reader stopped early, as `head` does.
+A table that's cut short still gets its warnings, but no totals.
 
 ## Logs
 Name any number of CSV files, or none to read standard input. Their lines may be in any order. A time

@@ -30,8 +30,13 @@ Options is cli.Cli {
   sorts as "-s --sort COLUMNS"
 }
 
-// The ways that a run can fail. Each one holds the message for the user.
-type Failure = bad_log(Text) | bad_option(Text) | read_failed(Text) | write_failed(Text)
+// The ways that a run can fail. A text is the message for the user.
+type Failure =
+  | bad_log(Text)
+  | bad_option(Text)
+  | read_failed(Text)
+  | write_failed(Text)
+  | reader_left
 
 // Reads standard input if there's no file.
 fn read_log(file: cli.File?) -> List<Event> {
@@ -51,15 +56,27 @@ fn read_logs(files: [cli.File]) -> List<Event> {
   log
 }
 
+const bytes_per_write = 65_536
+
 fn print_table(listed: [Hour], layout: report.Layout) {
   claim if succeeds {
     io.printed() == layout.headings().bytes + listed.flat_map(hour => layout.row(hour).bytes)
   }
 
-  io.with_stdout(add => {
-    add(layout.headings())
-    for hour in listed { add(layout.row(hour)) }
-  })
+  var pending = layout.headings()
+  for done, hour in listed {
+    invariant io.printed() is some(written)
+      and written + pending.bytes
+        == layout.headings().bytes + listed[..done].flat_map(shown => layout.row(shown).bytes)
+
+    pending.add(layout.row(hour))
+    if pending.size >= bytes_per_write {
+      io.write_stdout(pending)
+      pending.clear()
+    }
+  }
+
+  io.write_stdout(pending)
 }
 
 fn print_warnings(warnings: [valve.Warning]) {
@@ -136,6 +153,8 @@ fn run(options: Options) {
   hour_count = rebuilt.hours.size
   listed = listing.choose(take rebuilt.hours, wanted, keys)
   print_table(listed, report.Layout(listed)) catch e {
+    print_warnings(rebuilt.valve.warnings)
+    if e.reason is :closed { fail Failure.reader_left }
     fail Failure.write_failed("the output is incomplete: {e.text()}")
   }
 
@@ -155,6 +174,7 @@ fn main() -> u8 {
       :bad_log(message) => report_error(1, message)
       :bad_option(message) | :read_failed(message) => report_error(2, message)
       :write_failed(message) => report_error(3, message)
+      :reader_left => 141  // as a shell reports a closed pipe
     }
   }
 
