@@ -45,6 +45,11 @@ test "a log needs its header" {
   expect parse(header).is_empty()
 }
 
+test "a bad header is reported on its own line" {
+  bad = each("time,value", "time,source,value,Time")
+  expect parse("\n\n{bad}\n") fails BadLine { line: 3, .. }
+}
+
 test "a damaged log is read or refused, without a panic or a hang" (position: u16, byte: u8?) {
   var log = concat([header, "2027-01-05T08:00:00Z,valve,open\n2027-01-05T08:00:00Z,basin,1.5\n"])
   index = Int(position) % log.size
