@@ -1,9 +1,15 @@
 import tasks
+import ./sheets { Sheet }
 
 const header = "time,source,value\n"
 
 fn change_of(source_and_value: Str) -> Change {
   parse("{header}2027-01-05T08:00:00Z,{source_and_value}\n")[0].change
+}
+
+fn bad_line_in(log: Str) -> Int? {
+  _ = parse(log) catch bad { return bad.line }
+  none
 }
 
 test "each kind of line is read" {
@@ -48,6 +54,22 @@ test "a log needs its header" {
 test "a bad header is reported on its own line" {
   bad = each("time,value", "time,source,value,Time")
   expect parse("\n\n{bad}\n") fails BadLine { line: 3, .. }
+}
+
+test "whichever row is bad, it's refused with the line that it starts on" (sheet: Sheet) {
+  for row in 0..=sheet.rows.size {
+    var misspelled = sheet.cells()
+    misspelled[row][sheet.time_column()] = "tmie"
+    expect bad_line_in(sheet.text(misspelled)) == sheet.line_of(row)
+
+    if row > 0 {
+      var too_long = sheet.cells(), too_short = sheet.cells()
+      too_long[row].push("")
+      _ = too_short[row].pop()
+      expect bad_line_in(sheet.text(too_long)) == sheet.line_of(row)
+      expect bad_line_in(sheet.text(too_short)) == sheet.line_of(row)
+    }
+  }
 }
 
 test "a damaged log is read or refused, without a panic or a hang" (position: u16, byte: u8?) {
