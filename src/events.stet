@@ -31,7 +31,7 @@ fn read_rows(log: Str) -> List<Event> {
   rows.rename_columns(name => name.trim().lower_ascii())
   [time_at, source_at, value_at] = column_names.filter_map(name => rows.names.find(name))
     else fail BadLine {
-      line: 1,
+      line: rows.line,
       problem: "expected a header with the columns time, source and value",
     }
 
