@@ -28,6 +28,12 @@ test "columns are found by name, and a time may have any offset" {
   expect parse(log) == [Event { at: Moment.epoch() + 1.5s, change: :opened }]
 }
 
+test "extra columns may share a name" {
+  names = each("unit,unit", "Note,note")
+  log = "time,source,value,{names}\n1970-01-01T00:00:00Z,valve,open,a,b\n"
+  expect parse(log) == [Event { at: Moment.epoch(), change: :opened }]
+}
+
 test "a bad line is refused, with its number" {
   bad = each(
     "2027-01-05T08:00:00,valve,open",
