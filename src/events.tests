@@ -34,6 +34,30 @@ test "extra columns may share a name" {
   expect parse(log) == [Event { at: Moment.epoch(), change: :opened }]
 }
 
+fn events_of(sheet: Sheet) -> List<Event> {
+  List.filled_by(sheet.rows.size, i => Event {
+    at: Moment.epoch() + (i + 1) * 1m,
+    change: match sheet.rows[i].said {
+      :opened => :opened
+      :closed => :closed
+      :reading => :sampled(:basin, 900.5)
+      :no_reading => :sampled(:makeup, none)
+    },
+  })
+}
+
+test "a log gives just its events, however it's laid out" (sheet: Sheet) {
+  expect parse(sheet.text(sheet.cells())) == events_of(sheet)
+}
+
+test "a column that's needed can't be there twice" {
+  name = each("time", " Source", "VALUE")
+  expect parse("time,source,value,{name}\n") fails BadLine {
+    line: 1,
+    problem: "two columns have the same name",
+  }
+}
+
 test "a bad line is refused, with its number" {
   bad = each(
     "2027-01-05T08:00:00,valve,open",

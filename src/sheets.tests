@@ -7,6 +7,14 @@ pub table Said | source: Str | value: Str {
   no_reading   | "makeup"    | ""
 }
 
+pub table Heading | text: Str {
+  unnamed         | ""
+  unit            | "unit"
+  capitalized     | "Unit"
+  near_miss       | "time zone"
+  two_lines       | "valve,\nsite"
+}
+
 // What a row has in each of its extra columns.
 pub table Note | text: Str {
   nothing      | ""
@@ -22,7 +30,7 @@ pub type Place = Int where 0 <= it <= 5
 
 pub data Style { empty_lines_before: Few, is_quoted: Bool, is_shouted: Bool, spaces: Few }
 pub data Row { said: Said, note: Note, style: Style }
-pub data Extra { place: Place }
+pub data Extra { place: Place, heading: Heading }
 
 pub type Rows = List<Row> where it.size <= 4
 pub type Extras = List<Extra> where it.size <= 3
@@ -39,10 +47,10 @@ pub data Sheet {
 
 pub type Cells = List<List<Text>>
 
-fn Sheet.arranged(self, needed: [Str], extra: fn(Int) -> Text) -> List<Text> {
+fn Sheet.arranged(self, needed: [Str], extra: fn(Extra) -> Text) -> List<Text> {
   var cells = List.filled_by(3, i => copy needed[(i + @order) % 3])
   if @order >= 3 { cells.reverse() }
-  for i, column in @extras { cells.insert(min(column.place, cells.size), extra(i)) }
+  for column in @extras { cells.insert(min(column.place, cells.size), extra(column)) }
   cells
 }
 
@@ -62,7 +70,7 @@ fn Style.written(self, cell: Str) -> Text {
 
 // Each cell as it's written. The header is row 0.
 pub fn Sheet.cells(self) -> Cells {
-  var rows: Cells = [@arranged(["time", "source", "value"], i => "note {i}")]
+  var rows: Cells = [@arranged(["time", "source", "value"], column => copy column.heading.text)]
   for i, row in @rows {
     at = "1970-01-01T00:0{i + 1}:00Z"
     rows.push(@arranged([at, row.said.source, row.said.value], _ => copy row.note.text))
