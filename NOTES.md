@@ -27,7 +27,8 @@
 
 ## Other rules
 - A log needs its header, but its columns may be in any order, and others are ignored. Letter case
-  and spaces around a cell don't matter, and `closed` means `close`.
+  and spaces around a cell don't matter, and `closed` means `close`. A second `time`, `source` or
+  `value` column is refused.
 - One bad line stops the run, with its file and line number, and no table is printed.
 - A sample that's blank or rounds to 0 is no reading, but still counts as an event. A negative one is
   a bad line. Samples and their means are rounded half up to 0.01, and times are kept to a microsecond.

@@ -17,8 +17,6 @@ pub data Event { at: Moment, change: Change }
 
 pub data BadLine { line: Int, problem: Text }
 
-const column_names: [Str] = ["time", "source", "value"]
-
 // Returns the log's events in the order of its lines.
 pub fn parse(log: Str) -> List<Event> {
   read_rows(log) catch csv.ParseError(e) {
@@ -26,37 +24,52 @@ pub fn parse(log: Str) -> List<Event> {
   }
 }
 
+// `csv.named_reader` isn't used, since it would refuse extra columns that share a name.
 fn read_rows(log: Str) -> List<Event> {
-  var rows = csv.named_reader(log, ','), events = List<Event>()
-  rows.rename_columns(name => name.trim().lower_ascii())
-  [time_at, source_at, value_at] = column_names.filter_map(name => rows.names.find(name))
-    else fail BadLine {
-      line: rows.line,
-      problem: "expected a header with the columns time, source and value",
-    }
-
-  while rows.next() {
-    cells = rows.row
-    event = parse_event(
-      cells[time_at].trim(),
-      cells[source_at].trim(),
-      cells[value_at].trim(),
-    ) catch problem {
-      fail BadLine { line: rows.line, problem: problem.message }
-    }
-
-    events.push(event)
+  var rows = csv.reader(log, ','), events = List<Event>()
+  {
+    if not rows.next() { fail Problem.no_header }
+    header = read_header(rows.row)
+    while rows.next() { events.push(header.read_row(rows.row)) }
+  } catch Problem(problem) {
+    fail BadLine { line: rows.line, problem: problem.message }
   }
 
   events
 }
 
 table Problem       | message: Str {
+  no_header         | "expected a header with the columns time, source and value"
+  repeated_column   | "two columns have the same name"
+  wrong_cell_count  | "a row has a different number of cells than the header"
   bad_time          | "expected a time with its offset, such as 2027-01-05T08:30:00Z"
   bad_source        | "expected the source to be valve, makeup or basin"
   bad_position      | "expected the valve's value to be open or close"
   bad_conductivity  | "expected a conductivity, which is a number that isn't negative"
   huge_conductivity | "the conductivity is too large to work with"
+}
+
+// How many cells a row has, and which of them are read.
+type Header { cell_count: Int, time_at: Int, source_at: Int, value_at: Int }
+
+fn read_header(cells: [Text]) -> Header {
+  names = cells.map(cell => cell.trim().lower_ascii())
+  Header {
+    cell_count: cells.size,
+    time_at: find_column(names, "time"),
+    source_at: find_column(names, "source"),
+    value_at: find_column(names, "value"),
+  }
+}
+
+fn find_column(names: [Text], wanted: Str) -> Int {
+  if names.count(name => name == wanted) > 1 { fail Problem.repeated_column }
+  names.find_where(name => name == wanted) else fail Problem.no_header
+}
+
+fn Header.read_row(self, cells: [Text]) -> Event {
+  if cells.size != @cell_count { fail Problem.wrong_cell_count }
+  parse_event(cells[@time_at].trim(), cells[@source_at].trim(), cells[@value_at].trim())
 }
 
 fn parse_event(timestamp: Str, source: Str, value: Str) -> Event {
