@@ -75,6 +75,17 @@ test "a bad line is refused, with its number" {
   expect parse("{header}2027-01-05T07:00:00Z,valve,open\n\n{bad}\n") fails BadLine { line: 4, .. }
 }
 
+test "a line that's swallowed by stray quotes is reported" {
+  log = """
+    time,source,value,note
+    2027-01-05T08:00:00Z,valve,open,by hand
+    2027-01-05T08:10:00Z,valve,close,"
+    2027-01-05T08:20:00Z,valve,open,"
+    2027-01-05T08:50:00Z,basin,900,
+    """
+  expect bad_line_in(log) == 3
+}
+
 test "a log needs its header" {
   log = each("", "time,value\n", "2027-01-05T08:00:00Z,valve,open\n")
   expect parse(log) fails BadLine { line: 1, .. }
