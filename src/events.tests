@@ -86,6 +86,21 @@ test "a line that's swallowed by stray quotes is reported" {
   expect bad_line_in(log) == 3
 }
 
+// One stray quote is never closed, so it takes two to hide a line.
+test "stray quotes never lose or change an event in silence" (sheet: Sheet) {
+  cells = sheet.cells()
+  width = cells[0].size
+  for closed_at in 0..cells.size * width {
+    for opened_at in 0..=closed_at {
+      var damaged = copy cells
+      damaged[opened_at / width][opened_at % width].insert(0, `"`)
+      damaged[closed_at / width][closed_at % width].add(`"`)
+      found = parse(sheet.text(damaged)) catch BadLine(_) { continue }
+      expect found == events_of(sheet)
+    }
+  }
+}
+
 test "a log needs its header" {
   log = each("", "time,value\n", "2027-01-05T08:00:00Z,valve,open\n")
   expect parse(log) fails BadLine { line: 1, .. }
