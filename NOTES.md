@@ -29,6 +29,8 @@
 - A log needs its header, but its columns may be in any order, and others are ignored. Letter case
   and spaces around a cell don't matter, and `closed` means `close`. A second `time`, `source` or
   `value` column is refused.
+- A quoted cell may span lines, but it's a bad line if it has both a time and a source among its commas,
+  since stray quotes have then swallowed an event. So is a quote inside a cell that isn't quoted.
 - One bad line stops the run, with its file and line number, and no table is printed.
 - A sample that's blank or rounds to 0 is no reading, but still counts as an event. A negative one is
   a bad line. Samples and their means are rounded half up to 0.01, and times are kept to a microsecond.

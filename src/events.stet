@@ -42,6 +42,7 @@ table Problem       | message: Str {
   no_header         | "expected a header with the columns time, source and value"
   repeated_column   | "two columns have the same name"
   wrong_cell_count  | "a row has a different number of cells than the header"
+  swallowed_event   | "a quote here is closed on a later line, with an event in between"
   bad_time          | "expected a time with its offset, such as 2027-01-05T08:30:00Z"
   bad_source        | "expected the source to be valve, makeup or basin"
   bad_position      | "expected the valve's value to be open or close"
@@ -53,6 +54,9 @@ table Problem       | message: Str {
 type Header { cell_count: Int, time_at: Int, source_at: Int, value_at: Int }
 
 fn read_header(cells: [Text]) -> Header {
+  // A header can be of any length, so an event that it swallowed may be spread over its cells.
+  if hides_event(cells.join(",")) { fail Problem.swallowed_event }
+
   names = cells.map(cell => cell.trim().lower_ascii())
   Header {
     cell_count: cells.size,
@@ -69,7 +73,19 @@ fn find_column(names: [Text], wanted: Str) -> Int {
 
 fn Header.read_row(self, cells: [Text]) -> Event {
   if cells.size != @cell_count { fail Problem.wrong_cell_count }
+  if cells.any(cell => hides_event(cell)) { fail Problem.swallowed_event }
   parse_event(cells[@time_at].trim(), cells[@source_at].trim(), cells[@value_at].trim())
+}
+
+const separators = ascii_set(",\n")
+
+// A quoted note may span lines. But two stray quotes, such as ditto marks, also make one cell of
+// all the lines between them, and then it has a time and a source among its commas.
+fn hides_event(text: Str) -> Bool {
+  if not text.has('\n') { return false }
+  parts = text.split_in(separators).map(part => part.trim().lower_ascii())
+  parts.any(part => time.parse(part) is not none)
+    and parts.any(part => part is "valve" | "makeup" | "basin")
 }
 
 fn parse_event(timestamp: Str, source: Str, value: Str) -> Event {
