@@ -28,6 +28,11 @@ test "columns are found by name, and a time may have any offset" {
   expect parse(log) == [Event { at: Moment.epoch() + 1.5s, change: :opened }]
 }
 
+test "spaces around a quoted cell don't matter" {
+  expect change_of(each(` "basin", "900"`, `basin,"900" `, "basin,\t\"900\""))
+    == :sampled(:basin, 900)
+}
+
 test "extra columns may share a name" {
   names = each("unit,unit", "Note,note")
   log = "time,source,value,{names}\n1970-01-01T00:00:00Z,valve,open,a,b\n"

@@ -59,9 +59,9 @@ fn Sheet.style(self, row: Int) -> Style {
 }
 
 fn Style.written(self, cell: Str) -> Text {
-  text = if @is_shouted { cell.upper_ascii() } else { copy cell }
+  var text = if @is_shouted { cell.upper_ascii() } else { copy cell }
   if @is_quoted or text.has(',') or text.has('"') or text.has('\n') {
-    return `"` + text.replace(`"`, `""`) + `"`
+    text = `"` + text.replace(`"`, `""`) + `"`
   }
 
   gap = " ".repeat(@spaces)
