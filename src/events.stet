@@ -19,7 +19,8 @@ pub data BadLine { line: Int, problem: Text }
 
 // Returns the log's events in the order of its lines.
 pub fn parse(log: Str) -> List<Event> {
-  read_rows(log) catch csv.ParseError(e) {
+  strict = csv.repair(log, ',', csv.Leniency { trim_around_quotes: true })
+  read_rows(strict) catch csv.ParseError(e) {
     fail BadLine { line: e.line, problem: "{e.kind.message()}" }
   }
 }
