@@ -40,6 +40,13 @@ type Failure =
 
 // Reads standard input if there's no file.
 fn read_log(file: cli.File?) -> List<Event> {
+  // The events are those of all that was read, so a failed read can't pass for an empty log.
+  claim if succeeds {
+    any io.Reader.read_all(_) returned contents {
+      events.parse(contents.utf8_lossy()) returns parsed and parsed == result
+    }
+  }
+
   bytes = io.reader_or_stdin(file?.path()).read_all() catch e { fail Failure.read_failed("{e}") }
 
   // Bytes that aren't UTF-8 are harmless in an extra column, and are refused in any other.
@@ -50,6 +57,16 @@ fn read_log(file: cli.File?) -> List<Event> {
 }
 
 fn read_logs(files: [cli.File]) -> List<Event> {
+  // Each log is read once, and none of its events is left out.
+  claim if succeeds { read_log.calls.size == max(files.size, 1) }
+  claim if succeeds {
+    every file in files { read_log(file) returned _ }
+  }
+
+  claim if succeeds {
+    every read_log(_) returned found { found.all(event => result.has(event)) }
+  }
+
   if files.is_empty() { return read_log(none) }
   var log = List<Event>()
   for file in files { log.append(read_log(file)) }
@@ -164,10 +181,16 @@ fn run(options: Options) {
 
 // Prints the message on standard error, with any control characters escaped, and returns the code.
 fn report_error(exit_code: u8, message: Str) -> u8 {
+  claim result == exit_code
+
   io.report(exit_code, "blowdown: {system.unquoted_line(message)}")
 }
 
 fn main() -> u8 {
+  // Apart from --help, the exit code is 0 only after a whole table, and nothing else is printed.
+  claim if result == 0 { run returned _ or cli.report returned 0 }
+  claim never uses Stdout except [run, cli.read, cli.report]
+
   options = cli.read<Options>("blowdown") catch e { return cli.report(e) }
   run(options) catch failure {
     return match failure {
