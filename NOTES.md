@@ -11,7 +11,15 @@
   counted as a comparison, so that such hours can still be listed.
 - **Whose hours?** They're UTC's. In a zone that's off by half an hour, they aren't the wall clock's.
 - **Should a wildly wrong year be refused?** SPEC.md wants every hour and gives no limit, so it isn't.
-  Each year that the logs span takes about 0.6 MB, so a stray year 0001 takes over a gigabyte.
+  Each year that the logs span takes about 0.6 MB, whatever `--where` says. So one stray line in the
+  year 0001 takes 1.2 GB, and one in 9999 takes 4.8 GB. A limit on the span would stop that.
+- **Which is first, of an open and a close at the same moment?** The one that's read first. So in a log
+  that runs newest first, a pulse that's shorter than its clock's tick leaves the valve open until the
+  next close, with warnings. Instead, such a pair could leave the valve as it was before.
+- **Should a sample that's in two overlapping logs count once?** It counts twice in its hour's mean,
+  since it can't be told from two samples that agree.
+- **Should a last line with no line ending be trusted?** It is, as CSV allows. But in a log that's still
+  being written, `1200` may have been cut to `12`. Such a line could get a warning.
 
 ## Rules that must always hold
 1. When the valve stays open across hours, those hours' open seconds add up to exactly that time.
@@ -31,15 +39,18 @@
   `value` column is refused.
 - A quoted cell may span lines, but it's a bad line if it has both a time and a source among its commas,
   since stray quotes have then swallowed an event. So is a quote inside a cell that isn't quoted.
-- One bad line stops the run, with its file and line number, and no table is printed.
+- One bad line stops the run, with its file and line number, and no table is printed. An empty line is
+  skipped, but one of only spaces or commas is bad.
 - A sample that's blank or rounds to 0 is no reading, but still counts as an event. A negative one is
   a bad line. Samples and their means are rounded half up to 0.01, and times are kept to a microsecond.
+- A leap second counts as the second after it, so events in those two seconds can change places.
 - A reading isn't carried into later hours.
 - Events at the same moment count in the order of their files and lines.
 - The valve is closed until its first open. An open while it's open, or a close while it's closed,
   changes nothing. If it never closes, it's open until the last event in any log. Each of these three
   gets one warning, however often it happens.
 - The first and last hours aren't scaled up for the part that the logs don't cover.
+- `--flow` has at most three decimal places. If it's given twice, the last one counts.
 - A condition tests the figures as they're printed. A date in one means its midnight in UTC.
 - A condition is refused if a part of it is inside more than 100 parentheses and `not`s.
 - A second `--where` has to match too, and a second `--sort` breaks the first one's ties.

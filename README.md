@@ -17,8 +17,9 @@ file that can't be read, 3 if the output was lost, and 141 if its reader stopped
 A table that's cut short still gets its warnings, but no totals.
 
 ## Logs
-Name any number of CSV files, or none to read standard input. Their lines may be in any order. A time
-needs `Z` or an offset, and conductivity is in µS/cm.
+Name any number of CSV files, or none to read standard input. Their lines may be in any order, except
+that an open and a close at the same moment count in the order that they're read. A time needs `Z` or
+an offset, and conductivity is in µS/cm.
 
     time,source,value
     2027-01-05T08:00:00Z,makeup,405
@@ -54,11 +55,12 @@ hour. Use `= null` to find empty figures.
 and ties stay in time order.
 
 ## What's proved
-The proofs start from the events, conditions and sort keys once they've been read, and end at the
-table's text. They take Stet's libraries on trust, and say nothing of a run that panics or runs out of
-memory.
+The proofs start from each log's events, the conditions and the sort keys once they've been read, and end
+at the table's text. They take Stet's libraries on trust, and say nothing of a run that panics, is killed
+or runs out of memory.
 
 **The hours**
+- Every log that's named is read, and all of the events that were found in it are used.
 - Every hour from the first event to the last is there once, in time order.
 - An hour's open time counts just those microseconds at which the valve's latest event is an open, up
   to the last event. Events at the same moment count in the order that they were read. An interval
@@ -81,7 +83,10 @@ memory.
 
 **What's printed**
 - A run that succeeds prints the headings and one row for each listed hour, in order, and nothing else
-  on standard output. There's no table if a log, a condition or a sort order was refused.
+  on standard output. There's no table if a log, a condition or a sort order was refused, or a log
+  couldn't be read. Apart from `--help`, the exit code is 0 only after a whole table.
+- Once the hours are rebuilt, there's one warning for each kind of oddity in the valve's log, even if the
+  table is cut short.
 - Each cell fits its column, and is empty just when its figure is. Volumes, conductivities, cycles and
   times in the years 0 to 9999 read back exactly. `open_s` is the exact figure with its trailing zeros
   dropped. Dropping them is only tested.
@@ -89,9 +94,12 @@ memory.
   a larger one is marked "about". Putting them into the summary's sentence is only tested.
 
 ## What's only tested
-- Reading the logs: their CSV, times and numbers, refusing bad lines, and joining several files.
+- Reading the logs: their CSV, times and numbers, refusing bad lines, and the order in which several
+  files are joined.
 - Reading the text of `--where` and `--sort`, and the rest of what a condition means.
-- The summary's wording and counts, the warnings' times and wording, error messages and exit codes.
+- The summary's wording and counts, the warnings' times and wording, error messages and which exit code
+  a failure has.
 
 Besides examples, the tests compare all that a run prints with a plain model, on generated logs, sort
 orders and conditions. Those logs span up to four hours. A year of logs goes through the built program.
+Logs are also generated in many layouts, and with bad rows and stray quotes.
