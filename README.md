@@ -60,7 +60,8 @@ at the table's text. They take Stet's libraries on trust, and say nothing of a r
 or runs out of memory.
 
 **The hours**
-- Every log that's named is read, and all of the events that were found in it are used.
+- Every log that's named is read, and each event that was found in it is used. That a repeated event
+  counts each time is only tested.
 - Every hour from the first event to the last is there once, in time order.
 - An hour's open time counts just those microseconds at which the valve's latest event is an open, up
   to the last event. Events at the same moment count in the order that they were read. An interval
@@ -85,8 +86,8 @@ or runs out of memory.
 - A run that succeeds prints the headings and one row for each listed hour, in order, and nothing else
   on standard output. There's no table if a log, a condition or a sort order was refused, or a log
   couldn't be read. Apart from `--help`, the exit code is 0 only after a whole table.
-- Once the hours are rebuilt, there's one warning for each kind of oddity in the valve's log, even if the
-  table is cut short.
+- Once the hours are rebuilt, their warnings are printed, even if the table is cut short. There are as
+  many lines as kinds of oddity in the valve's log. What each line says is only tested.
 - Each cell fits its column, and is empty just when its figure is. Volumes, conductivities, cycles and
   times in the years 0 to 9999 read back exactly. `open_s` is the exact figure with its trailing zeros
   dropped. Dropping them is only tested.
