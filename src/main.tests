@@ -18,6 +18,19 @@ fn refusal(exit_code: u8, message: Str) -> CommandResult {
   CommandResult { exit_code, stderr: "blowdown: {message}\n" }
 }
 
+// Gives each log a header and a file of its own, and runs the tool on them.
+fn run_on(logs: [Str], options: Str = "") -> CommandResult {
+  names = List.filled_by(logs.size, i => "{i}.csv")
+  for i, name in names { scenarios.write_file(name, "{header}{logs[i]}") }
+  run_command("--flow 40 {names.join(" ")} {options}")
+}
+
+fn expect_table_and_no_warning(result: CommandResult, expected: Str) {
+  expect result.exit_code == 0
+  expect result.stdout == "{expected}\n"
+  expect not result.stderr.contains("warning")
+}
+
 test "the logs are merged, and every hour is listed" with scenarios {
   with_tool(() => {
     result = run_command(each(both, "conductivity.csv valve.csv --flow 40.0"))
@@ -117,6 +130,62 @@ test "each kind of gap in the valve's log gets one warning" with scenarios {
       "blowdown: warning: at 2027-01-05T01:00:00.000Z, the valve opened and never closed, and is counted as open until the last event",
     ]
   })
+}
+
+test "a pulse in a newest-first log leaves a closed valve closed" with scenarios {
+  log = """
+    2027-01-05T12:05:00Z,valve,close
+    2027-01-05T12:00:00Z,valve,open
+    2027-01-05T08:10:00Z,valve,close
+    2027-01-05T08:10:00Z,valve,open
+
+    """
+  expected = """
+    hour                  open_s  makeup_l  blowdown_l  evaporation_l  makeup_us  basin_us  cycles
+    2027-01-05T08:00:00Z       0                   0.0
+    2027-01-05T09:00:00Z       0                   0.0
+    2027-01-05T10:00:00Z       0                   0.0
+    2027-01-05T11:00:00Z       0                   0.0
+    2027-01-05T12:00:00Z     300                 200.0
+    """
+  with_tool(() => expect_table_and_no_warning(run_on([log]), expected))
+}
+
+test "a pulse in a newest-first log leaves an open valve open" with scenarios {
+  log = """
+    2027-01-05T09:15:00Z,valve,close
+    2027-01-05T08:55:00Z,valve,open
+    2027-01-05T08:55:00Z,valve,close
+    2027-01-05T08:50:00Z,valve,open
+
+    """
+  expected = """
+    hour                  open_s  makeup_l  blowdown_l  evaporation_l  makeup_us  basin_us  cycles
+    2027-01-05T08:00:00Z     600                 400.0
+    2027-01-05T09:00:00Z     900                 600.0
+    """
+  with_tool(() => expect_table_and_no_warning(run_on([log]), expected))
+}
+
+test "the majority at a moment decides, whatever its logs and offsets" with scenarios {
+  first = """
+    2027-01-05T08:10:00Z,valve,open
+    2027-01-05T08:10:00Z,valve,open
+    2027-01-05T08:20:00Z,valve,close
+    2027-01-05T08:20:00Z,valve,close
+
+    """
+  second = """
+    2027-01-05T10:10:00+02:00,valve,close
+    2027-01-05T08:20:00Z,valve,open
+    2027-01-05T08:50:00Z,basin,900
+
+    """
+  expected = """
+    hour                  open_s  makeup_l  blowdown_l  evaporation_l  makeup_us  basin_us  cycles
+    2027-01-05T08:00:00Z     600                 400.0                              900.00
+    """
+  with_tool(() => expect_table_and_no_warning(run_on([first, second]), expected))
 }
 
 test "a log that can't be used is reported, and no table is printed" with scenarios {
