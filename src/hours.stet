@@ -20,9 +20,7 @@ pub fn rebuild(log: [Event], flow: Flow) -> Rebuilt {
 
   // An hour's open time counts each of its microseconds in which the log has the valve open.
   claim if succeeds {
-    every hour in result.hours {
-      hour.open.units == micros_open(in_time_order(log), hour.number)
-    }
+    every hour in result.hours { hour.open.units == micros_open(log, hour.number) }
   }
 
   // Each hour has just the open time that lies in it, and none is lost.
@@ -81,11 +79,11 @@ fn in_time_order(log: [Event]) -> List<Event> {
   log.sorted_by(event => event.at)
 }
 
-spec fn micros_open(in_order: [Event], hour: Int) -> Int {
+spec fn micros_open(log: [Event], hour: Int) -> Int {
   claim 0 <= result <= 3_600_000_000
 
   range_list(hour * 3_600_000_000, (hour + 1) * 3_600_000_000)
-    .count(micro => valve.was_open(in_order, micro))
+    .count(micro => valve.was_open(log, micro))
 }
 
 // Whether these are the hours of the earliest event and of the latest.

@@ -1,4 +1,5 @@
 // These tests run the real main on a simulated machine.
+import random
 import server/scenarios { CommandResult, run_command, start_command }
 import ./model { Row, Site }
 import ./model_conditions { Term }
@@ -253,6 +254,25 @@ fn check_against_model(site: Site, conditions: [Text], keys: [model.Key], matchi
 test "every hour, total and warning matches the model" (site: Site, keys: List<model.Key>)
     with scenarios {
   check_against_model(site, [], keys, site.rows())
+}
+
+test "events that crowd into a few moments match the model" (site: Site) with scenarios {
+  crowded = site.crowded()
+  check_against_model(crowded, [], [], crowded.rows())
+}
+
+// Runs the tool on a site's logs, with no condition or order.
+fn run_on_site(site: Site) -> CommandResult {
+  run_on(model.files.map(file => site.log(file)).map(log => log.trim_prefix(header)))
+}
+
+test "the order of the logs and of their lines changes nothing" (site: Site, seed: Int)
+    with scenarios {
+  logged = each(site, site.crowded())
+  var shuffled = copy logged, rng = random.new(seed)
+  rng.shuffle(edit shuffled.entries)
+  for edit entry in shuffled.entries { entry.file = model.files[rng.below(model.files.size)] }
+  with_tool(() => { expect run_on_site(shuffled) == run_on_site(logged) })
 }
 
 table Search | text: Str {

@@ -91,11 +91,26 @@ pub fn Site.log(self, file: File) -> Text {
   "time,source,value\n" + lines.join("")
 }
 
-// The opens and closes, by time, then by file and then by line.
-fn Site.moves(self) -> List<Entry> {
-  @entries
-    .filter(entry => entry.logged is :open | :close)
-    .sorted_by(entry => (entry.at(), files.find(entry.file) else 0))
+// The same entries at six moments around an hour's edge, so that most of them tie.
+pub fn Site.crowded(self) -> Site {
+  entries = @entries.map(entry => Entry {
+    ..entry,
+    quarter: 3 + entry.quarter % 3,
+    offset: if entry.offset is :at_end { :at_end } else { :at_start },
+  })
+
+  Site { ..self, entries }
+}
+
+data Move { at: Int, is_open: Bool }
+
+// What the opens and closes at each moment come to, in time order.
+fn Site.moves(self) -> List<Move> {
+  Set.of(@entries.map(entry => entry.at())).keys().sorted().filter_map(at => {
+    opens = @entries.count(entry => entry.at() == at and entry.logged is :open)
+    closes = @entries.count(entry => entry.at() == at and entry.logged is :close)
+    if opens == closes { none } else { Move { at, is_open: opens > closes } }
+  })
 }
 
 // Nothing changes between one event or edge of the hour and the next, so this adds up those spans.
@@ -104,10 +119,11 @@ fn Site.micros_open(self, start: Int, last_event: Int) -> Int {
   cuts.extend([start, start + hour])
   cuts.sort()
 
+  moves = @moves()
   var open = 0
   for i in 1..cuts.size {
-    latest = @moves().filter(entry => entry.at() <= cuts[i - 1]).last()?.logged
-    if latest == :open and cuts[i] <= last_event { open += cuts[i] - cuts[i - 1] }
+    is_open = moves.last_where(move => move.at <= cuts[i - 1])?.is_open else false
+    if is_open and cuts[i] <= last_event { open += cuts[i] - cuts[i - 1] }
   }
 
   open
@@ -231,11 +247,11 @@ pub fn Site.summary(self, listed: [Row]) -> Text {
 
 pub fn Site.warnings(self) -> Text {
   var twice = List<Int>(), stray = List<Int>(), unclosed = List<Int>()
-  for entry in @moves() {
-    match (entry.logged is :open, unclosed.is_empty()) {
-      (true, true) => unclosed.push(entry.at())
-      (true, false) => twice.push(entry.at())
-      (false, true) => stray.push(entry.at())
+  for move in @moves() {
+    match (move.is_open, unclosed.is_empty()) {
+      (true, true) => unclosed.push(move.at)
+      (true, false) => twice.push(move.at)
+      (false, true) => stray.push(move.at)
       (false, false) => unclosed.clear()
     }
   }

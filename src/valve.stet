@@ -13,20 +13,26 @@ pub data Warning { oddity: Oddity, at: Moment }
 
 pub data History { open: List<Interval>, warnings: List<Warning> }
 
-// Whether the valve was open in this microsecond, by a log that's in time order. Nothing is known
-// of the time after the log's last event.
+// How many more opens than closes the log has at this moment.
+pub spec fn net_opens(log: [Event], at: Moment) -> Int {
+  log.count(event => event.at == at and event.change is :opened)
+    - log.count(event => event.at == at and event.change is :closed)
+}
+
+// Whether the valve was open in this microsecond. Nothing is known of the time after the log's last
+// event.
 pub spec fn was_open(log: [Event], micro: Int) -> Bool {
   is_left_open(log, micro) and log.any(event => micro < event.at.micros())
 }
 
-// Whether the valve's latest event, up to this microsecond, is an open.
+// Whether some moment up to this microsecond has more opens than closes, and none since then has
+// more closes than opens.
 spec fn is_left_open(log: [Event], micro: Int) -> Bool {
-  latest = log.last() else return false
-  if latest.change is :opened | :closed and latest.at.micros() <= micro {
-    return latest.change is :opened
+  any opening in log {
+    opening.at.micros() <= micro and net_opens(log, opening.at) > 0 and every later in log {
+      if opening.at < later.at and later.at.micros() <= micro { net_opens(log, later.at) >= 0 }
+    }
   }
-
-  is_left_open(log[..log.size - 1], micro)
 }
 
 spec fn count_of(warnings: [Warning], oddity: Oddity) -> Int {
