@@ -13,9 +13,6 @@
 - **Should a wildly wrong year be refused?** SPEC.md wants every hour and gives no limit, so it isn't.
   Each year that the logs span takes about 0.6 MB, whatever `--where` says. So one stray line in the
   year 0001 takes 1.2 GB, and one in 9999 takes 4.8 GB. A limit on the span would stop that.
-- **Which is first, of an open and a close at the same moment?** The one that's read first. So in a log
-  that runs newest first, a pulse that's shorter than its clock's tick leaves the valve open until the
-  next close, with warnings. Instead, such a pair could leave the valve as it was before.
 - **Should a sample that's in two overlapping logs count once?** It counts twice in its hour's mean,
   since it can't be told from two samples that agree.
 - **Should a last line with no line ending be trusted?** It is, as CSV allows. But in a log that's still
@@ -32,6 +29,7 @@
 8. An hour's open seconds are the time in it for which my logs have the valve open, no more or less.
 9. The table has every hour that matches and no other, in the order that I asked for.
 10. A total is the sum of its column in the table, unless it says "about".
+11. The order of my logs, and of their lines, never changes the table, the totals or the warnings.
 
 ## Other rules
 - A log needs its header, but its columns may be in any order, and others are ignored. Letter case
@@ -45,10 +43,12 @@
   a bad line. Samples and their means are rounded half up to 0.01, and times are kept to a microsecond.
 - A leap second counts as the second after it, so events in those two seconds can change places.
 - A reading isn't carried into later hours.
-- Events at the same moment count in the order of their files and lines.
 - The valve is closed until its first open. An open while it's open, or a close while it's closed,
   changes nothing. If it never closes, it's open until the last event in any log. Each of these three
-  gets one warning, however often it happens.
+  gets one warning, however often it happens. The warnings are about what a moment's events come to,
+  so two opens at one moment are no oddity on a closed valve, and are one on an open valve.
+- Opens and closes that cancel out still count as events, for the first and last hours and for how
+  long a valve that never closes stays open.
 - The first and last hours aren't scaled up for the part that the logs don't cover.
 - `--flow` has at most three decimal places. If it's given twice, the last one counts.
 - A condition tests the figures as they're printed. A date in one means its midnight in UTC.

@@ -17,15 +17,18 @@ file that can't be read, 3 if the output was lost, and 141 if its reader stopped
 A table that's cut short still gets its warnings, but no totals.
 
 ## Logs
-Name any number of CSV files, or none to read standard input. Their lines may be in any order, except
-that an open and a close at the same moment count in the order that they're read. A time needs `Z` or
-an offset, and conductivity is in µS/cm.
+Name any number of CSV files, or none to read standard input. The files and their lines may be in any
+order. A time needs `Z` or an offset, and conductivity is in µS/cm.
 
     time,source,value
     2027-01-05T08:00:00Z,makeup,405
     2027-01-05T08:00:00Z,basin,890
     2027-01-05T08:10:00Z,valve,open
     2027-01-05T10:20:30+02:00,valve,close
+
+The valve's events at one moment count together, whichever logs they're in. More opens than closes are
+one open, more closes than opens are one close, and as many of each leave the valve as it was. Two
+times are one moment if they agree to the microsecond, however their offsets are written.
 
 ## Columns
 | Column | What it is | It's empty if |
@@ -63,11 +66,11 @@ or runs out of memory.
 - Every log that's named is read, and each event that was found in it is used. That a repeated event
   counts each time is only tested.
 - Every hour from the first event to the last is there once, in time order.
-- An hour's open time counts just those microseconds at which the valve's latest event is an open, up
-  to the last event. Events at the same moment count in the order that they were read. An interval
-  that spans hours is split among them exactly.
-- The numbers of opens and closes tally with those of the intervals and of the oddities that are noted
-  for a warning.
+- An hour's open time counts just those microseconds, up to the last event, that follow a moment with
+  more opens than closes, with no moment since that has more closes than opens. An interval that spans
+  hours is split among them exactly.
+- The numbers of those two kinds of moment tally with those of the intervals and of the oddities that
+  are noted for a warning.
 - An hour's conductivities are the means of its own readings. Its blowdown, cycles, makeup and
   evaporation are what the table of columns says, rounding included, and are empty just when it says.
   No volume is negative.

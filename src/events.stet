@@ -2,6 +2,7 @@
 import csv
 import decimal
 import time
+import ./timeline { Interval }
 
 pub type Microsiemens = Decimal(2)  // per centimetre
 pub type Conductivity = Microsiemens where it > 0
@@ -14,6 +15,20 @@ pub type Change =
   | sampled(Probe, Conductivity?)  // none if the probe gave no reading
 
 pub data Event { at: Moment, change: Change }
+
+// From the earliest event to the latest, if there are any.
+pub fn span(log: [Event]) -> Interval? {
+  claim (result is none) == log.is_empty()
+  claim if result is some(found) {
+    log.all(event => found.from <= event.at <= found.to)
+      and log.any(event => event.at == found.from)
+      and log.any(event => event.at == found.to)
+  }
+
+  earliest = try log.min_by(event => event.at)
+  latest = try log.max_by(event => event.at)
+  Interval { from: earliest.at, to: latest.at }
+}
 
 pub data BadLine { line: Int, problem: Text }
 

@@ -6,7 +6,7 @@ import ./valve
 
 pub data Rebuilt { hours: List<Hour>, valve: valve.History }
 
-// The events may be in any order. Those at the same moment count in the order that they're given.
+// The events may be in any order.
 pub fn rebuild(log: [Event], flow: Flow) -> Rebuilt {
   // The hours follow one another, from the first event's to the last event's.
   claim if succeeds {
@@ -36,7 +36,7 @@ pub fn rebuild(log: [Event], flow: Flow) -> Rebuilt {
   }
 
   // The valve's history is the log's own, with all of its warnings.
-  claim if succeeds { result.valve == valve.replay(in_time_order(log)) }
+  claim if succeeds { result.valve == valve.replay(log) }
 
   // An hour has cycles just when both probes gave a reading in it.
   claim if succeeds {
@@ -54,29 +54,20 @@ pub fn rebuild(log: [Event], flow: Flow) -> Rebuilt {
   // No real tower's logs are refused.
   claim if flow <= 1_000_000 and log.all(event => is_plausible(event)) { succeeds }
 
-  in_order = in_time_order(log)
-  history = valve.replay(in_order)
-  if in_order.is_empty() { return Rebuilt { hours: [], valve: history } }
-
-  first = hour_of(in_order[0].at)
-  last = hour_of(in_order[in_order.size - 1].at)
+  history = valve.replay(log)
+  span = events.span(log) else return Rebuilt { hours: [], valve: history }
+  first = hour_of(span.from)
+  last = hour_of(span.to)
   open_micros = timeline.split(history.open, first, last)
   prove every hour in first..last + 1 {
-    history.open.sum(interval => interval.micros_in(hour)) == micros_open(in_order, hour)
+    history.open.sum(interval => interval.micros_in(hour)) == micros_open(log, hour)
   } by {
-    timeline.micros_are_counted(history.open, hour, micro => valve.was_open(in_order, micro))
+    timeline.micros_are_counted(history.open, hour, micro => valve.was_open(log, micro))
   }
 
-  prove every i in 0..open_micros.size { open_micros[i] == micros_open(in_order, first + i) }
+  prove every i in 0..open_micros.size { open_micros[i] == micros_open(log, first + i) }
   prove open_micros.all(micros => 0 <= micros <= 3_600_000_000)
   Rebuilt { hours: balance_each(first, open_micros, Samples(log), flow), valve: history }
-}
-
-fn in_time_order(log: [Event]) -> List<Event> {
-  claim result.sorted((a, b) => a.at < b.at)
-  claim keeps_ties(result, log, (a, b) => a.at < b.at)
-
-  log.sorted_by(event => event.at)
 }
 
 spec fn micros_open(log: [Event], hour: Int) -> Int {

@@ -17,10 +17,16 @@ test "events are put in time order" {
   expect hours.map(hour => hour.open) == [60, 3600, 0.25]
 }
 
-test "events at the same moment keep their order" {
+test "an open and a close at one moment cancel out, but not a microsecond apart" {
   end = event(10m, :sampled(:basin, none))
   expect hours_of([end, event(0s, :opened), event(0s, :closed)])[0].open == 0
-  expect hours_of([end, event(0s, :closed), event(0s, :opened)])[0].open == 600
+  expect hours_of([end, event(0s, :closed), event(0s, :opened)])[0].open == 0
+  expect hours_of([end, event(0s, :closed), event(1us, :opened)])[0].open == 599.999999
+}
+
+test "events that cancel out still set the first and last hours" {
+  pulses = [0s, 2h + 1s].flat_map(at => [event(at, :opened), event(at, :closed)])
+  expect hours_of(pulses + [event(1h, :opened)]).map(hour => hour.open) == [0, 3600, 1]
 }
 
 test "an hour has the mean of its own readings, and no others" {

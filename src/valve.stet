@@ -39,14 +39,39 @@ spec fn count_of(warnings: [Warning], oddity: Oddity) -> Int {
   warnings.count(warning => warning.oddity == oddity)
 }
 
-// The valve is taken to be closed until its first event.
-pub fn replay(log: [Event]) -> History {
-  proved require every i in 0..log.size {
-    every j in i..log.size { log[i].at <= log[j].at }
+// What the valve's events at one moment come to, unless they cancel out.
+data Move { at: Moment, is_open: Bool }
+
+// Whether these are just the moments with more opens than closes, and those with more closes.
+spec fn are_moves_of(moves: [Move], log: [Event]) -> Bool {
+  every at: Moment {
+    moves.has(Move { at, is_open: true }) == (net_opens(log, at) > 0)
+      and moves.has(Move { at, is_open: false }) == (net_opens(log, at) < 0)
+  }
+}
+
+fn moves_in(log: [Event]) -> List<Move> {
+  claim result.strictly_sorted((a, b) => a.at < b.at)
+  claim are_moves_of(result, log)
+
+  var nets = Map<Moment, Int>()
+  for done, event in log {
+    invariant every at: Moment { (nets.get(at) else 0) == net_opens(log[..done], at) }
+
+    match event.change {
+      :opened => nets.get_or_insert(event.at, 0) += 1
+      :closed => nets.get_or_insert(event.at, 0) -= 1
+      :sampled(_, _) => {}
+    }
   }
 
+  nets.keys().filter(at => nets[at] != 0).sorted().map(at => Move { at, is_open: nets[at] > 0 })
+}
+
+// The events may be in any order. The valve is taken to be closed until its first open.
+pub fn replay(log: [Event]) -> History {
   claim every interval in result.open {
-    log.size > 0 and log[0].at <= interval.from and interval.to <= log[log.size - 1].at
+    events.span(log) is some(span) and span.from <= interval.from and interval.to <= span.to
   }
 
   // No moment is counted twice.
@@ -57,55 +82,128 @@ pub fn replay(log: [Event]) -> History {
     result.open.count(interval => interval.has(micro)) == Int(was_open(log, micro))
   }
 
-  // No open or close is dropped in silence. Each one bounds an interval or has a warning.
-  claim log.count(event => event.change is :opened)
+  // No move is dropped in silence. Each one bounds an interval or has a warning.
+  claim moves_in(log).count(move => move.is_open)
     == result.open.size + count_of(result.warnings, :opened_twice)
 
-  claim log.count(event => event.change is :closed) + count_of(result.warnings, :never_closed)
+  claim moves_in(log).count(move => not move.is_open) + count_of(result.warnings, :never_closed)
     == result.open.size + count_of(result.warnings, :never_opened)
 
+  span = events.span(log) else return History { open: [], warnings: [] }
+  moves = moves_in(log)
+  prove every move in moves { span.from <= move.at <= span.to } by { has_event(log, move.at) }
+  prove every micro: Int { last_move_opens(moves, micro) == is_left_open(log, micro) } by {
+    moves_agree_with_log(log, moves, micro)
+  }
+
+  follow(moves, span)
+}
+
+// Pairs each open with the next close.
+fn follow(moves: [Move], span: Interval) -> History {
+  proved require moves.strictly_sorted((a, b) => a.at < b.at)
+  proved require every move in moves { span.from <= move.at <= span.to }
+
+  claim every micro: Int {
+    result.open.count(interval => interval.has(micro))
+      == Int(last_move_opens(moves, micro) and micro < span.to.micros())
+  }
+
   var open = List<Interval>(), warnings = List<Warning>(), open_since: Moment? = none
-  for done, event in log {
-    invariant if open_since is some(from) { done > 0 and log[0].at <= from <= log[done - 1].at }
+  for done, move in moves {
+    invariant if open_since is some(from) { done > 0 and span.from <= from <= moves[done - 1].at }
     invariant every interval in open {
-      done > 0 and log[0].at <= interval.from and interval.to <= (open_since else log[done - 1].at)
+      done > 0
+        and span.from <= interval.from
+        and interval.to <= (open_since else moves[done - 1].at)
     }
 
     invariant every i in 1..open.size { open[i - 1].to <= open[i].from }
     invariant every micro: Int {
       open.count(interval => interval.has(micro))
           + Int(open_since is some(from) and from.micros() <= micro)
-        == Int(is_left_open(log[..done], micro))
+        == Int(last_move_opens(moves[..done], micro))
     }
 
-    invariant log[..done].count(seen => seen.change is :opened)
+    invariant moves[..done].count(seen => seen.is_open)
       == open.size + Int(open_since is not none) + count_of(warnings, :opened_twice)
 
-    invariant log[..done].count(seen => seen.change is :closed)
+    invariant moves[..done].count(seen => not seen.is_open)
       == open.size + count_of(warnings, :never_opened)
 
     invariant count_of(warnings, :never_closed) == 0
 
     prove every micro: Int {
-      if micro >= event.at.micros() { open.count(interval => interval.has(micro)) == 0 }
+      if micro >= move.at.micros() { open.count(interval => interval.has(micro)) == 0 }
     }
 
-    match (event.change, open_since) {
-      (:opened, none) => open_since = event.at
-      (:opened, some(_)) => warnings.push(Warning { oddity: :opened_twice, at: event.at })
-      (:closed, none) => warnings.push(Warning { oddity: :never_opened, at: event.at })
-      (:closed, some(from)) => {
-        open.push(Interval { from, to: event.at })
+    match (move.is_open, open_since) {
+      (true, none) => open_since = move.at
+      (true, some(_)) => warnings.push(Warning { oddity: :opened_twice, at: move.at })
+      (false, none) => warnings.push(Warning { oddity: :never_opened, at: move.at })
+      (false, some(from)) => {
+        open.push(Interval { from, to: move.at })
         open_since = none
       }
-      (:sampled(_, _), _) => {}
     }
   }
 
   if open_since is some(from) {
-    open.push(Interval { from, to: log[log.size - 1].at })
+    open.push(Interval { from, to: span.to })
     warnings.push(Warning { oddity: :never_closed, at: from })
   }
 
   History { open, warnings }
+}
+
+// Whether the latest of these moves, up to this microsecond, is an open.
+spec fn last_move_opens(moves: [Move], micro: Int) -> Bool {
+  latest = moves.last() else return false
+  if latest.at.micros() <= micro { return latest.is_open }
+  last_move_opens(moves[..moves.size - 1], micro)
+}
+
+proof fn has_event(log: [Event], at: Moment) {
+  claim if net_opens(log, at) != 0 {
+    any event in log { event.at == at }
+  }
+}
+
+// The latest move is an open just when some open has no close after it.
+proof fn open_has_no_close_after(moves: [Move], micro: Int) {
+  require moves.strictly_sorted((a, b) => a.at < b.at)
+  claim last_move_opens(moves, micro) == any opening in moves {
+    opening.at.micros() <= micro and opening.is_open and every later in moves {
+      if opening.at < later.at and later.at.micros() <= micro { later.is_open }
+    }
+  }
+}
+
+// The moves tell when the valve is open just as the whole log does.
+proof fn moves_agree_with_log(log: [Event], moves: [Move], micro: Int) {
+  require moves.strictly_sorted((a, b) => a.at < b.at), are_moves_of(moves, log)
+  claim last_move_opens(moves, micro) == is_left_open(log, micro)
+
+  open_has_no_close_after(moves, micro)
+  prove every move in moves {
+    if move.is_open { net_opens(log, move.at) > 0 } else { net_opens(log, move.at) < 0 }
+  }
+
+  prove every move in moves {
+    any event in log { event.at == move.at }
+  } by {
+    has_event(log, move.at)
+  }
+
+  prove every event in log {
+    if net_opens(log, event.at) > 0 {
+      any move in moves { move.at == event.at and move.is_open }
+    }
+  }
+
+  prove every event in log {
+    if net_opens(log, event.at) < 0 {
+      any move in moves { move.at == event.at and not move.is_open }
+    }
+  }
 }

@@ -29,4 +29,27 @@ test "a valve that's stuck open counts until the last event" {
   expect history.warnings == [Warning { oddity: :never_closed, at: minute(0) }]
 }
 
+test "the warnings are about what a moment's events come to" {
+  moments: List<List<events.Change>> = [
+    [:opened, :opened],
+    [:opened, :closed, :opened, :opened],
+    [:closed, :opened],
+    [:closed, :closed],
+    [:opened, :closed],
+    [:closed, :closed],
+  ]
+  var log = List<Event>()
+  for n, changes in moments {
+    log.append(changes.map(change => Event { at: minute(n), change }))
+  }
+
+  expect replay(log) == History {
+    open: [minutes(0, 3)],
+    warnings: [
+      Warning { oddity: :opened_twice, at: minute(1) },
+      Warning { oddity: :never_opened, at: minute(5) },
+    ],
+  }
+}
+
 expect history_of([]) == History { open: [], warnings: [] }
