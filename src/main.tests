@@ -189,6 +189,39 @@ test "the majority at a moment decides, whatever its logs and offsets" with scen
   with_tool(() => expect_table_and_no_warning(run_on([first, second]), expected))
 }
 
+test "lines that two logs both hold count once" with scenarios {
+  overlap = """
+    2027-01-05T08:10:00Z,valve,open
+    2027-01-05T08:20:00Z,valve,close
+    2027-01-05T08:30:00Z,basin,1600
+
+    """
+  first = "2027-01-05T08:00:00Z,makeup,400\n2027-01-05T08:00:00Z,basin,1000\n{overlap}"
+  second = "{overlap}2027-01-05T08:45:00Z,basin,1000\n"
+  expected = """
+    hour                  open_s  makeup_l  blowdown_l  evaporation_l  makeup_us  basin_us  cycles
+    2027-01-05T08:00:00Z     600    1200.0       400.0          800.0     400.00   1200.00    3.00
+    """
+  with_tool(() => expect_table_and_no_warning(run_on([first, second]), expected))
+}
+
+// The last line has no line ending, and is trusted.
+test "samples are one just when their probe, moment and rounded reading agree" with scenarios {
+  log = """
+    2027-01-05T08:00:00Z,basin,1000
+    2027-01-05T08:00:00Z,basin,1600
+    2027-01-05T10:00:00+02:00,basin,1000.004
+    2027-01-05T08:00:00Z,makeup,1000
+    2027-01-05T08:30:00Z,makeup,200
+    2027-01-05T08:30:00Z,basin,1600
+    """
+  expected = """
+    hour                  open_s  makeup_l  blowdown_l  evaporation_l  makeup_us  basin_us  cycles
+    2027-01-05T08:00:00Z       0                   0.0                    600.00   1400.00    2.33
+    """
+  with_tool(() => expect_table_and_no_warning(run_on([log]), expected))
+}
+
 test "a log that can't be used is reported, and no table is printed" with scenarios {
   with_tool(() => {
     expect run_command("{both} x") == refusal(2, `"x": no such file or folder`)
