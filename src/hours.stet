@@ -1,7 +1,7 @@
 // Rebuilds every hour of the logs.
 import ./balance { Flow, Hour, Readings, Seconds }
 import ./events { Conductivity, Event, Probe }
-import ./timeline { hour_of }
+import ./timeline { Interval, hour_of }
 import ./valve
 
 pub data Rebuilt { hours: List<Hour>, valve: valve.History }
@@ -68,6 +68,22 @@ pub fn rebuild(log: [Event], flow: Flow) -> Rebuilt {
   prove every i in 0..open_micros.size { open_micros[i] == micros_open(log, first + i) }
   prove open_micros.all(micros => 0 <= micros <= 3_600_000_000)
   Rebuilt { hours: balance_each(first, open_micros, Samples(log), flow), valve: history }
+}
+
+// The order of the events never changes the hours or the warnings.
+pub proof fn order_is_ignored(log: [Event], shuffled: [Event], flow: Flow) {
+  require is_permutation(shuffled, log)
+  claim outcome(shuffled, flow) == outcome(log, flow)
+}
+
+// Nor does a second copy of the events in any stretch of time, wherever its lines are put.
+pub proof fn overlap_is_ignored(log: [Event], stretch: Interval, overlapped: [Event], flow: Flow) {
+  require is_permutation(overlapped, log + log.filter(event => stretch.has(event.at.micros())))
+  claim outcome(overlapped, flow) == outcome(log, flow)
+}
+
+spec fn outcome(log: [Event], flow: Flow) -> Rebuilt? {
+  rebuild(log, flow) catch _ { none }
 }
 
 spec fn micros_open(log: [Event], hour: Int) -> Int {

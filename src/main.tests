@@ -308,6 +308,20 @@ test "the order of the logs and of their lines changes nothing" (site: Site, see
   with_tool(() => { expect run_on_site(shuffled) == run_on_site(logged) })
 }
 
+test "a second copy of the lines up to any moment changes nothing" (site: Site, zone: model.Zone)
+    with scenarios {
+  logged = site.crowded()
+  with_tool(() => {
+    expected = run_on_site(logged)
+    for end in Set.of(logged.entries.map(entry => entry.at())) {
+      copies = logged.entries
+        .filter(entry => entry.at() <= end)
+        .map(entry => model.Entry { ..entry, zone, file: :c })
+      expect run_on_site(Site { ..logged, entries: logged.entries + copies }) == expected
+    }
+  })
+}
+
 table Search | text: Str {
   all        | "true"
   wasteful   | "cycles < 3 and blowdown_l > 400"

@@ -44,7 +44,7 @@ pub type Logged = open | close | makeup(Level) | basin(Level) | both(Level, Leve
 pub type File = a | b | c
 pub data Entry { quarter: Quarter, offset: Offset, logged: Logged, zone: Zone, file: File }
 
-fn Entry.at(self) -> Int {
+pub fn Entry.at(self) -> Int {
   22 * hour + @quarter * 15 * minute + match @offset {
     :at_start => 0
     :at_end => 15 * minute - 1
@@ -91,12 +91,25 @@ pub fn Site.log(self, file: File) -> Text {
   "time,source,value\n" + lines.join("")
 }
 
-// The same entries at six moments around an hour's edge, so that most of them tie.
+// The first two of these round alike, and the third doesn't.
+const few_levels: [Usual] = [900_000, 900_004, 900_005, 2_000_000]
+
+fn Level.crowded(self) -> Level {
+  if self is :usual(level) { :usual(few_levels[level % few_levels.size]) } else { self }
+}
+
+// The same entries at six moments around an hour's edge, and with few levels, so that many tie.
 pub fn Site.crowded(self) -> Site {
   entries = @entries.map(entry => Entry {
     ..entry,
     quarter: 3 + entry.quarter % 3,
     offset: if entry.offset is :at_end { :at_end } else { :at_start },
+    logged: match entry.logged {
+      :open | :close => entry.logged
+      :makeup(level) => :makeup(level.crowded())
+      :basin(level) => :basin(level.crowded())
+      :both(makeup, basin) => :both(makeup.crowded(), basin.crowded())
+    },
   })
 
   Site { ..self, entries }
@@ -143,8 +156,10 @@ pub table Field | places: Int {
 // Each figure counts its last decimal place, and an empty one is left out.
 pub type Row = Map<Field, Int>
 
-fn mean(levels: [Level]) -> Int? {
-  read = levels.map(level => ((level.thousandths() else 0) + 5) / 10).filter(level => level > 0)
+// Of one probe's samples, each with its time.
+fn mean(levels: [(Int, Level)]) -> Int? {
+  rounded = levels.map(((at, level)) => (at, ((level.thousandths() else 0) + 5) / 10))
+  read = Set.of(rounded).map(((_, level)) => level).filter(level => level > 0)
   if read.is_empty() { none } else { (2 * read.sum() + read.size) / (2 * read.size) }
 }
 
@@ -153,10 +168,10 @@ pub fn Site.rows(self) -> List<Row> {
   last = @entries.map(entry => entry.at()).max() else return []
   var rows = List<Row>()
   for number in first / hour..=last / hour {
-    var fed_levels = List<Level>(), basin_levels = List<Level>()
+    var fed_levels = List<(Int, Level)>(), basin_levels = List<(Int, Level)>()
     for entry in @entries.filter(entry => entry.at() / hour == number) {
-      if entry.logged is :makeup(level) | :both(level, _) { fed_levels.push(level) }
-      if entry.logged is :basin(level) | :both(_, level) { basin_levels.push(level) }
+      if entry.logged is :makeup(level) | :both(level, _) { fed_levels.push((entry.at(), level)) }
+      if entry.logged is :basin(level) | :both(_, level) { basin_levels.push((entry.at(), level)) }
     }
 
     open = @micros_open(number * hour, last)
