@@ -13,8 +13,6 @@
 - **Should a wildly wrong year be refused?** SPEC.md wants every hour and gives no limit, so it isn't.
   Each year that the logs span takes about 0.6 MB, whatever `--where` says. So one stray line in the
   year 0001 takes 1.2 GB, and one in 9999 takes 4.8 GB. A limit on the span would stop that.
-- **Should a sample that's in two overlapping logs count once?** It counts twice in its hour's mean,
-  since it can't be told from two samples that agree.
 - **Should a last line with no line ending be trusted?** It is, as CSV allows. But in a log that's still
   being written, `1200` may have been cut to `12`. Such a line could get a warning.
 
@@ -30,6 +28,7 @@
 9. The table has every hour that matches and no other, in the order that I asked for.
 10. A total is the sum of its column in the table, unless it says "about".
 11. The order of my logs, and of their lines, never changes the table, the totals or the warnings.
+12. Adding a second copy of all my lines for some stretch of time changes none of those either.
 
 ## Other rules
 - A log needs its header, but its columns may be in any order, and others are ignored. Letter case

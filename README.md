@@ -30,6 +30,10 @@ The valve's events at one moment count together, whichever logs they're in. More
 one open, more closes than opens are one close, and as many of each leave the valve as it was. Two
 times are one moment if they agree to the microsecond, however their offsets are written.
 
+Logs may overlap. Samples count once if they have the same probe, the same moment and the same reading
+once it's rounded to 0.01, whether they're in one log or several. A logger that really takes two equal
+samples in one tick of its clock can't be told from an overlap, so those count once too.
+
 ## Columns
 | Column | What it is | It's empty if |
 |-|-|-|
@@ -63,17 +67,19 @@ at the table's text. They take Stet's libraries on trust, and say nothing of a r
 or runs out of memory.
 
 **The hours**
-- Every log that's named is read, and each event that was found in it is used. That a repeated event
-  counts each time is only tested.
+- Every log that's named is read, and each event that was found in it is used. That joining the logs
+  keeps the number of opens and closes at a moment is only tested.
+- The order of the events changes neither the hours nor the oddities that are noted for a warning. Nor
+  does a second copy of all the events in any stretch of time.
 - Every hour from the first event to the last is there once, in time order.
 - An hour's open time counts just those microseconds, up to the last event, that follow a moment with
   more opens than closes, with no moment since that has more closes than opens. An interval that spans
   hours is split among them exactly.
 - The numbers of those two kinds of moment tally with those of the intervals and of the oddities that
   are noted for a warning.
-- An hour's conductivities are the means of its own readings. Its blowdown, cycles, makeup and
-  evaporation are what the table of columns says, rounding included, and are empty just when it says.
-  No volume is negative.
+- An hour's conductivities are the means of its own readings, with a repeated sample counted once. Its
+  blowdown, cycles, makeup and evaporation are what the table of columns says, rounding included, and
+  are empty just when it says. No volume is negative.
 - Where an hour has both cycles and blowdown, it has a makeup, and its cycles are at most makeup ÷
   blowdown. That's also proved of the three cells' text.
 - Events are never refused if the flow and the readings are at most a million. Beyond that, whether
@@ -98,12 +104,11 @@ or runs out of memory.
   a larger one is marked "about". Putting them into the summary's sentence is only tested.
 
 ## What's only tested
-- Reading the logs: their CSV, times and numbers, refusing bad lines, and the order in which several
-  files are joined.
+- Reading the logs: their CSV, times and numbers, and refusing bad lines.
 - Reading the text of `--where` and `--sort`, and the rest of what a condition means.
 - The summary's wording and counts, the warnings' times and wording, error messages and which exit code
   a failure has.
 
 Besides examples, the tests compare all that a run prints with a plain model, on generated logs, sort
 orders and conditions. Those logs span up to four hours. A year of logs goes through the built program.
-Logs are also generated in many layouts, and with bad rows and stray quotes.
+Logs are also generated in many layouts, shuffled, overlapped, and with bad rows and stray quotes.

@@ -30,6 +30,40 @@ pub fn span(log: [Event]) -> Interval? {
   Interval { from: earliest.at, to: latest.at }
 }
 
+// Returns each event once. The order depends only on which events there are.
+pub fn distinct(log: [Event]) -> List<Event> {
+  claim every event: Event { result.has(event) == log.has(event) }
+  claim result.strictly_sorted(is_before)
+
+  var sorted = copy log
+  sorted.sort_with(is_before)
+  sorted.dedup()
+  sorted
+}
+
+// Only equal events tie, so sorting brings the copies of one together.
+fn is_before(a: Event, b: Event) -> Bool {
+  if a.at != b.at { a.at < b.at } else { a.change.rank() < b.change.rank() }
+}
+
+fn Change.rank(self) -> (Int, Int) {
+  match self {
+    :opened => (0, 0)
+    :closed => (1, 0)
+    :sampled(:makeup, reading) => (2, reading?.units else 0)
+    :sampled(:basin, reading) => (3, reading?.units else 0)
+  }
+}
+
+// Neither the order of a log's events nor how often each one comes makes a difference to these.
+pub proof fn only_members_matter(a: [Event], b: [Event]) {
+  require every event: Event { a.has(event) == b.has(event) }
+  claim span(a) == span(b)
+  claim identical(distinct(a), distinct(b))
+
+  same_members_sorted(distinct(a), distinct(b), is_before)
+}
+
 pub data BadLine { line: Int, problem: Text }
 
 // Returns the log's events in the order of its lines.

@@ -46,9 +46,10 @@ pub fn rebuild(log: [Event], flow: Flow) -> Rebuilt {
     }
   }
 
-  // Its conductivities are the means of those readings, and its blowdown follows from the flow.
+  // Its conductivities are the means of those readings, with a repeated sample counted once, and
+  // its blowdown follows from the flow.
   claim if succeeds {
-    every hour in result.hours { is_measured(hour, log, flow) }
+    every hour in result.hours { is_measured(hour, events.distinct(log), flow) }
   }
 
   // No real tower's logs are refused.
@@ -67,23 +68,47 @@ pub fn rebuild(log: [Event], flow: Flow) -> Rebuilt {
 
   prove every i in 0..open_micros.size { open_micros[i] == micros_open(log, first + i) }
   prove open_micros.all(micros => 0 <= micros <= 3_600_000_000)
-  Rebuilt { hours: balance_each(first, open_micros, Samples(log), flow), valve: history }
+  samples = Samples(events.distinct(log))
+  Rebuilt { hours: balance_each(first, open_micros, samples, flow), valve: history }
 }
 
 // The order of the events never changes the hours or the warnings.
 pub proof fn order_is_ignored(log: [Event], shuffled: [Event], flow: Flow) {
   require is_permutation(shuffled, log)
-  claim outcome(shuffled, flow) == outcome(log, flow)
+  claim (some(rebuild(shuffled, flow)) catch _ { none })
+    == (some(rebuild(log, flow)) catch _ { none })
+
+  prove every at: Moment { valve.net_opens(shuffled, at) == valve.net_opens(log, at) }
+
+  same_outcome(shuffled, log, flow)
 }
 
 // Nor does a second copy of the events in any stretch of time, wherever its lines are put.
 pub proof fn overlap_is_ignored(log: [Event], stretch: Interval, overlapped: [Event], flow: Flow) {
   require is_permutation(overlapped, log + log.filter(event => stretch.has(event.at.micros())))
-  claim outcome(overlapped, flow) == outcome(log, flow)
+  claim (some(rebuild(overlapped, flow)) catch _ { none })
+    == (some(rebuild(log, flow)) catch _ { none })
+
+  spec copies = log.filter(event => stretch.has(event.at.micros()))
+  prove every at: Moment {
+    valve.net_opens(copies, at)
+      == if stretch.has(at.micros()) { valve.net_opens(log, at) } else { 0 }
+  }
+
+  prove every at: Moment {
+    valve.net_opens(overlapped, at) == valve.net_opens(log, at) + valve.net_opens(copies, at)
+  }
+
+  same_outcome(overlapped, log, flow)
 }
 
-spec fn outcome(log: [Event], flow: Flow) -> Rebuilt? {
-  rebuild(log, flow) catch _ { none }
+proof fn same_outcome(a: [Event], b: [Event], flow: Flow) {
+  require every event: Event { a.has(event) == b.has(event) }
+  require valve.have_same_majorities(a, b)
+  claim (some(rebuild(a, flow)) catch _ { none }) == (some(rebuild(b, flow)) catch _ { none })
+
+  events.only_members_matter(a, b)
+  valve.only_majorities_matter(a, b)
 }
 
 spec fn micros_open(log: [Event], hour: Int) -> Int {

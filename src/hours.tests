@@ -42,8 +42,15 @@ test "an hour has the mean of its own readings, and no others" {
   expect hours[0].cycles == 3 and hours[1].cycles is none
 }
 
+test "equal readings a microsecond apart both count" {
+  low = event(0s, :sampled(:basin, 1000))
+  high = event(0s, :sampled(:basin, 1600))
+  expect hours_of([low, high, low])[0].readings.basin == 1300
+  expect hours_of([low, high, event(1us, low.change)])[0].readings.basin == 1200
+}
+
 test "the mean of the largest readings doesn't overflow" {
   largest = Conductivity.units(Int.max_value())
-  sample = event(0s, :sampled(:basin, largest))
-  expect hours_of([sample, sample])[0].readings.basin == largest
+  samples = [0s, 1s].map(at => event(at, :sampled(:basin, largest)))
+  expect hours_of(samples)[0].readings.basin == largest
 }

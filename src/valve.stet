@@ -156,6 +156,29 @@ fn follow(moves: [Move], span: Interval) -> History {
   History { open, warnings }
 }
 
+// Whether each moment has the same majority in both logs, or none in both.
+pub spec fn have_same_majorities(a: [Event], b: [Event]) -> Bool {
+  every at: Moment { net_opens(a, at).sign() == net_opens(b, at).sign() }
+}
+
+pub proof fn only_majorities_matter(a: [Event], b: [Event]) {
+  require have_same_majorities(a, b), events.span(a) == events.span(b)
+  claim identical(replay(a), replay(b))
+
+  prove every move in moves_in(a) { moves_in(b).has(move) } by {
+    prove move == Move { at: move.at, is_open: move.is_open }
+    cases move.is_open
+    prove net_opens(a, move.at).sign() == net_opens(b, move.at).sign()
+  }
+
+  prove every move in moves_in(b) { moves_in(a).has(move) } by {
+    cases move.is_open
+    prove net_opens(a, move.at).sign() == net_opens(b, move.at).sign()
+  }
+
+  same_members_sorted(moves_in(a), moves_in(b), (x, y) => x.at < y.at)
+}
+
 // Whether the latest of these moves, up to this microsecond, is an open.
 spec fn last_move_opens(moves: [Move], micro: Int) -> Bool {
   latest = moves.last() else return false
