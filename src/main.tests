@@ -222,6 +222,40 @@ test "samples are one just when their probe, moment and rounded reading agree" w
   with_tool(() => expect_table_and_no_warning(run_on([log]), expected))
 }
 
+fn span_refusal(earliest: Str, latest: Str) -> CommandResult {
+  refusal(1, "the logs span more than the limit of 200,000 hours, from {earliest} to {latest}")
+}
+
+test "logs that span 200,001 hours between them are refused" with scenarios {
+  logs = ["2027-01-05T08:59:59Z,basin,900\n", "2049-10-29T16:00:00Z,makeup,\n"]
+  with_tool(() => {
+    expect run_on(logs, "--where 'not (basin_us = null)'")
+      == span_refusal("2027-01-05T08:59:59.000Z", "2049-10-29T16:00:00.000Z")
+  })
+}
+
+test "a log that spans exactly 200,000 hours is accepted" with scenarios {
+  log = "2027-01-05T08:00:00Z,basin,900\n2049-10-29T15:59:59Z,basin,1200\n"
+  expected = """
+    hour                  open_s  makeup_l  blowdown_l  evaporation_l  makeup_us  basin_us  cycles
+    2027-01-05T08:00:00Z       0                   0.0                              900.00
+    2049-10-29T15:00:00Z       0                   0.0                             1200.00
+    """
+  with_tool(() => {
+    result = run_on([log], "--where 'not (basin_us = null)'")
+    expect_table_and_no_warning(result, expected)
+    expect result.stderr.starts_with("2 of 200,000 hours listed")
+  })
+}
+
+test "a mistyped year is refused, whatever the condition" with scenarios {
+  log = "2027-01-05T08:00:00Z,makeup,400\n0027-01-05T08:05:00Z,basin,1200\n"
+  with_tool(() => {
+    expect run_on([log], "--where 'cycles > 1'")
+      == span_refusal("0027-01-05T08:05:00.000Z", "2027-01-05T08:00:00.000Z")
+  })
+}
+
 test "a log that can't be used is reported, and no table is printed" with scenarios {
   with_tool(() => {
     expect run_command("{both} x") == refusal(2, `"x": no such file or folder`)
