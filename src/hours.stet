@@ -52,8 +52,18 @@ pub fn rebuild(log: [Event], flow: Flow) -> Rebuilt {
     every hour in result.hours { is_measured(hour, events.distinct(log), flow) }
   }
 
-  // No real tower's logs are refused.
-  claim if flow <= 1_000_000 and log.all(event => is_plausible(event)) { succeeds }
+  // No log, however wrong its times, makes more hours than the limit.
+  claim if succeeds { result.hours.size <= 200_000 }
+
+  // Logs that are over it are refused before any hour is made.
+  claim if is_too_long(log) {
+    fails and timeline.split never called and balance_each never called
+  }
+
+  // Within that span, no real tower's logs are refused.
+  claim if not is_too_long(log) and flow <= 1_000_000 and log.all(event => is_plausible(event)) {
+    succeeds
+  }
 
   history = valve.replay(log)
   span = events.span(log) else return Rebuilt { hours: [], valve: history }
@@ -123,6 +133,13 @@ spec fn spans(log: [Event], first: Int, last: Int) -> Bool {
   log.all(event => first <= hour_of(event.at) <= last)
     and log.any(event => hour_of(event.at) == first)
     and log.any(event => hour_of(event.at) == last)
+}
+
+// Whether the hours from some event's to another's, inclusive, number more than the limit.
+spec fn is_too_long(log: [Event]) -> Bool {
+  any early in log {
+    any late in log { hour_of(late.at) - hour_of(early.at) + 1 > 200_000 }
+  }
 }
 
 // Sea water is about 50,000 microsiemens.
