@@ -1,27 +1,15 @@
 # Notes
 
 ## Open questions
-- **Where do the volumes come from?** The logs have no flow meter. So the operator gives the open
-  valve's flow, and makeup and evaporation are estimated from the balance of minerals.
-- **What is the makeup of an hour with no blowdown?** The balance would say 0, which is false of a
-  running tower. So makeup and evaporation are left empty. Cycles are still reported, since those
-  are the hours in which minerals build up, and there's no ratio for them to exceed.
-- **Does `cycles < 3 or blowdown_l > 400` match an hour with no cycles and 500 litres?** SPEC.md
-  says that no condition that compares cycles matches it, so it doesn't. `cycles = null` isn't
-  counted as a comparison, so that such hours can still be listed.
-- **Whose hours?** They're UTC's. In a zone that's off by half an hour, they aren't the wall clock's.
-- **Should a wildly wrong year be refused?** SPEC.md wants every hour and gives no limit, so it isn't.
-  Each year that the logs span takes about 0.6 MB, whatever `--where` says. So one stray line in the
-  year 0001 takes 1.2 GB, and one in 9999 takes 4.8 GB. A limit on the span would stop that.
-- **Should a last line with no line ending be trusted?** It is, as CSV allows. But in a log that's still
-  being written, `1200` may have been cut to `12`. Such a line could get a warning.
+None.
 
 ## Rules that must always hold
 1. When the valve stays open across hours, those hours' open seconds add up to exactly that time.
 2. An hour's cycles are never more than its makeup divided by its blowdown, as they're printed.
 3. An hour that lacks either conductivity has no cycles.
 4. No condition that compares cycles lists an hour that has none.
-5. Every hour from the first event to the last is there once, in time order until I sort them.
+5. Every hour from the first event to the last is there once, in time order until I sort them,
+   unless my logs are refused.
 6. Sorting never loses or repeats an hour.
 7. A line or a condition that can't be understood is reported, and never skipped.
 8. An hour's open seconds are the time in it for which my logs have the valve open, no more or less.
@@ -29,6 +17,7 @@
 10. A total is the sum of its column in the table, unless it says "about".
 11. The order of my logs, and of their lines, never changes the table, the totals or the warnings.
 12. Adding a second copy of all my lines for some stretch of time changes none of those either.
+13. Logs are refused for their span just when it's more than 200,000 hours.
 
 ## Other rules
 - A log needs its header, but its columns may be in any order, and others are ignored. Letter case
@@ -38,9 +27,11 @@
   since stray quotes have then swallowed an event. So is a quote inside a cell that isn't quoted.
 - One bad line stops the run, with its file and line number, and no table is printed. An empty line is
   skipped, but one of only spaces or commas is bad.
+- A bad line is reported before a span that's too long, and that before a figure that's too large.
 - A sample that's blank or rounds to 0 is no reading, but still counts as an event. A negative one is
   a bad line. Samples and their means are rounded half up to 0.01, and times are kept to a microsecond.
 - A leap second counts as the second after it, so events in those two seconds can change places.
+- Hours are UTC's, so in a zone that's off by half an hour they aren't the wall clock's.
 - A reading isn't carried into later hours.
 - The valve is closed until its first open. An open while it's open, or a close while it's closed,
   changes nothing. If it never closes, it's open until the last event in any log. Each of these three
@@ -51,6 +42,7 @@
 - The first and last hours aren't scaled up for the part that the logs don't cover.
 - `--flow` has at most three decimal places. If it's given twice, the last one counts.
 - A condition tests the figures as they're printed. A date in one means its midnight in UTC.
+- `cycles = null` doesn't count as comparing cycles, so that hours without them can still be listed.
 - A condition is refused if a part of it is inside more than 100 parentheses and `not`s.
 - A second `--where` has to match too, and a second `--sort` breaks the first one's ties.
 - The totals are of the listed hours. An hour with no makeup adds only its blowdown, and the summary

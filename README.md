@@ -34,6 +34,13 @@ Logs may overlap. Samples count once if they have the same probe, the same momen
 once it's rounded to 0.01, whether they're in one log or several. A logger that really takes two equal
 samples in one tick of its clock can't be told from an overlap, so those count once too.
 
+All the logs together may span at most 200,000 hours, which is nearly 23 years, from the first event's
+hour to the last event's inclusive. More is refused with exit code 1, whatever `--where` says, and the
+message gives the earliest and latest times. A wrong date inside that limit can't be recognized.
+
+A last line with no line ending is trusted, with no warning. So beware of a log that's still being
+written, which may end in a cut figure, such as `12` for `1200`.
+
 ## Columns
 | Column | What it is | It's empty if |
 |-|-|-|
@@ -82,8 +89,10 @@ or runs out of memory.
   are empty just when it says. No volume is negative.
 - Where an hour has both cycles and blowdown, it has a makeup, and its cycles are at most makeup ÷
   blowdown. That's also proved of the three cells' text.
-- Events are never refused if the flow and the readings are at most a million. Beyond that, whether
-  each figure fits in about 19 digits is checked on every run.
+- Logs are refused for their span just when it's more than 200,000 hours. No more hours than that are
+  ever built, even on the way to a refusal.
+- Within that span, events are never refused if the flow and the readings are at most a million. Beyond
+  that, whether each figure fits in about 19 digits is checked on every run.
 
 **The listing**
 - If any `--where` compares cycles, however deep inside it, no hour without them is printed.
@@ -110,5 +119,5 @@ or runs out of memory.
   a failure has.
 
 Besides examples, the tests compare all that a run prints with a plain model, on generated logs, sort
-orders and conditions. Those logs span up to four hours. A year of logs goes through the built program.
-Logs are also generated in many layouts, shuffled, overlapped, and with bad rows and stray quotes.
+orders and conditions. Those logs span up to four hours. A year of logs goes through the built program,
+and so does the longest span. Logs are also generated in many layouts, shuffled, overlapped, and with bad rows and stray quotes.

@@ -4,7 +4,13 @@ import ./events { Conductivity, Event, Probe }
 import ./timeline { Interval, hour_of }
 import ./valve
 
+// Nearly 23 years. Every hour takes memory, so without a limit one mistyped year could use it all.
+pub const max_hours = 200_000
+
 pub data Rebuilt { hours: List<Hour>, valve: valve.History }
+
+// The logs span more than `max_hours`.
+pub data TooLong { span: Interval }
 
 // The events may be in any order.
 pub fn rebuild(log: [Event], flow: Flow) -> Rebuilt {
@@ -55,20 +61,21 @@ pub fn rebuild(log: [Event], flow: Flow) -> Rebuilt {
   // No log, however wrong its times, makes more hours than the limit.
   claim if succeeds { result.hours.size <= 200_000 }
 
-  // Logs that are over it are refused before any hour is made.
-  claim if is_too_long(log) {
-    fails and timeline.split never called and balance_each never called
-  }
+  // Logs are refused for their span just when it's over that.
+  claim (fails TooLong(_)) == is_too_long(log)
+  claim if fails TooLong(refusal) { events.span(log) == refusal.span }
 
   // Within that span, no real tower's logs are refused.
   claim if not is_too_long(log) and flow <= 1_000_000 and log.all(event => is_plausible(event)) {
     succeeds
   }
 
-  history = valve.replay(log)
-  span = events.span(log) else return Rebuilt { hours: [], valve: history }
+  span = events.span(log) else return Rebuilt { hours: [], valve: valve.replay(log) }
   first = hour_of(span.from)
   last = hour_of(span.to)
+  if last - first + 1 > max_hours { fail TooLong { span } }
+
+  history = valve.replay(log)
   open_micros = timeline.split(history.open, first, last)
   prove every hour in first..last + 1 {
     history.open.sum(interval => interval.micros_in(hour)) == micros_open(log, hour)
@@ -182,6 +189,8 @@ spec fn is_measured(hour: Hour, log: [Event], flow: Flow) -> Bool {
 }
 
 fn balance_each(first: Int, open_micros: [Int], samples: Samples, flow: Flow) -> List<Hour> {
+  proved require open_micros.size <= 200_000  // A span that's too long is refused before this.
+
   claim if succeeds { result.size == open_micros.size }
   claim if succeeds {
     every i in 0..result.size {

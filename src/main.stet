@@ -163,8 +163,16 @@ fn run(options: Options) {
     fail Failure.bad_option("--sort: {e.message}")
   }
 
-  rebuilt = hours.rebuild(read_logs(options.logs), options.flow) catch balance.TooLarge(e) {
-    fail Failure.bad_log("the figures for {timeline.label(e.hour)} are too large to work with")
+  log = read_logs(options.logs)
+  rebuilt = hours.rebuild(log, options.flow) catch e {
+    fail Failure.bad_log(match e {
+      hours.TooLong { span } => {
+        limit = hours.max_hours.with_commas()
+        "the logs span more than the limit of {limit} hours, from {span.from} to {span.to}"
+      }
+      balance.TooLarge { hour } =>
+        "the figures for {timeline.label(hour)} are too large to work with"
+    })
   }
 
   hour_count = rebuilt.hours.size

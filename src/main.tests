@@ -256,6 +256,21 @@ test "a mistyped year is refused, whatever the condition" with scenarios {
   })
 }
 
+test "the span's refusal gives its times in UTC, to the microsecond" with scenarios {
+  log = "9999-01-01T01:00:00.000001+02:00,valve,open\n0001-01-01T00:00:00.5Z,valve,close\n"
+  with_tool(() => {
+    expect run_on([log]) == span_refusal("0001-01-01T00:00:00.500Z", "9998-12-31T23:00:00.000001Z")
+  })
+}
+
+test "a bad line is reported before the span" with scenarios {
+  log = "2027-01-05T08:00:00Z,makeup,400\n0027-01-05T08:05:00Z,basin,1200\n"
+  with_tool(() => {
+    expect run_on([log, "2027-01-05T08:00:00Z,valve,ajar\n"])
+      == refusal(1, "1.csv, line 2: expected the valve's value to be open or close")
+  })
+}
+
 test "a log that can't be used is reported, and no table is printed" with scenarios {
   with_tool(() => {
     expect run_command("{both} x") == refusal(2, `"x": no such file or folder`)

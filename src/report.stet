@@ -4,8 +4,8 @@ import ./columns { Column }
 import ./valve
 import ./volumes
 
-// The width of each column. A clock that was once set wrong can put millions of hours in a log, so
-// the cells are measured and then made again a row at a time, rather than kept.
+// The width of each column. A table can have 200,000 hours, so the cells are measured and then made
+// again a row at a time, rather than kept.
 pub type Layout { widths: List<Int> }
   claim @widths.size == Column.all.size
 

@@ -25,6 +25,7 @@ pub fn start_of(hour: Int) -> Moment { Moment.from_seconds(hour * 3600) }
 
 // Returns how many microseconds of the intervals lie in each hour from `first` to `last`.
 pub fn split(intervals: [Interval], first: Int, last: Int) -> List<Int> {
+  proved require last - first < 200_000  // A span that's too long is refused before this.
   require first <= last
   require intervals.all(part => first <= hour_of(part.from) and hour_of(part.to) <= last)
   claim result.size == last - first + 1

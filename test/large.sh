@@ -46,7 +46,23 @@ END {
 }')
 test "$(head -n 1 summary | tr -d .)" = "$expected" || { echo "expected $expected"; cat summary; exit 1; }
 
-# A logger whose clock was reset leaves half a million empty hours.
-printf 'time,source,value\n1970-01-01T00:00:00Z,basin,900\n2027-01-01T00:00:00Z,basin,900\n' > reset.csv
-"$PROGRAM" --flow 40 reset.csv --where 'cycles = null' --sort -hour > table
-test "$(wc -l < table)" -eq $((20819 * 24 + 2))
+# A second export of the whole year, newest first, changes nothing.
+{ head -n 1 year.csv; tail -n +2 year.csv | LC_ALL=C sort -r; } > newest_first.csv
+"$PROGRAM" --flow 37.3 newest_first.csv year.csv > table_again 2> summary_again
+cmp table table_again
+cmp summary summary_again
+
+# A wrong date that's just inside the limit leaves nearly 200,000 empty hours.
+printf 'time,source,value\n2027-01-05T08:00:00Z,basin,900\n2049-10-29T15:59:59Z,basin,900\n' > longest.csv
+"$PROGRAM" --flow 40 longest.csv --where 'cycles = null' --sort -hour > table
+test "$(wc -l < table)" -eq 200001
+
+# A logger whose clock was reset is refused, and so are the furthest times that a log can have.
+for time in 1970-01-01T00:00:00 0000-01-01T00:00:00 9999-12-31T23:59:59; do
+  printf 'time,source,value\n%sZ,basin,900\n' "$time" > stray.csv
+  code=0
+  "$PROGRAM" --flow 40 year.csv stray.csv > table 2> summary || code=$?
+  test "$code" -eq 1
+  test ! -s table
+  grep -q "200,000 hours.*$time" summary
+done
