@@ -95,8 +95,6 @@ pub proof fn order_is_ignored(log: [Event], shuffled: [Event], flow: Flow) {
   claim (some(rebuild(shuffled, flow)) catch _ { none })
     == (some(rebuild(log, flow)) catch _ { none })
 
-  prove every at: Moment { valve.net_opens(shuffled, at) == valve.net_opens(log, at) }
-
   same_outcome(shuffled, log, flow)
 }
 
@@ -106,19 +104,11 @@ pub proof fn overlap_is_ignored(log: [Event], stretch: Interval, overlapped: [Ev
   claim (some(rebuild(overlapped, flow)) catch _ { none })
     == (some(rebuild(log, flow)) catch _ { none })
 
-  spec copies = log.filter(event => stretch.has(event.at.micros()))
-  prove every at: Moment {
-    valve.net_opens(copies, at)
-      == if stretch.has(at.micros()) { valve.net_opens(log, at) } else { 0 }
-  }
-
-  prove every at: Moment {
-    valve.net_opens(overlapped, at) == valve.net_opens(log, at) + valve.net_opens(copies, at)
-  }
-
+  // A moment's events are all copied or none are, so no majority changes.
   same_outcome(overlapped, log, flow)
 }
 
+// Logs with the same events and the same majorities are both refused, or rebuilt alike.
 proof fn same_outcome(a: [Event], b: [Event], flow: Flow) {
   require every event: Event { a.has(event) == b.has(event) }
   require valve.have_same_majorities(a, b)

@@ -161,20 +161,13 @@ pub spec fn have_same_majorities(a: [Event], b: [Event]) -> Bool {
   every at: Moment { net_opens(a, at).sign() == net_opens(b, at).sign() }
 }
 
+// How large a majority is, and the order of its events, make no difference to the history.
 pub proof fn only_majorities_matter(a: [Event], b: [Event]) {
   require have_same_majorities(a, b), events.span(a) == events.span(b)
   claim identical(replay(a), replay(b))
 
-  prove every move in moves_in(a) { moves_in(b).has(move) } by {
-    prove move == Move { at: move.at, is_open: move.is_open }
-    cases move.is_open
-    prove net_opens(a, move.at).sign() == net_opens(b, move.at).sign()
-  }
-
-  prove every move in moves_in(b) { moves_in(a).has(move) } by {
-    cases move.is_open
-    prove net_opens(a, move.at).sign() == net_opens(b, move.at).sign()
-  }
+  prove every move in moves_in(a) { moves_in(b).has(move) }
+  prove every move in moves_in(b) { moves_in(a).has(move) }
 
   same_members_sorted(moves_in(a), moves_in(b), (x, y) => x.at < y.at)
 }
@@ -186,6 +179,7 @@ spec fn last_move_opens(moves: [Move], micro: Int) -> Bool {
   last_move_opens(moves[..moves.size - 1], micro)
 }
 
+// A moment with a majority is the moment of some event.
 proof fn has_event(log: [Event], at: Moment) {
   claim if net_opens(log, at) != 0 {
     any event in log { event.at == at }
@@ -208,9 +202,6 @@ proof fn moves_agree_with_log(log: [Event], moves: [Move], micro: Int) {
   claim last_move_opens(moves, micro) == is_left_open(log, micro)
 
   open_has_no_close_after(moves, micro)
-  prove every move in moves {
-    if move.is_open { net_opens(log, move.at) > 0 } else { net_opens(log, move.at) < 0 }
-  }
 
   prove every move in moves {
     any event in log { event.at == move.at }
@@ -221,12 +212,6 @@ proof fn moves_agree_with_log(log: [Event], moves: [Move], micro: Int) {
   prove every event in log {
     if net_opens(log, event.at) > 0 {
       any move in moves { move.at == event.at and move.is_open }
-    }
-  }
-
-  prove every event in log {
-    if net_opens(log, event.at) < 0 {
-      any move in moves { move.at == event.at and not move.is_open }
     }
   }
 }
