@@ -30,7 +30,8 @@ None.
 - A bad line is reported before a span that's too long, and that before a figure that's too large.
 - A sample that's blank or rounds to 0 is no reading, but still counts as an event. A negative one is
   a bad line. Samples and their means are rounded half up to 0.01, and times are kept to a microsecond.
-- A leap second counts as the second after it, so events in those two seconds can change places.
+- A leap second counts as the second after it, so events in those two seconds can change places, or
+  fall at one moment.
 - Hours are UTC's, so in a zone that's off by half an hour they aren't the wall clock's.
 - A reading isn't carried into later hours.
 - The valve is closed until its first open. An open while it's open, or a close while it's closed,

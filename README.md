@@ -120,4 +120,5 @@ or runs out of memory.
 
 Besides examples, the tests compare all that a run prints with a plain model, on generated logs, sort
 orders and conditions. Those logs span up to four hours. A year of logs goes through the built program,
-and so does the longest span. Logs are also generated in many layouts, shuffled, overlapped, and with bad rows and stray quotes.
+and so does the longest span. Logs are also generated in many layouts, shuffled, overlapped, and with
+bad rows and stray quotes.
