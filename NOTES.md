@@ -4,20 +4,24 @@
 None.
 
 ## Rules that must always hold
-1. When the valve stays open across hours, those hours' open seconds add up to exactly that time.
-2. An hour's cycles are never more than its makeup divided by its blowdown, as they're printed.
-3. An hour that lacks either conductivity has no cycles.
-4. No condition that compares cycles lists an hour that has none.
-5. Every hour from the first event to the last is there once, in time order until I sort them,
-   unless my logs are refused.
-6. Sorting never loses or repeats an hour.
+A row is an hour, or with `--by` a day or a shift.
+
+1. When the valve stays open across rows, those rows' open seconds add up to exactly that time.
+2. A row's cycles are never more than its makeup divided by its blowdown, as they're printed.
+3. A row that lacks either conductivity has no cycles.
+4. No condition that compares cycles lists a row that has none.
+5. Every hour, day or shift from the first event's to the last event's is there once, in time order
+   until I sort them, unless my logs are refused. One that the clocks leave with no length has no row.
+6. Sorting never loses or repeats a row.
 7. A line or a condition that can't be understood is reported, and never skipped.
-8. An hour's open seconds are the time in it for which my logs have the valve open, no more or less.
-9. The table has every hour that matches and no other, in the order that I asked for.
+8. A row's open seconds are the time in it for which my logs have the valve open, no more or less.
+9. The table has every row that matches and no other, in the order that I asked for.
 10. A total is the sum of its column in the table, unless it says "about".
 11. The order of my logs, and of their lines, never changes the table, the totals or the warnings.
 12. Adding a second copy of all my lines for some stretch of time changes none of those either.
-13. Logs are refused for their span just when it's more than 200,000 hours.
+13. Logs are refused for their span just when it's more than 200,000 UTC hours, whatever the rows are.
+14. In any zone, every moment from the first event to the last lies in just one row, so all the days'
+    or shifts' open seconds add up to exactly what the hours' do.
 
 ## Other rules
 - A log needs its header, but its columns may be in any order, and others are ignored. Letter case
@@ -33,19 +37,28 @@ None.
 - A leap second counts as the second after it, so events in those two seconds can change places, or
   fall at one moment.
 - Hours are UTC's, so in a zone that's off by half an hour they aren't the wall clock's.
-- A reading isn't carried into later hours.
+- `--by` and `--zone` are taken just as they're typed, so `Day`, `6:00`, a space after a comma and
+  `europe/berlin` are refused. If one is given twice, the earlier value isn't checked.
+- When the clocks go back across a start time, the repeated time stays in the row that has begun.
+- An offset that isn't whole minutes, as in Liberia until 1972, is printed with its seconds, as in
+  `-00:44:30`. A `start` outside the years 0 to 9999 has a sign and six digits for its year. A condition
+  can't take either form, so give it that time in UTC, or a date.
+- A figure that's too large is reported by its row's start in UTC. Only the table's own rows are
+  worked out, so an hour that's too large doesn't stop its day.
+- A reading isn't carried into later rows.
 - The valve is closed until its first open. An open while it's open, or a close while it's closed,
   changes nothing. If it never closes, it's open until the last event in any log. Each of these three
   gets one warning, however often it happens. The warnings are about what a moment's events come to,
   so two opens at one moment are no oddity on a closed valve, and are one on an open valve.
-- Opens and closes that cancel out still count as events, for the first and last hours and for how
+- Opens and closes that cancel out still count as events, for the first and last rows and for how
   long a valve that never closes stays open.
-- The first and last hours aren't scaled up for the part that the logs don't cover.
+- The first and last rows aren't scaled up for the part that the logs don't cover.
 - `--flow` has at most three decimal places. If it's given twice, the last one counts.
-- A condition tests the figures as they're printed. A date in one means its midnight in UTC.
-- `cycles = null` doesn't count as comparing cycles, so that hours without them can still be listed.
+- A condition tests the figures as they're printed. A date in one means its midnight in UTC, or with
+  `--by` the moment that day begins on the plant's clock. For a day that the clocks skip, that's the jump.
+- `cycles = null` doesn't count as comparing cycles, so that rows without them can still be listed.
 - A condition is refused if a part of it is inside more than 100 parentheses and `not`s.
 - A second `--where` has to match too, and a second `--sort` breaks the first one's ties.
-- The totals are of the listed hours. An hour with no makeup adds only its blowdown, and the summary
+- The totals are of the listed rows. A row with no makeup adds only its blowdown, and the summary
   says how many of those there were. If none has a makeup, only blowdown is totalled.
 - A total of 100 trillion litres or more isn't exact, and has "about" before it.
