@@ -1,4 +1,4 @@
-// One hour's water balance. Minerals come in with the makeup and leave only with the blowdown, so
+// One row's water balance. Minerals come in with the makeup and leave only with the blowdown, so
 //
 //     cycles = basin conductivity / makeup conductivity
 //     makeup = blowdown * cycles
@@ -14,10 +14,10 @@ pub type Cycles = Decimal(2)
 
 const micros_per_minute = 60_000_000
 
-// The mean of each probe's readings in an hour, if it had any.
+// The mean of each probe's readings in a row, if it had any.
 pub data Readings { makeup: Conductivity? = none, basin: Conductivity? = none }
 
-pub type Hour {
+pub type Row {
   pub readonly number: Int,
   pub readonly open: Seconds,
   pub readonly readings: Readings,
@@ -68,7 +68,7 @@ spec fn exact_makeup(blowdown: Int, incoming: Int, basin: Int) -> Int {
   (blowdown * basin).ceil_div(incoming)
 }
 
-// Whether each of an hour's figures would fit in a Decimal.
+// Whether each of a row's figures would fit in a Decimal.
 pub spec fn fits(open: Seconds, flow: Flow, readings: Readings) -> Bool {
   blowdown = exact_blowdown(open, flow)
   if blowdown > Int.max_value() { return false }
@@ -78,17 +78,17 @@ pub spec fn fits(open: Seconds, flow: Flow, readings: Readings) -> Bool {
     and exact_makeup(blowdown, incoming.units, basin.units) <= Int.max_value()
 }
 
-// One of this hour's figures needs more digits than a Decimal has.
+// One of this row's figures needs more digits than a Decimal has.
 pub data TooLarge { hour: Int }
 
-pub fn Hour.new(number: Int, open: Seconds, flow: Flow, readings: Readings) -> Hour {
+pub fn Row.new(number: Int, open: Seconds, flow: Flow, readings: Readings) -> Row {
   claim if succeeds {
     result.number == number and result.open == open and result.readings == readings
   }
 
   claim if succeeds { result.blowdown.units == exact_blowdown(open, flow) }
 
-  // An hour is only refused if a figure really is too large.
+  // A row is only refused if a figure really is too large.
   claim succeeds == fits(open, flow, readings)
   claim if open <= 3600 and flow <= 1_000_000 and (readings.basin else 1) <= 1_000_000 { succeeds }
 
@@ -106,7 +106,7 @@ pub fn Hour.new(number: Int, open: Seconds, flow: Flow, readings: Readings) -> H
     }
   }
 
-  Hour { number, open, readings, cycles, blowdown, makeup, evaporation }
+  Row { number, open, readings, cycles, blowdown, makeup, evaporation }
 }
 
 fn blowdown_of(open: Seconds, flow: Flow) -> Litres? {

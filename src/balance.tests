@@ -1,6 +1,6 @@
 // The valve passes a litre a second.
-fn hour_with(open: Seconds, makeup: Conductivity?, basin: Conductivity?) -> Hour {
-  Hour(0, open, 60, Readings { makeup, basin })
+fn hour_with(open: Seconds, makeup: Conductivity?, basin: Conductivity?) -> Row {
+  Row(0, open, 60, Readings { makeup, basin })
 }
 
 test "an ordinary hour" {
@@ -42,6 +42,6 @@ test "a figure that doesn't fit is refused" {
 
 test "the largest blowdown that fits is accepted, and the next is refused" {
   largest = Flow.units(Int.max_value())
-  expect Hour(0, 6000, largest, Readings {}).blowdown.units == Int.max_value()
-  expect Hour(0, 6000.000001, largest, Readings {}) fails TooLarge { hour: 0 }
+  expect Row(0, 6000, largest, Readings {}).blowdown.units == Int.max_value()
+  expect Row(0, 6000.000001, largest, Readings {}) fails TooLarge { hour: 0 }
 }

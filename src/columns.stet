@@ -1,5 +1,5 @@
-// The table's columns. Printing, searching and sorting all read an hour through these.
-import ./balance { Hour, Litres }
+// The table's columns. Printing, searching and sorting all read a row through these.
+import ./balance { Row, Litres }
 import ./timeline
 
 pub type Column =
@@ -13,44 +13,44 @@ pub type Column =
   | cycles
 
 // What each heading stands for, in the figure's smallest unit.
-pub spec fn figure(hour: Hour, column: Column) -> Int? {
+pub spec fn figure(row: Row, column: Column) -> Int? {
   match column {
-    :hour => hour.number
-    :open_s => hour.open.units
-    :blowdown_l => hour.blowdown.units
-    :makeup_l => hour.makeup?.units
-    :evaporation_l => hour.evaporation?.units
-    :cycles => hour.cycles?.units
-    :makeup_us => hour.readings.makeup?.units
-    :basin_us => hour.readings.basin?.units
+    :hour => row.number
+    :open_s => row.open.units
+    :blowdown_l => row.blowdown.units
+    :makeup_l => row.makeup?.units
+    :evaporation_l => row.evaporation?.units
+    :cycles => row.cycles?.units
+    :makeup_us => row.readings.makeup?.units
+    :basin_us => row.readings.basin?.units
   }
 }
 
-// Returns the figure as a count of its smallest unit, or none if the hour lacks it.
-pub fn Column.units(self, hour: Hour) -> Int? {
-  claim result == figure(hour, self)
+// Returns the figure as a count of its smallest unit, or none if the row lacks it.
+pub fn Column.units(self, row: Row) -> Int? {
+  claim result == figure(row, self)
 
   match self {
-    :hour => hour.number
-    :open_s => hour.open.units
-    :makeup_l => hour.makeup?.units
-    :blowdown_l => hour.blowdown.units
-    :evaporation_l => hour.evaporation?.units
-    :makeup_us => hour.readings.makeup?.units
-    :basin_us => hour.readings.basin?.units
-    :cycles => hour.cycles?.units
+    :hour => row.number
+    :open_s => row.open.units
+    :makeup_l => row.makeup?.units
+    :blowdown_l => row.blowdown.units
+    :evaporation_l => row.evaporation?.units
+    :makeup_us => row.readings.makeup?.units
+    :basin_us => row.readings.basin?.units
+    :cycles => row.cycles?.units
   }
 }
 
-// Returns the figure as it's printed, or none if the hour lacks it.
-pub fn Column.cell(self, hour: Hour) -> Text? {
-  claim (result is none) == (figure(hour, self) is none)
-  claim if result is some(text) { shows(text, hour, self) }
+// Returns the figure as it's printed, or none if the row lacks it.
+pub fn Column.cell(self, row: Row) -> Text? {
+  claim (result is none) == (figure(row, self) is none)
+  claim if result is some(text) { shows(text, row, self) }
 
-  units = try @units(hour)
+  units = try @units(row)
   match self {
     :hour => timeline.label(units)
-    :open_s => hour.open.text().without_trailing_zeros()
+    :open_s => row.open.text().without_trailing_zeros()
     :makeup_l | :blowdown_l | :evaporation_l => Litres.units(units).text()
     :makeup_us | :basin_us | :cycles => Hundredths.units(units).text()
   }
@@ -58,21 +58,21 @@ pub fn Column.cell(self, hour: Hour) -> Text? {
 
 type Hundredths = Decimal(2)
 
-// Whether a reader of this cell gets the hour's own figure, with nothing rounded away.
-spec fn shows(cell: Str, hour: Hour, column: Column) -> Bool {
+// Whether a reader of this cell gets the row's own figure, with nothing rounded away.
+spec fn shows(cell: Str, row: Row, column: Column) -> Bool {
   match column {
-    :hour => cell == timeline.label(hour.number)
-    :open_s => cell == hour.open.text().without_trailing_zeros()
-    :makeup_l | :blowdown_l | :evaporation_l => Litres.read(cell)?.units == figure(hour, column)
-    :makeup_us | :basin_us | :cycles => Hundredths.read(cell)?.units == figure(hour, column)
+    :hour => cell == timeline.label(row.number)
+    :open_s => cell == row.open.text().without_trailing_zeros()
+    :makeup_l | :blowdown_l | :evaporation_l => Litres.read(cell)?.units == figure(row, column)
+    :makeup_us | :basin_us | :cycles => Hundredths.read(cell)?.units == figure(row, column)
   }
 }
 
 // The rule about cycles, on the three cells that an operator would check it with.
-pub proof fn printed_cycles_are_within_the_ratio(hour: Hour) {
-  claim if Column.cycles.cell(hour) is some(cycles_cell)
-      and Column.makeup_l.cell(hour) is some(makeup_cell) {
-    Column.blowdown_l.cell(hour) is some(blowdown_cell)
+pub proof fn printed_cycles_are_within_the_ratio(row: Row) {
+  claim if Column.cycles.cell(row) is some(cycles_cell)
+      and Column.makeup_l.cell(row) is some(makeup_cell) {
+    Column.blowdown_l.cell(row) is some(blowdown_cell)
       and Hundredths.read(cycles_cell) is some(cycles)
       and Litres.read(makeup_cell) is some(makeup)
       and Litres.read(blowdown_cell) is some(blowdown)

@@ -1,11 +1,11 @@
 // The operator's condition, such as `cycles < 3 and blowdown_l > 400`.
 //
-// In `filters`, a comparison with a null is false, so `cycles != 3` would be true of an hour that
+// In `filters`, a comparison with a null is false, so `cycles != 3` would be true of a row that
 // has no cycles. Here an empty figure is given to it as unknown instead, which `not` leaves
 // unknown.
 import decimal
 import filters { Filter, Name, Operand, Value }
-import ./balance { Hour }
+import ./balance { Row }
 import ./columns { Column, Mistake }
 import ./timeline
 
@@ -49,18 +49,18 @@ pub fn parse(text: Str) -> Condition {
   Condition { typed: proof_only(typed), filter, compares_cycles: compared.has(:cycles) }
 }
 
-pub fn Condition.matches(self, hour: Hour) -> Bool {
+pub fn Condition.matches(self, row: Row) -> Bool {
   claim if has_cycles_comparison(@typed)
-      and (hour.readings.makeup is none or hour.readings.basin is none) {
+      and (row.readings.makeup is none or row.readings.basin is none) {
     not result
   }
 
   // Even if the other side of an `or` is true.
-  if @compares_cycles and hour.cycles is none { return false }
+  if @compares_cycles and row.cycles is none { return false }
 
   verdict = @filter.evaluate(
-    name => value_of(known_column(name), hour),
-    (name, _) => known_column(name).units(hour) is not none,
+    name => value_of(known_column(name), row),
+    (name, _) => known_column(name).units(row) is not none,
   )
   verdict == true
 }
@@ -70,9 +70,9 @@ fn known_column(name: Name) -> Column {
 }
 
 // A number is read back from its cell, so that the condition is about just what's printed.
-fn value_of(column: Column, hour: Hour) -> Value? {
-  if column is :hour { return :time(timeline.start_of(hour.number)) }
-  :decimal(decimal.Unbounded.read(try column.cell(hour)) else panic("a cell is a number"))
+fn value_of(column: Column, row: Row) -> Value? {
+  if column is :hour { return :time(timeline.start_of(row.number)) }
+  :decimal(decimal.Unbounded.read(try column.cell(row)) else panic("a cell is a number"))
 }
 
 // Checks the filter's names and values, and adds each column that it compares to `compared`. In the

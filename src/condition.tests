@@ -1,15 +1,15 @@
 import ./balance { Readings }
-import ./model { Field, Row }
+import ./model { Field }
 import ./model_conditions { Term }
 
 // Returns the numbers of the hours that match.
 fn search(text: Str) -> List<Int> {
   condition = parse(text)
   hours = [
-    Hour(0, 500, 60, Readings { makeup: 400, basin: 1000 }),    // 2.5 cycles
-    Hour(1, 100.5, 60, Readings { makeup: 400, basin: 1200 }),  // 3 cycles
-    Hour(2, 500, 60, Readings { makeup: 400 }),                 // no cycles
-    Hour(3, 0, 60, Readings { makeup: 400, basin: 2800 }),      // 7 cycles, and no makeup
+    Row(0, 500, 60, Readings { makeup: 400, basin: 1000 }),    // 2.5 cycles
+    Row(1, 100.5, 60, Readings { makeup: 400, basin: 1200 }),  // 3 cycles
+    Row(2, 500, 60, Readings { makeup: 400 }),                 // no cycles
+    Row(3, 0, 60, Readings { makeup: 400, basin: 2800 }),      // 7 cycles, and no makeup
   ]
   hours.filter(hour => condition.matches(hour)).map(hour => hour.number)
 }
@@ -74,7 +74,7 @@ test "a deeply nested condition is answered or refused, and never misread" {
   expect found == if depth % 2 == 0 { [0, 1, 3] } else { [2] }
 }
 
-fn row_of(hour: Hour) -> Row {
+fn row_of(hour: Row) -> model.Row {
   var row = Map<Field, Int>()
   for column in Column.all {
     field = Field.from_name(column.name) else panic("the model has every column")
@@ -88,10 +88,10 @@ fn row_of(hour: Hour) -> Row {
 // Here every draw meets each way of lacking a figure, which a generated log seldom has at once.
 fn check_term(term: Term) {
   hours = [
-    Hour(-2, 500.000001, 60, Readings { makeup: 400.01, basin: 1000 }),
-    Hour(-1, 2.5, 60, Readings { makeup: 400 }),
-    Hour(0, 0, 60, Readings { makeup: 400, basin: 2800 }),
-    Hour(1, 7, 60, Readings { basin: 7 }),
+    Row(-2, 500.000001, 60, Readings { makeup: 400.01, basin: 1000 }),
+    Row(-1, 2.5, 60, Readings { makeup: 400 }),
+    Row(0, 0, 60, Readings { makeup: 400, basin: 2800 }),
+    Row(1, 7, 60, Readings { basin: 7 }),
   ]
   rows = hours.map(hour => row_of(hour))
   text = term.text(rows, :epoch)

@@ -1,38 +1,33 @@
-// Chooses the hours that the operator asked for, and puts them in order.
-import ./balance { Hour }
+// Chooses the rows that the operator asked for, and puts them in order.
+import ./balance { Row }
 import ./condition { Condition }
 import ./order { SortKey }
 
-pub fn choose(take hours: List<Hour>, wanted: [Condition], keys: [SortKey]) -> List<Hour> {
-  proved require order.is_sorted_by(hours, [])
+pub fn choose(take rows: List<Row>, wanted: [Condition], keys: [SortKey]) -> List<Row> {
+  proved require order.is_sorted_by(rows, [])
 
-  claim is_listing(result, old hours, wanted, keys)
+  claim is_listing(result, old rows, wanted, keys)
 
-  // With no condition and no order, every hour is listed, just as it was rebuilt.
-  claim if wanted.is_empty() and keys.is_empty() { result == old hours }
+  // With no condition and no order, every row is listed, just as it was rebuilt.
+  claim if wanted.is_empty() and keys.is_empty() { result == old rows }
 
-  // No hour is listed twice.
+  // No row is listed twice.
   claim every j in 0..result.size {
     every i in 0..j { result[i].number != result[j].number }
   }
 
-  // If any condition compares cycles, every listed hour has them.
+  // If any condition compares cycles, every listed row has them.
   claim if wanted.any(rule => condition.has_cycles_comparison(rule.typed)) {
-    every hour in result { hour.cycles is not none }
+    every row in result { row.cycles is not none }
   }
 
-  hours.retain(hour => wanted.all(rule => rule.matches(hour)))
-  order.sort(edit hours, keys)
-  hours
+  rows.retain(row => wanted.all(rule => rule.matches(row)))
+  order.sort(edit rows, keys)
+  rows
 }
 
-// Whether these are just the hours that match every condition, in the keys' order.
-pub spec fn is_listing(
-  listed: [Hour],
-  hours: [Hour],
-  wanted: [Condition],
-  keys: [SortKey],
-) -> Bool {
-  is_permutation(listed, hours.filter(hour => wanted.all(rule => rule.matches(hour))))
+// Whether these are just the rows that match every condition, in the keys' order.
+pub spec fn is_listing(listed: [Row], rows: [Row], wanted: [Condition], keys: [SortKey]) -> Bool {
+  is_permutation(listed, rows.filter(row => wanted.all(rule => rule.matches(row))))
     and order.is_sorted_by(listed, keys)
 }

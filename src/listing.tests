@@ -2,11 +2,11 @@ import ./balance { Readings }
 
 // Returns the numbers of the hours that are listed.
 fn listed(conditions: [Str], sort: Str) -> List<Int> {
-  hours: List<Hour> = [
-    Hour(0, 100, 60, Readings { makeup: 100, basin: 250 }),
-    Hour(1, 500, 60, Readings {}),
-    Hour(2, 500, 60, Readings { makeup: 100, basin: 250 }),
-    Hour(3, 500, 60, Readings { makeup: 100, basin: 700 }),
+  hours: List<Row> = [
+    Row(0, 100, 60, Readings { makeup: 100, basin: 250 }),
+    Row(1, 500, 60, Readings {}),
+    Row(2, 500, 60, Readings { makeup: 100, basin: 250 }),
+    Row(3, 500, 60, Readings { makeup: 100, basin: 700 }),
   ]
   wanted = conditions.map(text => condition.parse(text))
   choose(hours, wanted, order.parse(sort)).map(hour => hour.number)

@@ -3,13 +3,13 @@ import cli
 import filters
 import io
 import system
-import ./balance { Hour }
+import ./balance { Row }
 import ./condition
 import ./events { Event }
-import ./hours
 import ./listing
 import ./order
 import ./report
+import ./rows
 import ./timeline
 import ./valve
 import ./volumes
@@ -75,18 +75,18 @@ fn read_logs(files: [cli.File]) -> List<Event> {
 
 const bytes_per_write = 65_536
 
-fn print_table(listed: [Hour], layout: report.Layout) {
+fn print_table(listed: [Row], layout: report.Layout) {
   claim if succeeds {
-    io.printed() == layout.headings().bytes + listed.flat_map(hour => layout.row(hour).bytes)
+    io.printed() == layout.headings().bytes + listed.flat_map(row => layout.row(row).bytes)
   }
 
   var pending = layout.headings()
-  for done, hour in listed {
+  for done, row in listed {
     invariant io.printed() is some(written)
       and written + pending.bytes
         == layout.headings().bytes + listed[..done].flat_map(shown => layout.row(shown).bytes)
 
-    pending.add(layout.row(hour))
+    pending.add(layout.row(row))
     if pending.size >= bytes_per_write {
       io.write_stdout(pending)
       pending.clear()
@@ -116,14 +116,14 @@ fn run(options: Options) {
       and order.parse never failed
   }
 
-  // The table is of the hours that were rebuilt from the logs, and chosen as the options say.
-  claim before hours.rebuild(log, flow) {
+  // The table is of the rows that were rebuilt from the logs, and chosen as the options say.
+  claim before rows.rebuild(log, flow) {
     flow == options.flow
       and any read_logs(files) returned read { identical(files, options.logs) and read == log }
   }
 
   claim before listing.choose(all, wanted, keys) {
-    any hours.rebuild(_, _) returned rebuilt { rebuilt.hours == all }
+    any rows.rebuild(_, _) returned rebuilt { rebuilt.rows == all }
       and wanted.size == options.conditions.size
       and every i, text in options.conditions {
         condition.parse(text) returns rule and identical(rule, wanted[i])
@@ -136,21 +136,21 @@ fn run(options: Options) {
       and layout == report.Layout(listed)
   }
 
-  // If any --where compares cycles, no hour without them is printed.
+  // If any --where compares cycles, no row without them is printed.
   claim before print_table(listed, _) {
     every text in options.conditions {
       if filters.parse(text) returns typed and condition.has_cycles_comparison(typed) {
-        every hour in listed { hour.cycles is not none }
+        every row in listed { row.cycles is not none }
       }
     }
   }
 
   // However the table ends, the operator is told what was assumed in it. Any other way to write
   // would end the program on the spot if the reader went away, as `head` does.
-  claim after hours.rebuild(_, _) returned rebuilt { print_warnings(rebuilt.valve.warnings) called }
+  claim after rows.rebuild(_, _) returned rebuilt { print_warnings(rebuilt.valve.warnings) called }
   claim never uses Stdout except [io.write_stdout]
 
-  // The totals are of the hours in the table.
+  // The totals are of the rows in the table.
   claim before volumes.total(totalled) {
     any print_table(listed, _) returned _ { listed == totalled }
   }
@@ -164,10 +164,10 @@ fn run(options: Options) {
   }
 
   log = read_logs(options.logs)
-  rebuilt = hours.rebuild(log, options.flow) catch e {
+  rebuilt = rows.rebuild(log, options.flow) catch e {
     fail Failure.bad_log(match e {
-      hours.TooLong { span } => {
-        limit = hours.max_hours.with_commas()
+      rows.TooLong { span } => {
+        limit = rows.max_hours.with_commas()
         "the logs span more than the limit of {limit} hours, from {span.from} to {span.to}"
       }
       balance.TooLarge { hour } =>
@@ -175,15 +175,15 @@ fn run(options: Options) {
     })
   }
 
-  hour_count = rebuilt.hours.size
-  listed = listing.choose(take rebuilt.hours, wanted, keys)
+  row_count = rebuilt.rows.size
+  listed = listing.choose(take rebuilt.rows, wanted, keys)
   print_table(listed, report.Layout(listed)) catch e {
     print_warnings(rebuilt.valve.warnings)
     if e.reason is :closed { fail Failure.reader_left }
     fail Failure.write_failed("the output is incomplete: {e.text()}")
   }
 
-  for line in report.summary_lines(listed, hour_count) { io.print_error(line) }
+  for line in report.summary_lines(listed, row_count) { io.print_error(line) }
   print_warnings(rebuilt.valve.warnings)
 }
 

@@ -1,7 +1,7 @@
 // These tests run the real main on a simulated machine.
 import random
 import server/scenarios { CommandResult, run_command, start_command }
-import ./model { Row, Site }
+import ./model { Site }
 import ./model_conditions { Term }
 
 const valve_log: Str = embed "../examples/valve.csv"
@@ -317,7 +317,7 @@ fn where_options(conditions: [Text]) -> Text {
 }
 
 // Runs the tool on a site's logs, and compares all that it prints with the model's.
-fn check_against_model(site: Site, conditions: [Text], keys: [model.Key], matching: [Row]) {
+fn check_against_model(site: Site, conditions: [Text], keys: [model.Key], matching: [model.Row]) {
   names = model.files.map(file => "{file.name}.csv")
   logs = model.files.map(file => site.log(file))
   wheres = where_options(conditions)
@@ -380,7 +380,7 @@ table Search | text: Str {
   unsampled  | "cycles = null"
 }
 
-fn Search.wants(self, row: Row) -> Bool {
+fn Search.wants(self, row: model.Row) -> Bool {
   open = row[:open_s]
   match self {
     :all => true

@@ -1,6 +1,6 @@
 // The operator's sort order, such as `-blowdown_l,cycles`.
 import filters
-import ./balance { Hour }
+import ./balance { Row }
 import ./columns { Column, Mistake }
 
 pub data SortKey { column: Column, descending: Bool }
@@ -13,9 +13,9 @@ pub fn parse(text: Str) -> List<SortKey> {
   })
 }
 
-// The first key on which two hours differ decides, with an empty figure last. If they differ on
-// none, the earlier hour is first.
-pub spec fn goes_before(a: Hour, b: Hour, keys: [SortKey]) -> Bool {
+// The first key on which two rows differ decides, with an empty figure last. If they differ on
+// none, the earlier row is first.
+pub spec fn goes_before(a: Row, b: Row, keys: [SortKey]) -> Bool {
   key = keys.first() else return a.number < b.number
   in_a = columns.figure(a, key.column)
   in_b = columns.figure(b, key.column)
@@ -26,28 +26,28 @@ pub spec fn goes_before(a: Hour, b: Hour, keys: [SortKey]) -> Bool {
 }
 
 // With no keys, this is time order.
-pub spec fn is_sorted_by(hours: [Hour], keys: [SortKey]) -> Bool {
-  every j in 0..hours.size {
-    every i in 0..j { goes_before(hours[i], hours[j], keys) }
+pub spec fn is_sorted_by(rows: [Row], keys: [SortKey]) -> Bool {
+  every j in 0..rows.size {
+    every i in 0..j { goes_before(rows[i], rows[j], keys) }
   }
 }
 
-// Hours that tie on every key stay in the order that they had.
-pub fn sort(edit hours: [Hour], keys: [SortKey]) {
-  claim is_permutation(hours, old hours)
-  claim if keys.is_empty() { hours == old hours }
-  claim if is_sorted_by(old hours, []) { is_sorted_by(hours, keys) }
+// Rows that tie on every key stay in the order that they had.
+pub fn sort(edit rows: [Row], keys: [SortKey]) {
+  claim is_permutation(rows, old rows)
+  claim if keys.is_empty() { rows == old rows }
+  claim if is_sorted_by(old rows, []) { is_sorted_by(rows, keys) }
 
   // Each sort is stable, so the last one to run decides first.
   for at, key in reverse keys {
-    invariant if is_sorted_by(old hours, []) { is_sorted_by(hours, keys[at..]) }
+    invariant if is_sorted_by(old rows, []) { is_sorted_by(rows, keys[at..]) }
 
-    hours.sort_by(hour => key.rank(hour))
+    rows.sort_by(row => key.rank(row))
   }
 }
 
 // An empty figure goes last in either direction, so that the extremes are at the top.
-fn SortKey.rank(self, hour: Hour) -> (Bool, Int) {
-  units = @column.units(hour) else return (true, 0)
+fn SortKey.rank(self, row: Row) -> (Bool, Int) {
+  units = @column.units(row) else return (true, 0)
   (false, if @descending { -units } else { units })
 }

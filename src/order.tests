@@ -3,10 +3,10 @@ import ./balance { Readings }
 // Returns the numbers of the hours, once they're sorted.
 fn sorted(text: Str) -> List<Int> {
   var hours = [
-    Hour(0, 500, 60, Readings { makeup: 100, basin: 1000 }),
-    Hour(1, 90, 60, Readings {}),
-    Hour(2, 500, 60, Readings { makeup: 100, basin: 250 }),
-    Hour(3, 0, 60, Readings { makeup: 100, basin: 250 }),
+    Row(0, 500, 60, Readings { makeup: 100, basin: 1000 }),
+    Row(1, 90, 60, Readings {}),
+    Row(2, 500, 60, Readings { makeup: 100, basin: 250 }),
+    Row(3, 0, 60, Readings { makeup: 100, basin: 250 }),
   ]
   sort(edit hours, parse(text))
   hours.map(hour => hour.number)

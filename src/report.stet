@@ -1,5 +1,5 @@
 // Words what the operator reads.
-import ./balance { Hour }
+import ./balance { Row }
 import ./columns { Column }
 import ./valve
 import ./volumes
@@ -9,19 +9,19 @@ import ./volumes
 pub type Layout { widths: List<Int> }
   claim @widths.size == Column.all.size
 
-pub fn Layout.new(hours: [Hour]) -> Layout {
+pub fn Layout.new(rows: [Row]) -> Layout {
   // Every heading and cell fits, so none is pushed under another column.
   claim every i, column in Column.all { column.name.size <= result.widths[i] }
-  claim every hour in hours {
+  claim every row in rows {
     every i, column in Column.all {
-      if column.cell(hour) is some(cell) { cell.size <= result.widths[i] }
+      if column.cell(row) is some(cell) { cell.size <= result.widths[i] }
     }
   }
 
   var widths = Column.all.map(column => column.name.size)
-  for hour in hours {
+  for row in rows {
     for i, column in Column.all {
-      if column.cell(hour) is some(cell) { widths[i] = max(widths[i], cell.size) }
+      if column.cell(row) is some(cell) { widths[i] = max(widths[i], cell.size) }
     }
   }
 
@@ -34,10 +34,10 @@ pub fn Layout.headings(self) -> Text {
   line(@widths, Column.all.map(column => copy column.name))
 }
 
-pub fn Layout.row(self, hour: Hour) -> Text {
-  claim result == laid_out(@widths, Column.all.map(column => column.cell(hour) else ""))
+pub fn Layout.row(self, row: Row) -> Text {
+  claim result == laid_out(@widths, Column.all.map(column => column.cell(row) else ""))
 
-  line(@widths, Column.all.map(column => column.cell(hour) else ""))
+  line(@widths, Column.all.map(column => column.cell(row) else ""))
 }
 
 // The first cell is at its column's left. Each other one is at its right, after two spaces or more.
@@ -65,13 +65,13 @@ fn line(widths: [Int], cells: [Text]) -> Text {
   "{text.trim_end_chars(" ")}\n"
 }
 
-// Says how many hours were listed, and what their volumes add up to.
-pub fn summary_lines(listed: [Hour], hour_count: Int) -> List<Text> {
-  count = "{listed.size.with_commas()} of {hour_count.with_noun("hour", "hours")} listed"
+// Says how many rows were listed, and what their volumes add up to.
+pub fn summary_lines(listed: [Row], row_count: Int) -> List<Text> {
+  count = "{listed.size.with_commas()} of {row_count.with_noun("hour", "hours")} listed"
   if listed.is_empty() { return ["{count}."] }
 
   var lines: List<Text> = ["{count}: {volumes.total(listed).in_words()}."]
-  unknown = listed.count(hour => hour.makeup is none)
+  unknown = listed.count(row => row.makeup is none)
   if unknown > 0 {
     lines.push(
       "Makeup and evaporation leave out {unknown.with_noun("hour", "hours")} with no estimate."

@@ -1,5 +1,5 @@
-// Adds up the water of several hours.
-import ./balance { Hour, Litres }
+// Adds up the water of several rows.
+import ./balance { Row, Litres }
 import ./columns { Column }
 
 // In tenths of a litre. Those are whole numbers, which floats add exactly below `exact_limit`.
@@ -10,8 +10,8 @@ Volumes is vector
 const exact_limit = 1_000_000_000_000_000  // a round number that leaves room below 2^53
 
 // An empty figure adds nothing.
-pub spec fn column_sum(hours: [Hour], column: Column) -> Int {
-  hours.sum(hour => columns.figure(hour, column) else 0)
+pub spec fn column_sum(rows: [Row], column: Column) -> Int {
+  rows.sum(row => columns.figure(row, column) else 0)
 }
 
 // A total is exact, or else it and the true sum have both reached the limit.
@@ -19,43 +19,43 @@ spec fn stands_for(tenths: F64, sum: Int) -> Bool {
   sum >= 0 and if sum < exact_limit { tenths == F64(sum) } else { tenths >= F64(exact_limit) }
 }
 
-pub spec fn Volumes.is_total_of(self, hours: [Hour]) -> Bool {
-  stands_for(@makeup, column_sum(hours, :makeup_l))
-    and stands_for(@blowdown, column_sum(hours, :blowdown_l))
-    and stands_for(@evaporation, column_sum(hours, :evaporation_l))
+pub spec fn Volumes.is_total_of(self, rows: [Row]) -> Bool {
+  stands_for(@makeup, column_sum(rows, :makeup_l))
+    and stands_for(@blowdown, column_sum(rows, :blowdown_l))
+    and stands_for(@evaporation, column_sum(rows, :evaporation_l))
 }
 
-pub fn total(hours: [Hour]) -> Volumes {
-  claim result.is_total_of(hours)
+pub fn total(rows: [Row]) -> Volumes {
+  claim result.is_total_of(rows)
 
   var sum = Volumes {}
-  for done, hour in hours {
-    invariant sum.is_total_of(hours[..done])
+  for done, row in rows {
+    invariant sum.is_total_of(rows[..done])
 
     // The vector adds each of its three parts on its own.
-    proof adds_exactly(sum.makeup, column_sum(hours[..done], :makeup_l), hour.makeup?.units else 0)
-    proof adds_exactly(sum.blowdown, column_sum(hours[..done], :blowdown_l), hour.blowdown.units)
+    proof adds_exactly(sum.makeup, column_sum(rows[..done], :makeup_l), row.makeup?.units else 0)
+    proof adds_exactly(sum.blowdown, column_sum(rows[..done], :blowdown_l), row.blowdown.units)
     proof adds_exactly(
       sum.evaporation,
-      column_sum(hours[..done], :evaporation_l),
-      hour.evaporation?.units else 0,
+      column_sum(rows[..done], :evaporation_l),
+      row.evaporation?.units else 0,
     )
-    sum += volumes_of(hour)
+    sum += volumes_of(row)
   }
 
   sum
 }
 
-fn volumes_of(hour: Hour) -> Volumes {
+fn volumes_of(row: Row) -> Volumes {
   Volumes {
-    makeup: F64(hour.makeup?.units else 0),
-    blowdown: F64(hour.blowdown.units),
-    evaporation: F64(hour.evaporation?.units else 0),
+    makeup: F64(row.makeup?.units else 0),
+    blowdown: F64(row.blowdown.units),
+    evaporation: F64(row.evaporation?.units else 0),
   }
 }
 
 pub fn Volumes.in_words(self) -> Text {
-  // An estimate of makeup is never 0, so this is a total of hours that had none.
+  // An estimate of makeup is never 0, so this is a total of rows that had none.
   if @makeup == 0 { return "blowdown {in_litres(@blowdown)} l" }
 
   "makeup {in_litres(@makeup)} l, blowdown {in_litres(@blowdown)} l, "

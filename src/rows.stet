@@ -1,5 +1,5 @@
 // Rebuilds every hour of the logs.
-import ./balance { Flow, Hour, Readings, Seconds }
+import ./balance { Flow, Row, Readings, Seconds }
 import ./events { Conductivity, Event, Probe }
 import ./timeline { Interval, hour_of }
 import ./valve
@@ -7,7 +7,7 @@ import ./valve
 // Nearly 23 years. Every hour takes memory, so without a limit one mistyped year could use it all.
 pub const max_hours = 200_000
 
-pub data Rebuilt { hours: List<Hour>, valve: valve.History }
+pub data Rebuilt { rows: List<Row>, valve: valve.History }
 
 // The logs span more than `max_hours`.
 pub data TooLong { span: Interval }
@@ -16,29 +16,28 @@ pub data TooLong { span: Interval }
 pub fn rebuild(log: [Event], flow: Flow) -> Rebuilt {
   // The hours follow one another, from the first event's to the last event's.
   claim if succeeds {
-    every i in 0..result.hours.size { result.hours[i].number == result.hours[0].number + i }
+    every i in 0..result.rows.size { result.rows[i].number == result.rows[0].number + i }
   }
 
-  claim if succeeds { result.hours.is_empty() == log.is_empty() }
+  claim if succeeds { result.rows.is_empty() == log.is_empty() }
   claim if succeeds and not log.is_empty() {
-    spans(log, result.hours[0].number, result.hours[result.hours.size - 1].number)
+    spans(log, result.rows[0].number, result.rows[result.rows.size - 1].number)
   }
 
   // An hour's open time counts each of its microseconds in which the log has the valve open.
   claim if succeeds {
-    every hour in result.hours { hour.open.units == micros_open(log, hour.number) }
+    every row in result.rows { row.open.units == micros_open(log, row.number) }
   }
 
   // Each hour has just the open time that lies in it, and none is lost.
   claim if succeeds {
-    every hour in result.hours {
-      hour.open.units == result.valve.open.sum(interval => interval.micros_in(hour.number))
+    every row in result.rows {
+      row.open.units == result.valve.open.sum(interval => interval.micros_in(row.number))
     }
   }
 
   claim if succeeds {
-    result.hours.sum(hour => hour.open.units)
-      == result.valve.open.sum(interval => interval.micros())
+    result.rows.sum(row => row.open.units) == result.valve.open.sum(interval => interval.micros())
   }
 
   // The valve's history is the log's own, with all of its warnings.
@@ -46,20 +45,20 @@ pub fn rebuild(log: [Event], flow: Flow) -> Rebuilt {
 
   // An hour has cycles just when both probes gave a reading in it.
   claim if succeeds {
-    every hour in result.hours {
-      (hour.cycles is not none)
-        == (was_read(log, hour.number, :makeup) and was_read(log, hour.number, :basin))
+    every row in result.rows {
+      (row.cycles is not none)
+        == (was_read(log, row.number, :makeup) and was_read(log, row.number, :basin))
     }
   }
 
   // Its conductivities are the means of those readings, with a repeated sample counted once, and
   // its blowdown follows from the flow.
   claim if succeeds {
-    every hour in result.hours { is_measured(hour, events.distinct(log), flow) }
+    every row in result.rows { is_measured(row, events.distinct(log), flow) }
   }
 
   // No log, however wrong its times, makes more hours than the limit.
-  claim if succeeds { result.hours.size <= 200_000 }
+  claim if succeeds { result.rows.size <= 200_000 }
 
   // Logs are refused for their span just when it's over that.
   claim (fails TooLong(_)) == is_too_long(log)
@@ -70,7 +69,7 @@ pub fn rebuild(log: [Event], flow: Flow) -> Rebuilt {
     succeeds
   }
 
-  span = events.span(log) else return Rebuilt { hours: [], valve: valve.replay(log) }
+  span = events.span(log) else return Rebuilt { rows: [], valve: valve.replay(log) }
   first = hour_of(span.from)
   last = hour_of(span.to)
   if last - first + 1 > max_hours { fail TooLong { span } }
@@ -86,7 +85,7 @@ pub fn rebuild(log: [Event], flow: Flow) -> Rebuilt {
   prove every i in 0..open_micros.size { open_micros[i] == micros_open(log, first + i) }
   prove open_micros.all(micros => 0 <= micros <= 3_600_000_000)
   samples = Samples(events.distinct(log))
-  Rebuilt { hours: balance_each(first, open_micros, samples, flow), valve: history }
+  Rebuilt { rows: balance_each(first, open_micros, samples, flow), valve: history }
 }
 
 // The order of the events never changes the hours or the warnings.
@@ -172,13 +171,13 @@ spec fn is_mean(mean: Conductivity?, readings: [Conductivity]) -> Bool {
   (2 * found.units - 1) * readings.size <= 2 * total < (2 * found.units + 1) * readings.size
 }
 
-spec fn is_measured(hour: Hour, log: [Event], flow: Flow) -> Bool {
-  is_mean(hour.readings.makeup, readings_in(log, hour.number, :makeup))
-    and is_mean(hour.readings.basin, readings_in(log, hour.number, :basin))
-    and hour.blowdown.units == balance.exact_blowdown(hour.open, flow)
+spec fn is_measured(row: Row, log: [Event], flow: Flow) -> Bool {
+  is_mean(row.readings.makeup, readings_in(log, row.number, :makeup))
+    and is_mean(row.readings.basin, readings_in(log, row.number, :basin))
+    and row.blowdown.units == balance.exact_blowdown(row.open, flow)
 }
 
-fn balance_each(first: Int, open_micros: [Int], samples: Samples, flow: Flow) -> List<Hour> {
+fn balance_each(first: Int, open_micros: [Int], samples: Samples, flow: Flow) -> List<Row> {
   proved require open_micros.size <= 200_000  // A span that's too long is refused before this.
 
   claim if succeeds { result.size == open_micros.size }
@@ -188,20 +187,20 @@ fn balance_each(first: Int, open_micros: [Int], samples: Samples, flow: Flow) ->
     }
   }
 
-  claim if succeeds { result.sum(hour => hour.open.units) == open_micros.sum() }
+  claim if succeeds { result.sum(row => row.open.units) == open_micros.sum() }
   claim if succeeds {
-    every hour in result {
-      (hour.cycles is not none)
-        == (samples.readings.has((hour.number, :makeup))
-          and samples.readings.has((hour.number, :basin)))
+    every row in result {
+      (row.cycles is not none)
+        == (samples.readings.has((row.number, :makeup))
+          and samples.readings.has((row.number, :basin)))
     }
   }
 
   claim if succeeds {
-    every hour in result {
-      is_mean(hour.readings.makeup, samples.of(hour.number, :makeup))
-        and is_mean(hour.readings.basin, samples.of(hour.number, :basin))
-        and hour.blowdown.units == balance.exact_blowdown(hour.open, flow)
+    every row in result {
+      is_mean(row.readings.makeup, samples.of(row.number, :makeup))
+        and is_mean(row.readings.basin, samples.of(row.number, :basin))
+        and row.blowdown.units == balance.exact_blowdown(row.open, flow)
     }
   }
 
@@ -211,8 +210,8 @@ fn balance_each(first: Int, open_micros: [Int], samples: Samples, flow: Flow) ->
     succeeds
   }
 
-  var hours = List<Hour>()
-  hours.reserve(open_micros.size)
+  var rows = List<Row>()
+  rows.reserve(open_micros.size)
   for i, micros in open_micros {
     number = first + i
     readings = Readings {
@@ -220,10 +219,10 @@ fn balance_each(first: Int, open_micros: [Int], samples: Samples, flow: Flow) ->
       basin: samples.mean(number, :basin),
     }
 
-    hours.push(Hour(number, Seconds.units(micros), flow, readings))
+    rows.push(Row(number, Seconds.units(micros), flow, readings))
   }
 
-  hours
+  rows
 }
 
 // Each probe's readings, by their hour.
