@@ -6,6 +6,7 @@
 //
 // Each figure is kept exactly as it's printed, so the claims hold of what the operator sees.
 import ./events { Conductivity }
+import ./timeline { Period }
 
 pub type Seconds = Decimal(6) where it >= 0
 pub type Flow = Decimal(3) where it > 0  // litres a minute
@@ -18,7 +19,7 @@ const micros_per_minute = 60_000_000
 pub data Readings { makeup: Conductivity? = none, basin: Conductivity? = none }
 
 pub type Row {
-  pub readonly number: Int,
+  pub readonly period: Period,
   pub readonly open: Seconds,
   pub readonly readings: Readings,
   pub readonly cycles: Cycles?,
@@ -79,11 +80,11 @@ pub spec fn fits(open: Seconds, flow: Flow, readings: Readings) -> Bool {
 }
 
 // One of this row's figures needs more digits than a Decimal has.
-pub data TooLarge { hour: Int }
+pub data TooLarge { start: Moment }
 
-pub fn Row.new(number: Int, open: Seconds, flow: Flow, readings: Readings) -> Row {
+pub fn Row.new(period: Period, open: Seconds, flow: Flow, readings: Readings) -> Row {
   claim if succeeds {
-    result.number == number and result.open == open and result.readings == readings
+    result.period == period and result.open == open and result.readings == readings
   }
 
   claim if succeeds { result.blowdown.units == exact_blowdown(open, flow) }
@@ -92,13 +93,13 @@ pub fn Row.new(number: Int, open: Seconds, flow: Flow, readings: Readings) -> Ro
   claim succeeds == fits(open, flow, readings)
   claim if open <= 3600 and flow <= 1_000_000 and (readings.basin else 1) <= 1_000_000 { succeeds }
 
-  blowdown = blowdown_of(open, flow) else fail TooLarge { hour: number }
+  blowdown = blowdown_of(open, flow) else fail TooLarge { start: period.start }
   var cycles: Cycles? = none, makeup: Litres? = none, evaporation: Litres? = none
   if readings.makeup is some(incoming) and readings.basin is some(basin) {
-    ratio = cycles_of(incoming, basin) else fail TooLarge { hour: number }
+    ratio = cycles_of(incoming, basin) else fail TooLarge { start: period.start }
     cycles = ratio
     if blowdown > 0 {
-      volume = makeup_of(blowdown, incoming, basin) else fail TooLarge { hour: number }
+      volume = makeup_of(blowdown, incoming, basin) else fail TooLarge { start: period.start }
       proof rounded_apart(ratio.units, volume.units, blowdown.units, incoming.units, basin.units)
       proof rounded_close(ratio.units, volume.units, blowdown.units, incoming.units, basin.units)
       makeup = volume
@@ -106,7 +107,7 @@ pub fn Row.new(number: Int, open: Seconds, flow: Flow, readings: Readings) -> Ro
     }
   }
 
-  Row { number, open, readings, cycles, blowdown, makeup, evaporation }
+  Row { period, open, readings, cycles, blowdown, makeup, evaporation }
 }
 
 fn blowdown_of(open: Seconds, flow: Flow) -> Litres? {

@@ -1,6 +1,8 @@
+import ./fixtures { hour_row }
+
 // The valve passes a litre a second.
 fn hour_with(open: Seconds, makeup: Conductivity?, basin: Conductivity?) -> Row {
-  Row(0, open, 60, Readings { makeup, basin })
+  hour_row(0, open, 60, Readings { makeup, basin })
 }
 
 test "an ordinary hour" {
@@ -36,12 +38,12 @@ test "a basin that's weaker than its makeup has no evaporation" {
 }
 
 test "a figure that doesn't fit is refused" {
-  expect hour_with(0, 0.01, 90_000_000_000_000_000) fails TooLarge { hour: 0 }
-  expect hour_with(3600, 1, 9_000_000_000_000_000) fails TooLarge { hour: 0 }
+  expect hour_with(0, 0.01, 90_000_000_000_000_000) fails TooLarge { start: Moment.epoch() }
+  expect hour_with(3600, 1, 9_000_000_000_000_000) fails TooLarge { start: Moment.epoch() }
 }
 
 test "the largest blowdown that fits is accepted, and the next is refused" {
   largest = Flow.units(Int.max_value())
-  expect Row(0, 6000, largest, Readings {}).blowdown.units == Int.max_value()
-  expect Row(0, 6000.000001, largest, Readings {}) fails TooLarge { hour: 0 }
+  expect hour_row(0, 6000, largest, Readings {}).blowdown.units == Int.max_value()
+  expect hour_row(0, 6000.000001, largest, Readings {}) fails TooLarge { start: Moment.epoch() }
 }

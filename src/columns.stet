@@ -15,7 +15,7 @@ pub type Column =
 // What each heading stands for, in the figure's smallest unit.
 pub spec fn figure(row: Row, column: Column) -> Int? {
   match column {
-    :hour => row.number
+    :hour => row.period.start.micros()
     :open_s => row.open.units
     :blowdown_l => row.blowdown.units
     :makeup_l => row.makeup?.units
@@ -31,7 +31,7 @@ pub fn Column.units(self, row: Row) -> Int? {
   claim result == figure(row, self)
 
   match self {
-    :hour => row.number
+    :hour => row.period.start.micros()
     :open_s => row.open.units
     :makeup_l => row.makeup?.units
     :blowdown_l => row.blowdown.units
@@ -49,7 +49,7 @@ pub fn Column.cell(self, row: Row) -> Text? {
 
   units = try @units(row)
   match self {
-    :hour => timeline.label(units)
+    :hour => timeline.label(row.period.start)
     :open_s => row.open.text().without_trailing_zeros()
     :makeup_l | :blowdown_l | :evaporation_l => Litres.units(units).text()
     :makeup_us | :basin_us | :cycles => Hundredths.units(units).text()
@@ -61,7 +61,7 @@ type Hundredths = Decimal(2)
 // Whether a reader of this cell gets the row's own figure, with nothing rounded away.
 spec fn shows(cell: Str, row: Row, column: Column) -> Bool {
   match column {
-    :hour => cell == timeline.label(row.number)
+    :hour => cell == timeline.label(row.period.start)
     :open_s => cell == row.open.text().without_trailing_zeros()
     :makeup_l | :blowdown_l | :evaporation_l => Litres.read(cell)?.units == figure(row, column)
     :makeup_us | :basin_us | :cycles => Hundredths.read(cell)?.units == figure(row, column)

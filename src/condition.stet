@@ -7,7 +7,6 @@ import decimal
 import filters { Filter, Name, Operand, Value }
 import ./balance { Row }
 import ./columns { Column, Mistake }
-import ./timeline
 
 pub type Condition {
   pub readonly typed: ProofOnly<Filter>,  // as `filters` read it, before `prepare`
@@ -71,7 +70,7 @@ fn known_column(name: Name) -> Column {
 
 // A number is read back from its cell, so that the condition is about just what's printed.
 fn value_of(column: Column, row: Row) -> Value? {
-  if column is :hour { return :time(timeline.start_of(row.number)) }
+  if column is :hour { return :time(row.period.start) }
   :decimal(decimal.Unbounded.read(try column.cell(row)) else panic("a cell is a number"))
 }
 

@@ -1,4 +1,5 @@
 import ./balance { Readings }
+import ./fixtures { hour_row, number_of }
 import ./model { Field }
 import ./model_conditions { Term }
 
@@ -6,12 +7,12 @@ import ./model_conditions { Term }
 fn search(text: Str) -> List<Int> {
   condition = parse(text)
   hours = [
-    Row(0, 500, 60, Readings { makeup: 400, basin: 1000 }),    // 2.5 cycles
-    Row(1, 100.5, 60, Readings { makeup: 400, basin: 1200 }),  // 3 cycles
-    Row(2, 500, 60, Readings { makeup: 400 }),                 // no cycles
-    Row(3, 0, 60, Readings { makeup: 400, basin: 2800 }),      // 7 cycles, and no makeup
+    hour_row(0, 500, 60, Readings { makeup: 400, basin: 1000 }),    // 2.5 cycles
+    hour_row(1, 100.5, 60, Readings { makeup: 400, basin: 1200 }),  // 3 cycles
+    hour_row(2, 500, 60, Readings { makeup: 400 }),                 // no cycles
+    hour_row(3, 0, 60, Readings { makeup: 400, basin: 2800 }),      // 7 cycles, and no makeup
   ]
-  hours.filter(hour => condition.matches(hour)).map(hour => hour.number)
+  hours.filter(hour => condition.matches(hour)).map(hour => number_of(hour))
 }
 
 expect search("cycles < 3 and blowdown_l > 400") == [0]
@@ -81,17 +82,17 @@ fn row_of(hour: Row) -> model.Row {
     if column.units(hour) is some(units) { row[field] = units }
   }
 
-  row[:hour] += 24  // The model counts from the midnight before.
+  row[:hour] = number_of(hour) + 24  // The model counts from the midnight before.
   row
 }
 
 // Here every draw meets each way of lacking a figure, which a generated log seldom has at once.
 fn check_term(term: Term) {
   hours = [
-    Row(-2, 500.000001, 60, Readings { makeup: 400.01, basin: 1000 }),
-    Row(-1, 2.5, 60, Readings { makeup: 400 }),
-    Row(0, 0, 60, Readings { makeup: 400, basin: 2800 }),
-    Row(1, 7, 60, Readings { basin: 7 }),
+    hour_row(-2, 500.000001, 60, Readings { makeup: 400.01, basin: 1000 }),
+    hour_row(-1, 2.5, 60, Readings { makeup: 400 }),
+    hour_row(0, 0, 60, Readings { makeup: 400, basin: 2800 }),
+    hour_row(1, 7, 60, Readings { basin: 7 }),
   ]
   rows = hours.map(hour => row_of(hour))
   text = term.text(rows, :epoch)

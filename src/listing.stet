@@ -13,7 +13,7 @@ pub fn choose(take rows: List<Row>, wanted: [Condition], keys: [SortKey]) -> Lis
 
   // No row is listed twice.
   claim every j in 0..result.size {
-    every i in 0..j { result[i].number != result[j].number }
+    every i in 0..j { result[i].period.start != result[j].period.start }
   }
 
   // If any condition compares cycles, every listed row has them.

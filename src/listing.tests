@@ -1,15 +1,16 @@
 import ./balance { Readings }
+import ./fixtures { hour_row, number_of }
 
 // Returns the numbers of the hours that are listed.
 fn listed(conditions: [Str], sort: Str) -> List<Int> {
   hours: List<Row> = [
-    Row(0, 100, 60, Readings { makeup: 100, basin: 250 }),
-    Row(1, 500, 60, Readings {}),
-    Row(2, 500, 60, Readings { makeup: 100, basin: 250 }),
-    Row(3, 500, 60, Readings { makeup: 100, basin: 700 }),
+    hour_row(0, 100, 60, Readings { makeup: 100, basin: 250 }),
+    hour_row(1, 500, 60, Readings {}),
+    hour_row(2, 500, 60, Readings { makeup: 100, basin: 250 }),
+    hour_row(3, 500, 60, Readings { makeup: 100, basin: 700 }),
   ]
   wanted = conditions.map(text => condition.parse(text))
-  choose(hours, wanted, order.parse(sort)).map(hour => hour.number)
+  choose(hours, wanted, order.parse(sort)).map(hour => number_of(hour))
 }
 
 expect listed([], "") == [0, 1, 2, 3]

@@ -170,8 +170,8 @@ fn run(options: Options) {
         limit = rows.max_hours.with_commas()
         "the logs span more than the limit of {limit} hours, from {span.from} to {span.to}"
       }
-      balance.TooLarge { hour } =>
-        "the figures for {timeline.label(hour)} are too large to work with"
+      balance.TooLarge { start } =>
+        "the figures for {timeline.label(start)} are too large to work with"
     })
   }
 

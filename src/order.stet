@@ -16,7 +16,7 @@ pub fn parse(text: Str) -> List<SortKey> {
 // The first key on which two rows differ decides, with an empty figure last. If they differ on
 // none, the earlier row is first.
 pub spec fn goes_before(a: Row, b: Row, keys: [SortKey]) -> Bool {
-  key = keys.first() else return a.number < b.number
+  key = keys.first() else return a.period.start < b.period.start
   in_a = columns.figure(a, key.column)
   in_b = columns.figure(b, key.column)
   if in_a == in_b { return goes_before(a, b, keys[1..]) }

@@ -1,15 +1,16 @@
 import ./balance { Readings }
+import ./fixtures { hour_row, number_of }
 
 // Returns the numbers of the hours, once they're sorted.
 fn sorted(text: Str) -> List<Int> {
   var hours = [
-    Row(0, 500, 60, Readings { makeup: 100, basin: 1000 }),
-    Row(1, 90, 60, Readings {}),
-    Row(2, 500, 60, Readings { makeup: 100, basin: 250 }),
-    Row(3, 0, 60, Readings { makeup: 100, basin: 250 }),
+    hour_row(0, 500, 60, Readings { makeup: 100, basin: 1000 }),
+    hour_row(1, 90, 60, Readings {}),
+    hour_row(2, 500, 60, Readings { makeup: 100, basin: 250 }),
+    hour_row(3, 0, 60, Readings { makeup: 100, basin: 250 }),
   ]
   sort(edit hours, parse(text))
-  hours.map(hour => hour.number)
+  hours.map(hour => number_of(hour))
 }
 
 expect sorted("") == [0, 1, 2, 3]

@@ -1,7 +1,7 @@
-// Rebuilds every hour of the logs.
+// Rebuilds every row of the table.
 import ./balance { Flow, Row, Readings, Seconds }
 import ./events { Conductivity, Event, Probe }
-import ./timeline { Interval, hour_of }
+import ./timeline { Interval, Period, hour_of }
 import ./valve
 
 // Nearly 23 years. Every hour takes memory, so without a limit one mistyped year could use it all.
@@ -14,25 +14,28 @@ pub data TooLong { span: Interval }
 
 // The events may be in any order.
 pub fn rebuild(log: [Event], flow: Flow) -> Rebuilt {
-  // The hours follow one another, from the first event's to the last event's.
-  claim if succeeds {
-    every i in 0..result.rows.size { result.rows[i].number == result.rows[0].number + i }
-  }
-
+  // The rows follow one another, from the first event's to the last event's.
   claim if succeeds { result.rows.is_empty() == log.is_empty() }
-  claim if succeeds and not log.is_empty() {
-    spans(log, result.rows[0].number, result.rows[result.rows.size - 1].number)
+  claim if succeeds and events.span(log) is some(span) {
+    timeline.covers(result.rows.map(row => row.period), span)
   }
 
-  // An hour's open time counts each of its microseconds in which the log has the valve open.
-  claim if succeeds {
-    every row in result.rows { row.open.units == micros_open(log, row.number) }
-  }
-
-  // Each hour has just the open time that lies in it, and none is lost.
+  // Each of them is one of UTC's hours.
   claim if succeeds {
     every row in result.rows {
-      row.open.units == result.valve.open.sum(interval => interval.micros_in(row.number))
+      row.period.start.micros() % 3_600_000_000 == 0 and row.period.micros() == 3_600_000_000
+    }
+  }
+
+  // A row's open time counts each of its microseconds in which the log has the valve open.
+  claim if succeeds {
+    every row in result.rows { row.open.units == micros_open(log, row.period) }
+  }
+
+  // Each row has just the open time that lies in it, and none is lost.
+  claim if succeeds {
+    every row in result.rows {
+      row.open.units == result.valve.open.sum(interval => interval.micros_in(row.period))
     }
   }
 
@@ -43,11 +46,11 @@ pub fn rebuild(log: [Event], flow: Flow) -> Rebuilt {
   // The valve's history is the log's own, with all of its warnings.
   claim if succeeds { result.valve == valve.replay(log) }
 
-  // An hour has cycles just when both probes gave a reading in it.
+  // A row has cycles just when both probes gave a reading in it.
   claim if succeeds {
     every row in result.rows {
       (row.cycles is not none)
-        == (was_read(log, row.number, :makeup) and was_read(log, row.number, :basin))
+        == (was_read(log, row.period, :makeup) and was_read(log, row.period, :basin))
     }
   }
 
@@ -70,25 +73,21 @@ pub fn rebuild(log: [Event], flow: Flow) -> Rebuilt {
   }
 
   span = events.span(log) else return Rebuilt { rows: [], valve: valve.replay(log) }
-  first = hour_of(span.from)
-  last = hour_of(span.to)
-  if last - first + 1 > max_hours { fail TooLong { span } }
+  if hour_of(span.to) - hour_of(span.from) + 1 > max_hours { fail TooLong { span } }
 
+  periods = timeline.hours_of(span)
   history = valve.replay(log)
-  open_micros = timeline.split(history.open, first, last)
-  prove every hour in first..last + 1 {
-    history.open.sum(interval => interval.micros_in(hour)) == micros_open(log, hour)
+  open_micros = timeline.split(history.open, periods)
+  prove every period in periods {
+    history.open.sum(interval => interval.micros_in(period)) == micros_open(log, period)
   } by {
-    timeline.micros_are_counted(history.open, hour, micro => valve.was_open(log, micro))
+    timeline.micros_are_counted(history.open, period, micro => valve.was_open(log, micro))
   }
 
-  prove every i in 0..open_micros.size { open_micros[i] == micros_open(log, first + i) }
-  prove open_micros.all(micros => 0 <= micros <= 3_600_000_000)
-  samples = Samples(events.distinct(log))
-  Rebuilt { rows: balance_each(first, open_micros, samples, flow), valve: history }
+  Rebuilt { rows: balance_each(periods, open_micros, events.distinct(log), flow), valve: history }
 }
 
-// The order of the events never changes the hours or the warnings.
+// The order of the events never changes the rows or the warnings.
 pub proof fn order_is_ignored(log: [Event], shuffled: [Event], flow: Flow) {
   require is_permutation(shuffled, log)
   claim (some(rebuild(shuffled, flow)) catch _ { none })
@@ -117,18 +116,10 @@ proof fn same_outcome(a: [Event], b: [Event], flow: Flow) {
   valve.only_majorities_matter(a, b)
 }
 
-spec fn micros_open(log: [Event], hour: Int) -> Int {
-  claim 0 <= result <= 3_600_000_000
+spec fn micros_open(log: [Event], period: Period) -> Int {
+  claim 0 <= result <= period.micros()
 
-  range_list(hour * 3_600_000_000, (hour + 1) * 3_600_000_000)
-    .count(micro => valve.was_open(log, micro))
-}
-
-// Whether these are the hours of the earliest event and of the latest.
-spec fn spans(log: [Event], first: Int, last: Int) -> Bool {
-  log.all(event => first <= hour_of(event.at) <= last)
-    and log.any(event => hour_of(event.at) == first)
-    and log.any(event => hour_of(event.at) == last)
+  range_list(period.start.micros(), period.end.micros()).count(micro => valve.was_open(log, micro))
 }
 
 // Whether the hours from some event's to another's, inclusive, number more than the limit.
@@ -143,20 +134,18 @@ spec fn is_plausible(event: Event) -> Bool {
   if event.change is :sampled(_, some(reading)) { reading <= 1_000_000 } else { true }
 }
 
-spec fn was_read(log: [Event], hour: Int, probe: Probe) -> Bool {
+spec fn was_read(log: [Event], period: Period, probe: Probe) -> Bool {
   log.any(
-    event => event.change is :sampled(source, some(_))
-      and source == probe
-      and hour_of(event.at) == hour
+    event => event.change is :sampled(source, some(_)) and source == probe and period.has(event.at)
   )
 }
 
-// What the probe read in this hour.
-spec fn readings_in(log: [Event], hour: Int, probe: Probe) -> List<Conductivity> {
+// What the probe read in this period.
+spec fn readings_in(log: [Event], period: Period, probe: Probe) -> List<Conductivity> {
   log.flat_map(event => {
     if event.change is :sampled(source, some(reading))
         and source == probe
-        and hour_of(event.at) == hour {
+        and period.has(event.at) {
       [reading]
     } else {
       []
@@ -172,100 +161,62 @@ spec fn is_mean(mean: Conductivity?, readings: [Conductivity]) -> Bool {
 }
 
 spec fn is_measured(row: Row, log: [Event], flow: Flow) -> Bool {
-  is_mean(row.readings.makeup, readings_in(log, row.number, :makeup))
-    and is_mean(row.readings.basin, readings_in(log, row.number, :basin))
+  is_mean(row.readings.makeup, readings_in(log, row.period, :makeup))
+    and is_mean(row.readings.basin, readings_in(log, row.period, :basin))
     and row.blowdown.units == balance.exact_blowdown(row.open, flow)
 }
 
-fn balance_each(first: Int, open_micros: [Int], samples: Samples, flow: Flow) -> List<Row> {
-  proved require open_micros.size <= 200_000  // A span that's too long is refused before this.
+fn balance_each(periods: [Period], open_micros: [Int], log: [Event], flow: Flow) -> List<Row> {
+  proved require open_micros.size == periods.size, is_in_time_order(log)
 
-  claim if succeeds { result.size == open_micros.size }
+  claim if succeeds { result.map(row => row.period) == periods }
+  claim if succeeds { result.map(row => row.open.units) == open_micros }
   claim if succeeds {
-    every i in 0..result.size {
-      result[i].number == first + i and result[i].open.units == open_micros[i]
-    }
-  }
-
-  claim if succeeds { result.sum(row => row.open.units) == open_micros.sum() }
-  claim if succeeds {
-    every row in result {
-      (row.cycles is not none)
-        == (samples.readings.has((row.number, :makeup))
-          and samples.readings.has((row.number, :basin)))
-    }
-  }
-
-  claim if succeeds {
-    every row in result {
-      is_mean(row.readings.makeup, samples.of(row.number, :makeup))
-        and is_mean(row.readings.basin, samples.of(row.number, :basin))
-        and row.blowdown.units == balance.exact_blowdown(row.open, flow)
-    }
+    every row in result { is_measured(row, log, flow) }
   }
 
   claim if flow <= 1_000_000
-      and samples.are_plausible()
+      and log.all(event => is_plausible(event))
       and open_micros.all(micros => 0 <= micros <= 3_600_000_000) {
     succeeds
   }
 
   var rows = List<Row>()
-  rows.reserve(open_micros.size)
-  for i, micros in open_micros {
-    number = first + i
-    readings = Readings {
-      makeup: samples.mean(number, :makeup),
-      basin: samples.mean(number, :basin),
-    }
-
-    rows.push(Row(number, Seconds.units(micros), flow, readings))
+  rows.reserve(periods.size)
+  for i, period in periods {
+    own = events_in(log, period)
+    readings = Readings { makeup: mean(own, :makeup), basin: mean(own, :basin) }
+    rows.push(Row(period, Seconds.units(open_micros[i]), flow, readings))
   }
 
   rows
 }
 
-// Each probe's readings, by their hour.
-type Samples { readings: Map<(Int, Probe), List<Conductivity>> }
-
-spec fn Samples.of(self, hour: Int, probe: Probe) -> List<Conductivity> {
-  @readings.get((hour, probe)) else []
+spec fn is_in_time_order(log: [Event]) -> Bool {
+  every j in 0..log.size {
+    every i in 0..j { log[i].at <= log[j].at }
+  }
 }
 
-spec fn Samples.are_plausible(self) -> Bool {
-  every _, readings in @readings { readings.all(reading => reading <= 1_000_000) }
+// A reading says nothing about any row but its own.
+fn events_in(log: [Event], period: Period) -> [Event] {
+  proved require is_in_time_order(log)
+
+  first = log.partition_point(event => event.at < period.start)
+  end = log.partition_point(event => event.at < period.end)
+  log[first..end]
 }
 
-fn Samples.new(log: [Event]) -> Samples {
-  claim every hour: Int {
-    every probe: Probe {
-      result.readings.has((hour, probe)) == was_read(log, hour, probe)
-    }
-  }
-
-  claim every hour: Int {
-    every probe: Probe { result.of(hour, probe) == readings_in(log, hour, probe) }
-  }
-
-  claim if log.all(event => is_plausible(event)) { result.are_plausible() }
-
-  var readings = Map<(Int, Probe), List<Conductivity>>()
+// Rounds half up.
+fn mean(log: [Event], probe: Probe) -> Conductivity? {
+  var total: i128 = 0, count = 0
   for event in log {
-    if event.change is :sampled(probe, some(reading)) {
-      readings.get_or_insert((hour_of(event.at), probe), []).push(reading)
+    if event.change is :sampled(source, some(reading)) and source == probe {
+      total += reading.units
+      count += 1
     }
   }
 
-  Samples { readings }
-}
-
-// Rounds half up. A reading says nothing about any hour but its own.
-fn Samples.mean(self, hour: Int, probe: Probe) -> Conductivity? {
-  claim is_mean(result, @of(hour, probe))
-
-  claim if @are_plausible() and result is some(mean) { mean <= 1_000_000 }
-
-  readings = try @readings.get((hour, probe))
-  total = readings.sum(reading => i128(reading.units))
-  Conductivity.units(Int((total + readings.size / 2) / readings.size))
+  if count == 0 { return none }
+  Conductivity.units(Int((total + count / 2) / count))
 }

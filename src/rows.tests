@@ -8,7 +8,7 @@ expect hours_of([]).is_empty()
 
 test "hours with no events still appear" {
   hours = hours_of([event(4h, :sampled(:basin, none)), event(119m, :sampled(:basin, 900))])
-  expect hours.map(hour => hour.number) == [1, 2, 3, 4]
+  expect hours.map(hour => hour_of(hour.period.start)) == [1, 2, 3, 4]
   expect hours.all(hour => hour.open == 0 and hour.cycles is none)
 }
 

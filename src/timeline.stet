@@ -1,5 +1,5 @@
-// The clock's hours, and how a length of time is split among them. An hour is known by its number,
-// which counts hours since the start of 1970 in UTC.
+// The periods that the table's rows cover, and how a length of time is split among them. An hour is
+// known by its number, which counts hours since the start of 1970 in UTC.
 import time
 
 const micros_per_hour = 3_600_000_000
@@ -10,9 +10,36 @@ pub spec fn Interval.micros(self) -> Int { @to.micros() - @from.micros() }
 
 pub spec fn Interval.has(self, micro: Int) -> Bool { @from.micros() <= micro < @to.micros() }
 
-// How much of the interval lies in this hour.
-pub spec fn Interval.micros_in(self, hour: Int) -> Int {
-  max(min(@to.micros(), (hour + 1) * 3_600_000_000) - max(@from.micros(), hour * 3_600_000_000), 0)
+// The time that one row is about. Its end belongs to the next one.
+pub data Period { start: Moment, end: Moment } where start < end
+
+pub fn Period.has(self, at: Moment) -> Bool { @start <= at < @end }
+
+pub spec fn Period.micros(self) -> Int { @end.micros() - @start.micros() }
+
+// How much of the interval lies in this period.
+pub spec fn Interval.micros_in(self, period: Period) -> Int {
+  @micros_between(period.start.micros(), period.end.micros())
+}
+
+// Whether each period starts just as the one before it ends, so that no two overlap.
+pub spec fn are_consecutive(periods: [Period]) -> Bool {
+  (every i in 1..periods.size { periods[i - 1].end == periods[i].start })
+    and every j in 0..periods.size {
+      every i in 0..j { periods[i].end <= periods[j].start }
+    }
+}
+
+// Whether they run from the period that has the span's first moment to the one that has its last.
+pub spec fn covers(periods: [Period], span: Interval) -> Bool {
+  periods.size > 0
+    and periods[0].has(span.from)
+    and periods[periods.size - 1].has(span.to)
+    and are_consecutive(periods)
+}
+
+spec fn Interval.is_within(self, periods: [Period]) -> Bool {
+  periods.size > 0 and periods[0].start <= @from and @to <= periods[periods.size - 1].end
 }
 
 pub fn hour_of(at: Moment) -> Int {
@@ -21,60 +48,77 @@ pub fn hour_of(at: Moment) -> Int {
   at.micros().floor_div(micros_per_hour)
 }
 
-pub fn start_of(hour: Int) -> Moment { Moment.from_seconds(hour * 3600) }
+pub fn whole_hour(number: Int) -> Period {
+  claim result.start.micros() == number * 3_600_000_000 and result.micros() == 3_600_000_000
 
-// Returns how many microseconds of the intervals lie in each hour from `first` to `last`.
-pub fn split(intervals: [Interval], first: Int, last: Int) -> List<Int> {
-  proved require last - first < 200_000  // A span that's too long is refused before this.
-  require first <= last
-  require intervals.all(part => first <= hour_of(part.from) and hour_of(part.to) <= last)
-  claim result.size == last - first + 1
+  Period {
+    start: Moment.from_seconds(number * 3600),
+    end: Moment.from_seconds((number + 1) * 3600),
+  }
+}
+
+pub fn hours_of(span: Interval) -> List<Period> {
+  // A span that's too long is refused before this.
+  proved require hour_of(span.to) - hour_of(span.from) < 200_000
+
+  claim covers(result, span)
+
+  first = hour_of(span.from)
+  List.filled_by(hour_of(span.to) - first + 1, i => whole_hour(first + i))
+}
+
+// Returns how many microseconds of the intervals lie in each period.
+pub fn split(intervals: [Interval], periods: [Period]) -> List<Int> {
+  proved require are_consecutive(periods), intervals.all(interval => interval.is_within(periods))
+  claim result.size == periods.size
   claim result.sum() == intervals.sum(interval => interval.micros())
   claim every i in 0..result.size {
-    result[i] == intervals.sum(interval => interval.micros_in(first + i))
+    result[i] == intervals.sum(interval => interval.micros_in(periods[i]))
   }
 
-  var by_hour = List.filled(last - first + 1, 0)
-  for interval in intervals { add_interval(edit by_hour, first, interval) }
-  by_hour
+  var by_period = List.filled(periods.size, 0)
+  for interval in intervals { add_interval(edit by_period, periods, interval) }
+  by_period
 }
 
-fn add_interval(edit by_hour: [Int], first: Int, interval: Interval) {
-  require first <= hour_of(interval.from) and hour_of(interval.to) - first < by_hour.size
-  claim by_hour.sum() == (old by_hour).sum() + interval.micros()
-  claim every i in 0..by_hour.size {
-    by_hour[i] == (old by_hour)[i] + interval.micros_in(first + i)
+fn add_interval(edit by_period: [Int], periods: [Period], interval: Interval) {
+  proved require by_period.size == periods.size
+  proved require are_consecutive(periods), interval.is_within(periods)
+  claim by_period.sum() == (old by_period).sum() + interval.micros()
+  claim every i in 0..by_period.size {
+    by_period[i] == (old by_period)[i] + interval.micros_in(periods[i])
   }
 
-  var from = interval.from.micros()
-  for hour in hour_of(interval.from)..hour_of(interval.to) + 1 {
-    to = min(interval.to.micros(), (hour + 1) * micros_per_hour)
-    by_hour[hour - first] += to - from
+  var i = periods.partition_point(period => period.end <= interval.from), from = interval.from
+  while from < interval.to {
+    to = min(interval.to, periods[i].end)
+    by_period[i] += to.micros() - from.micros()
     from = to
+    i += 1
   }
 }
 
-// Returns the hour's start, as in 2027-01-05T08:00:00Z.
-pub fn label(hour: Int) -> Text {
+// Returns the time to the second, as in 2027-01-05T08:00:00Z.
+pub fn label(at: Moment) -> Text {
   // Times can only be read or written in the years 0 to 9999.
-  claim if time.min_millis <= hour * 3_600_000 <= time.max_millis {
-    time.parse(result) is some(read) and read.micros() == hour * 3_600_000_000
+  claim if at.micros() % 1_000_000 == 0 and time.min_millis <= at.ms() <= time.max_millis {
+    time.parse(result) == at
   }
 
-  start = start_of(hour)
-  "{time.date(start)}T{time.time_of_day(start).hour.zero_pad(2)}:00:00Z"
+  time.Timestamp.of(at).format_with_offset(0)
 }
 
-// Intervals that don't overlap have as much time in an hour as they have microseconds there.
-pub proof fn micros_are_counted(intervals: [Interval], hour: Int, is_open: fn(Int) -> Bool) {
-  spec start = hour * 3_600_000_000
-  spec end = (hour + 1) * 3_600_000_000
+// Intervals that don't overlap have as much time in a period as they have microseconds there.
+pub proof fn micros_are_counted(intervals: [Interval], period: Period, is_open: fn(Int) -> Bool) {
+  spec start = period.start.micros()
+  spec end = period.end.micros()
 
   require every micro in start..end {
     intervals.count(interval => interval.has(micro)) == Int(is_open(micro))
   }
 
-  claim intervals.sum(interval => interval.micros_in(hour)) == range_list(start, end).count(is_open)
+  claim intervals.sum(interval => interval.micros_in(period))
+    == range_list(start, end).count(is_open)
 
   counted_between(intervals, start, end, is_open)
 }

@@ -1,23 +1,27 @@
 import ./balance { Readings }
+import ./fixtures { hour_row }
 
 expect total([]) == Volumes { makeup: 0, blowdown: 0, evaporation: 0 }
 
 test "hours with no estimate aren't said to have used no makeup" {
-  expect total([Row(0, 440, 60, Readings {})]).in_words() == "blowdown 440.0 l"
+  expect total([hour_row(0, 440, 60, Readings {})]).in_words() == "blowdown 440.0 l"
 }
 
 test "an hour with no estimate adds only its blowdown" {
-  hours = [Row(0, 100, 60, Readings { makeup: 400, basin: 1000 }), Row(1, 0.5, 60, Readings {})]
+  hours = [
+    hour_row(0, 100, 60, Readings { makeup: 400, basin: 1000 }),
+    hour_row(1, 0.5, 60, Readings {}),
+  ]
   expect total(hours).in_words() == "makeup 250.0 l, blowdown 100.5 l, evaporation 150.0 l"
 }
 
 test "many tenths add up exactly" {
-  hours = List.filled(1000, Row(0, 0.1, 60, Readings { makeup: 1, basin: 3 }))
+  hours = List.filled(1000, hour_row(0, 0.1, 60, Readings { makeup: 1, basin: 3 }))
   expect total(hours) == Volumes { makeup: 3000, blowdown: 1000, evaporation: 2000 }
 }
 
 // An hour whose blowdown is this many tenths of a litre.
-fn losing(tenths: Int) -> Row { Row(0, 6000, balance.Flow.units(tenths), Readings {}) }
+fn losing(tenths: Int) -> Row { hour_row(0, 6000, balance.Flow.units(tenths), Readings {}) }
 
 test "a total is exact up to the limit, and past it is said to be rough" {
   expect total([losing(999_999_999_999_998), losing(1)]).in_words() == "blowdown 99999999999999.9 l"
