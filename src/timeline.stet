@@ -1,6 +1,7 @@
 // The periods that the table's rows cover, and how a length of time is split among them. An hour is
 // known by its number, which counts hours since the start of 1970 in UTC.
 import time
+import zone { OffsetSeconds }
 
 const micros_per_hour = 3_600_000_000
 
@@ -11,7 +12,12 @@ pub spec fn Interval.micros(self) -> Int { @to.micros() - @from.micros() }
 pub spec fn Interval.has(self, micro: Int) -> Bool { @from.micros() <= micro < @to.micros() }
 
 // The time that one row is about. Its end belongs to the next one.
-pub data Period { start: Moment, end: Moment } where start < end
+pub data Period {
+  start: Moment,
+  end: Moment,
+  offset: OffsetSeconds = 0,  // of the plant's clock, at the start
+  shift: Int = 1,             // the start time's place in the operator's list, if there is one
+} where start < end
 
 pub fn Period.has(self, at: Moment) -> Bool { @start <= at < @end }
 
@@ -98,14 +104,31 @@ fn add_interval(edit by_period: [Int], periods: [Period], interval: Interval) {
   }
 }
 
-// Returns the time to the second, as in 2027-01-05T08:00:00Z.
-pub fn label(at: Moment) -> Text {
-  // Times can only be read or written in the years 0 to 9999.
-  claim if at.micros() % 1_000_000 == 0 and time.min_millis <= at.ms() <= time.max_millis {
-    time.parse(result) == at
-  }
+// Returns a whole second as a clock with this offset shows it, as in 2027-01-05T09:00:00+01:00.
+pub fn label(at: Moment, offset: OffsetSeconds = 0) -> Text {
+  claim if at.micros() % 1_000_000 == 0 and fits_rfc_3339(at, offset) { time.parse(result) == at }
 
-  time.Timestamp.of(at).format_with_offset(0)
+  if fits_rfc_3339(at, offset) { return time.Timestamp.of(at).format_with_offset(offset / 60) }
+
+  // Timestamp would move this time to one that it can write.
+  shown = "{at + offset * 1s}"
+  shown.trim_suffix(".000Z") + offset_label(offset)
+}
+
+// That format has only the years 0 to 9999, and offsets of whole minutes that are less than a day.
+fn fits_rfc_3339(at: Moment, offset: OffsetSeconds) -> Bool {
+  offset % 60 == 0
+    and offset.abs() < 86_400
+    and time.min_millis <= at.ms() <= time.max_millis
+    and time.min_millis <= at.ms() + 1000 * offset <= time.max_millis
+}
+
+fn offset_label(offset: OffsetSeconds) -> Text {
+  if offset == 0 { return "Z" }
+  sign = if offset < 0 { "-" } else { "+" }
+  size = offset.abs()
+  seconds = if size % 60 == 0 { "" } else { ":{(size % 60).zero_pad(2)}" }
+  "{sign}{(size / 3600).zero_pad(2)}:{(size / 60 % 60).zero_pad(2)}{seconds}"
 }
 
 // Intervals that don't overlap have as much time in a period as they have microseconds there.
