@@ -20,6 +20,7 @@ pub data Readings { makeup: Conductivity? = none, basin: Conductivity? = none }
 
 pub type Row {
   pub readonly period: Period,
+  pub readonly span: Seconds,  // how much of the period lies between the first and last events
   pub readonly open: Seconds,
   pub readonly readings: Readings,
   pub readonly cycles: Cycles?,
@@ -82,9 +83,18 @@ pub spec fn fits(open: Seconds, flow: Flow, readings: Readings) -> Bool {
 // One of this row's figures needs more digits than a Decimal has.
 pub data TooLarge { start: Moment }
 
-pub fn Row.new(period: Period, open: Seconds, flow: Flow, readings: Readings) -> Row {
+pub fn Row.new(
+  period: Period,
+  span: Seconds,
+  open: Seconds,
+  flow: Flow,
+  readings: Readings,
+) -> Row {
   claim if succeeds {
-    result.period == period and result.open == open and result.readings == readings
+    result.period == period
+      and result.span == span
+      and result.open == open
+      and result.readings == readings
   }
 
   claim if succeeds { result.blowdown.units == exact_blowdown(open, flow) }
@@ -107,7 +117,7 @@ pub fn Row.new(period: Period, open: Seconds, flow: Flow, readings: Readings) ->
     }
   }
 
-  Row { period, open, readings, cycles, blowdown, makeup, evaporation }
+  Row { period, span, open, readings, cycles, blowdown, makeup, evaporation }
 }
 
 fn blowdown_of(open: Seconds, flow: Flow) -> Litres? {

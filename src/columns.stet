@@ -1,9 +1,12 @@
 // The table's columns. Printing, searching and sorting all read a row through these.
 import ./balance { Row, Litres }
+import ./schedule { Schedule }
 import ./timeline
 
 pub type Column =
   | hour
+  | start
+  | span_s
   | open_s
   | makeup_l
   | blowdown_l
@@ -12,10 +15,21 @@ pub type Column =
   | basin_us
   | cycles
 
+// Returns the columns of the table, from left to right.
+pub fn of(by: Schedule) -> List<Column> {
+  when: List<Column> = match by {
+    :hours => [:hour]
+    :days(_) => [:start, :span_s]
+  }
+
+  when + [:open_s, :makeup_l, :blowdown_l, :evaporation_l, :makeup_us, :basin_us, :cycles]
+}
+
 // What each heading stands for, in the figure's smallest unit.
 pub spec fn figure(row: Row, column: Column) -> Int? {
   match column {
-    :hour => row.period.start.micros()
+    :hour | :start => row.period.start.micros()
+    :span_s => row.span.units
     :open_s => row.open.units
     :blowdown_l => row.blowdown.units
     :makeup_l => row.makeup?.units
@@ -31,7 +45,8 @@ pub fn Column.units(self, row: Row) -> Int? {
   claim result == figure(row, self)
 
   match self {
-    :hour => row.period.start.micros()
+    :hour | :start => row.period.start.micros()
+    :span_s => row.span.units
     :open_s => row.open.units
     :makeup_l => row.makeup?.units
     :blowdown_l => row.blowdown.units
@@ -49,7 +64,8 @@ pub fn Column.cell(self, row: Row) -> Text? {
 
   units = try @units(row)
   match self {
-    :hour => timeline.label(row.period.start)
+    :hour | :start => timeline.label(row.period.start, row.period.offset)
+    :span_s => row.span.text().without_trailing_zeros()
     :open_s => row.open.text().without_trailing_zeros()
     :makeup_l | :blowdown_l | :evaporation_l => Litres.units(units).text()
     :makeup_us | :basin_us | :cycles => Hundredths.units(units).text()
@@ -61,7 +77,8 @@ type Hundredths = Decimal(2)
 // Whether a reader of this cell gets the row's own figure, with nothing rounded away.
 spec fn shows(cell: Str, row: Row, column: Column) -> Bool {
   match column {
-    :hour => cell == timeline.label(row.period.start)
+    :hour | :start => cell == timeline.label(row.period.start, row.period.offset)
+    :span_s => cell == row.span.text().without_trailing_zeros()
     :open_s => cell == row.open.text().without_trailing_zeros()
     :makeup_l | :blowdown_l | :evaporation_l => Litres.read(cell)?.units == figure(row, column)
     :makeup_us | :basin_us | :cycles => Hundredths.read(cell)?.units == figure(row, column)
@@ -84,11 +101,12 @@ pub proof fn printed_cycles_are_within_the_ratio(row: Row) {
 // The operator's condition or sort order can't be used.
 pub data Mistake { message: Text }
 
-pub fn named(name: Str) -> Column {
-  claim if succeeds { result.name == name.lower_ascii() }
+pub fn named(name: Str, by: Schedule) -> Column {
+  claim if succeeds { result.name == name.lower_ascii() and of(by).has(result) }
 
-  Column.from_name(name.lower_ascii()) else {
-    names = Column.all.map(column => column.name).join(", ")
+  printed = of(by)
+  printed.first_where(column => column.name == name.lower_ascii()) else {
+    names = printed.map(column => column.name).join(", ")
     fail Mistake { message: "there's no column called {name}. The columns are {names}" }
   }
 }

@@ -7,6 +7,7 @@ import decimal
 import filters { Filter, Name, Operand, Value }
 import ./balance { Row }
 import ./columns { Column, Mistake }
+import ./schedule { Schedule }
 
 pub type Condition {
   pub readonly typed: ProofOnly<Filter>,  // as `filters` read it, before `prepare`
@@ -33,14 +34,14 @@ spec fn is_cycles(operand: Operand) -> Bool {
 }
 
 // Finds any mistake now, so that it can't pass for a search that matched nothing.
-pub fn parse(text: Str) -> Condition {
+pub fn parse(text: Str, by: Schedule) -> Condition {
   claim if succeeds {
     filters.parse(text) returns read and identical(result.typed, read)
   }
 
   typed = filters.parse(text) catch e { fail Mistake { message: e.public_message() } }
   var compared = Set<Column>()
-  filter = prepare(typed, edit compared)
+  filter = prepare(typed, by, edit compared)
   if filter.paths() is none {
     fail Mistake { message: "the condition is nested too deeply" }
   }
@@ -65,39 +66,39 @@ pub fn Condition.matches(self, row: Row) -> Bool {
 }
 
 fn known_column(name: Name) -> Column {
-  columns.named(name.text) catch _ { panic("`prepare` has checked every name") }
+  Column.from_name(name.text.lower_ascii()) else panic("`prepare` has checked every name")
 }
 
 // A number is read back from its cell, so that the condition is about just what's printed.
 fn value_of(column: Column, row: Row) -> Value? {
-  if column is :hour { return :time(row.period.start) }
+  if column is :hour | :start { return :time(row.period.start) }
   :decimal(decimal.Unbounded.read(try column.cell(row)) else panic("a cell is a number"))
 }
 
 // Checks the filter's names and values, and adds each column that it compares to `compared`. In the
 // result, `x = null` is replaced by `not exists x`, since whether x is there is never unknown.
-fn prepare(filter: Filter, edit compared: Set<Column>) -> Filter {
+fn prepare(filter: Filter, by: Schedule, edit compared: Set<Column>) -> Filter {
   claim if succeeds {
     compared.has(:cycles) == ((old compared).has(:cycles) or has_cycles_comparison(filter))
   }
 
   match filter {
-    :all_of(parts) => :all_of(parts.map(part => prepare(part, edit compared)))
-    :any_of(parts) => :any_of(parts.map(part => prepare(part, edit compared)))
-    :none_of(parts) => :none_of(parts.map(part => prepare(part, edit compared)))
+    :all_of(parts) => :all_of(parts.map(part => prepare(part, by, edit compared)))
+    :any_of(parts) => :any_of(parts.map(part => prepare(part, by, edit compared)))
+    :none_of(parts) => :none_of(parts.map(part => prepare(part, by, edit compared)))
     :compare(_, :contains | :starts_with | :like, _) => {
       fail Mistake { message: "no column holds text, so use =, !=, <, <=, > or >=" }
     }
     :compare(left, _, right) => {
-      check_comparable([left, right], edit compared)
+      check_comparable([left, right], by, edit compared)
       filter
     }
     :one_of(operand, values) => {
-      check_comparable([operand] + values.map(value => Operand.value(value)), edit compared)
+      check_comparable([operand] + values.map(value => Operand.value(value)), by, edit compared)
       filter
     }
     :is_null(:field(name)) => {
-      _ = column_of(name)
+      _ = column_of(name, by)
       :none_of([:exists(name, filters.everything())])
     }
     :is_null(:value(_)) => fail Mistake { message: "only a column can be null" }
@@ -107,27 +108,28 @@ fn prepare(filter: Filter, edit compared: Set<Column>) -> Filter {
 
 type Kind = number | time
 
-fn check_comparable(operands: [Operand], edit compared: Set<Column>) {
+fn check_comparable(operands: [Operand], by: Schedule, edit compared: Set<Column>) {
   claim if succeeds {
     compared.has(:cycles)
       == ((old compared).has(:cycles) or operands.any(operand => is_cycles(operand)))
   }
 
-  kinds = operands.map(operand => kind_of(operand))
+  kinds = operands.map(operand => kind_of(operand, by))
   if kinds.has(:number) and kinds.has(:time) {
+    when = if by is :hours { "hour" } else { "start" }
     fail Mistake {
-      message: "compare hour with a time such as 2027-01-05T08:00:00Z, and the other columns with numbers",
+      message: "compare {when} with a time such as 2027-01-05T08:00:00Z, and the other columns with numbers",
     }
   }
 
   for operand in operands {
-    if operand is :field(name) { compared.add(column_of(name)) }
+    if operand is :field(name) { compared.add(column_of(name, by)) }
   }
 }
 
-fn kind_of(operand: Operand) -> Kind {
+fn kind_of(operand: Operand, by: Schedule) -> Kind {
   match operand {
-    :field(name) => if column_of(name) is :hour { :time } else { :number }
+    :field(name) => if column_of(name, by) is :hour | :start { :time } else { :number }
     :value(:int(_) | :float(_) | :decimal(_)) => :number
     :value(:date(_) | :time(_)) => :time
     :value(:null | :bool(_) | :text(_)) => {
@@ -136,10 +138,10 @@ fn kind_of(operand: Operand) -> Kind {
   }
 }
 
-fn column_of(name: Name) -> Column {
+fn column_of(name: Name, by: Schedule) -> Column {
   if name.levels_up > 0 {
     fail Mistake { message: "a column's name can't start with ^" }
   }
 
-  columns.named(name.text)
+  columns.named(name.text, by)
 }

@@ -5,7 +5,7 @@ import ./model_conditions { Term }
 
 // Returns the numbers of the hours that match.
 fn search(text: Str) -> List<Int> {
-  condition = parse(text)
+  condition = parse(text, :hours)
   hours = [
     hour_row(0, 500, 60, Readings { makeup: 400, basin: 1000 }),    // 2.5 cycles
     hour_row(1, 100.5, 60, Readings { makeup: 400, basin: 1200 }),  // 3 cycles
@@ -59,8 +59,10 @@ test "a mistake is refused, even in a part that wouldn't be reached" {
     "hour > 8",
     "hour = cycles",
     "1 = null",
+    "start > 2027-01-05",
+    "span_s = null",
   )
-  expect parse(each("", "true or ") + mistake) fails Mistake { .. }
+  expect parse(each("", "true or ") + mistake, :hours) fails Mistake { .. }
 }
 
 test "a deeply nested condition is answered or refused, and never misread" {
@@ -77,7 +79,7 @@ test "a deeply nested condition is answered or refused, and never misread" {
 
 fn row_of(hour: Row) -> model.Row {
   var row = Map<Field, Int>()
-  for column in Column.all {
+  for column in columns.of(:hours) {
     field = Field.from_name(column.name) else panic("the model has every column")
     if column.units(hour) is some(units) { row[field] = units }
   }
@@ -97,11 +99,11 @@ fn check_term(term: Term) {
   rows = hours.map(hour => row_of(hour))
   text = term.text(rows, :epoch)
   if term.is_too_deep() {
-    expect parse(text) fails Mistake { message: "the filter is nested more than 100 deep" }
+    expect parse(text, :hours) fails Mistake { message: "the filter is nested more than 100 deep" }
     return
   }
 
-  condition = parse(text)
+  condition = parse(text, :hours)
   expect hours.map(hour => condition.matches(hour)) == rows.map(row => term.wants(row, rows))
 }
 

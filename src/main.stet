@@ -10,22 +10,27 @@ import ./listing
 import ./order
 import ./report
 import ./rows
+import ./schedule
 import ./timeline
 import ./valve
 import ./volumes
 
-// Rebuilds a cooling tower's hourly water balance from its logs, and lists the hours that match.
+// Rebuilds a cooling tower's water balance from its logs, and lists the hours or days that match.
 data Options {
   // CSV files with the columns time, source and value (default: standard input)
   logs: List<cli.File>,
   flow: balance.Flow,        // litres a minute through the open blowdown valve
-  conditions: List<Text>,    // which hours to list, as in 'cycles < 3 and blowdown_l > 400'
+  by: Text?,                 // day, for a row for each day in place of each hour
+  zone: Text?,               // the plant's clock for --by, as in Europe/Berlin (default: UTC)
+  conditions: List<Text>,    // which rows to list, as in 'cycles < 3 and blowdown_l > 400'
   sorts: List<cli.AnyText>,  // columns to sort by, with - for descending, as in -blowdown_l,cycles
 }
 
 Options is cli.Cli {
   logs as "LOG",
   flow as "--flow LITRES",
+  by as "--by ROWS",
+  zone as "--zone ZONE",
   conditions as "-w --where CONDITION",
   sorts as "-s --sort COLUMNS"
 }
@@ -108,32 +113,38 @@ fn run(options: Options) {
   claim print_table.calls.size <= 1
   claim if succeeds { print_table returned _ }
 
-  // There's no table if a log, a condition or a sort order was refused.
+  // There's no table if a log, a schedule, a condition or a sort order was refused.
   claim before print_table(_, _) {
     read_log never failed
       and events.parse never failed
+      and schedule.parse never failed
       and condition.parse never failed
       and order.parse never failed
   }
 
   // The table is of the rows that were rebuilt from the logs, and chosen as the options say.
-  claim before rows.rebuild(log, flow) {
+  claim before rows.rebuild(log, flow, rebuilt_by) {
     flow == options.flow
+      and (schedule.parse(options.by, options.zone) returns asked and identical(asked, rebuilt_by))
       and any read_logs(files) returned read { identical(files, options.logs) and read == log }
   }
 
   claim before listing.choose(all, wanted, keys) {
-    any rows.rebuild(_, _) returned rebuilt { rebuilt.rows == all }
-      and wanted.size == options.conditions.size
-      and every i, text in options.conditions {
-        condition.parse(text) returns rule and identical(rule, wanted[i])
-      }
-      and keys == options.sorts.flat_map(typed => order.parse(typed.text()))
+    any rows.rebuild(_, _, rebuilt_by) returned rebuilt {
+      rebuilt.rows == all
+        and wanted.size == options.conditions.size
+        and (every i, text in options.conditions {
+          condition.parse(text, rebuilt_by) returns rule and identical(rule, wanted[i])
+        })
+        and keys == options.sorts.flat_map(typed => order.parse(typed.text(), rebuilt_by))
+    }
   }
 
   claim before print_table(listed, layout) {
     (any listing.choose(_, _, _) returned chosen { chosen == listed })
-      and layout == report.Layout(listed)
+      and any rows.rebuild(_, _, rebuilt_by) returned _ {
+        layout == report.Layout(listed, rebuilt_by)
+      }
   }
 
   // If any --where compares cycles, no row without them is printed.
@@ -147,7 +158,10 @@ fn run(options: Options) {
 
   // However the table ends, the operator is told what was assumed in it. Any other way to write
   // would end the program on the spot if the reader went away, as `head` does.
-  claim after rows.rebuild(_, _) returned rebuilt { print_warnings(rebuilt.valve.warnings) called }
+  claim after rows.rebuild(_, _, _) returned rebuilt {
+    print_warnings(rebuilt.valve.warnings) called
+  }
+
   claim never uses Stdout except [io.write_stdout]
 
   // The totals are of the rows in the table.
@@ -155,16 +169,17 @@ fn run(options: Options) {
     any print_table(listed, _) returned _ { listed == totalled }
   }
 
-  wanted = options.conditions.map(text => condition.parse(text)) catch e {
+  by = schedule.parse(options.by, options.zone) catch e { fail Failure.bad_option(e.message) }
+  wanted = options.conditions.map(text => condition.parse(text, by)) catch e {
     fail Failure.bad_option("--where: {e.message}")
   }
 
-  keys = options.sorts.flat_map(typed => order.parse(typed.text())) catch e {
+  keys = options.sorts.flat_map(typed => order.parse(typed.text(), by)) catch e {
     fail Failure.bad_option("--sort: {e.message}")
   }
 
   log = read_logs(options.logs)
-  rebuilt = rows.rebuild(log, options.flow) catch e {
+  rebuilt = rows.rebuild(log, options.flow, by) catch e {
     fail Failure.bad_log(match e {
       rows.TooLong { span } => {
         limit = rows.max_hours.with_commas()
@@ -177,13 +192,13 @@ fn run(options: Options) {
 
   row_count = rebuilt.rows.size
   listed = listing.choose(take rebuilt.rows, wanted, keys)
-  print_table(listed, report.Layout(listed)) catch e {
+  print_table(listed, report.Layout(listed, by)) catch e {
     print_warnings(rebuilt.valve.warnings)
     if e.reason is :closed { fail Failure.reader_left }
     fail Failure.write_failed("the output is incomplete: {e.text()}")
   }
 
-  for line in report.summary_lines(listed, row_count) { io.print_error(line) }
+  for line in report.summary_lines(listed, row_count, by) { io.print_error(line) }
   print_warnings(rebuilt.valve.warnings)
 }
 

@@ -312,6 +312,101 @@ test "a stuck valve is warned of, even if the reader goes away" with scenarios {
   })
 }
 
+test "a day is worked out from all of its own readings" with scenarios {
+  log = """
+    2027-01-05T07:00:00Z,makeup,400
+    2027-01-05T09:00:00Z,basin,1000
+    2027-01-05T09:30:00Z,basin,1200
+    2027-01-05T12:00:00Z,valve,open
+    2027-01-05T12:10:00Z,valve,close
+    2027-01-05T17:00:00Z,basin,2000
+    2027-01-05T23:55:00Z,valve,open
+    2027-01-06T00:15:00Z,valve,close
+    2027-01-06T09:00:00Z,basin,1500
+    2027-01-08T00:00:00Z,makeup,410
+
+    """
+  expected = """
+    start                 span_s  open_s  makeup_l  blowdown_l  evaporation_l  makeup_us  basin_us  cycles
+    2027-01-05T00:00:00Z   61200     900    2100.0       600.0         1500.0     400.00   1400.00    3.50
+    2027-01-06T00:00:00Z   86400     900                 600.0                             1500.00
+    2027-01-07T00:00:00Z   86400       0                   0.0
+    2027-01-08T00:00:00Z       0       0                   0.0                    410.00
+    """
+  with_tool(() => {
+    result = run_on([log], "--by day")
+    expect_table_and_no_warning(result, expected)
+    expect result.stderr == """
+      4 of 4 days listed: makeup 2100.0 l, blowdown 1200.0 l, evaporation 1500.0 l.
+      Makeup and evaporation leave out 3 days with no estimate.
+
+      """
+  })
+}
+
+test "a log with no events has no days" with scenarios {
+  with_tool(() => {
+    expect run_on([""], "--by day") == CommandResult {
+      stdout: "start  span_s  open_s  makeup_l  blowdown_l  evaporation_l  makeup_us  basin_us  cycles\n",
+      stderr: "0 of 0 days listed.\n",
+    }
+  })
+}
+
+test "a zone that's unknown, or has no --by, is refused before any log is read" with scenarios {
+  with_tool(() => {
+    name = each("Europe/Berln", "europe/berlin", "", "+01:00", "JST-9", "../UTC")
+    expect run_command("--flow 40 x --by day --zone '{name}'") == refusal(
+      2,
+      "--zone: there's no zone called {name}. Use an IANA name, such as Europe/Berlin",
+    )
+    expect run_command("--flow 40 x --zone UTC") == refusal(2, "--zone needs --by")
+  })
+}
+
+test "the last --by and the last --zone count" with scenarios {
+  with_tool(() => {
+    result = run_command("{both} --by week --zone Nowhere --zone Asia/Tokyo --by day")
+    expect result.stdout.lines()[1].starts_with("2027-01-05T00:00:00+09:00 ")
+    expect result == run_command("{both} --by day --zone Asia/Tokyo")
+  })
+}
+
+test "--where and --sort take only the columns that are printed" with scenarios {
+  names = "start, span_s, open_s, makeup_l, blowdown_l, evaporation_l, makeup_us, basin_us, cycles"
+  with_tool(() => {
+    name = each("hour", "shift")
+    message = "there's no column called {name}. The columns are {names}"
+    expect run_command("{both} --by day --where '{name} = 1'") == refusal(2, "--where: {message}")
+    expect run_command("{both} --by day -w '{name} = null'") == refusal(2, "--where: {message}")
+    expect run_command("{both} --by day --sort -{name}") == refusal(2, "--sort: {message}")
+  })
+}
+
+test "a row's start compares only with times" with scenarios {
+  with_tool(() => {
+    (by, name) = each(("", "hour"), ("--by day", "start"))
+    expect run_command("{both} {by} --where '{name} > 8'") == refusal(
+      2,
+      "--where: compare {name} with a time such as 2027-01-05T08:00:00Z, and the other columns with numbers",
+    )
+  })
+}
+
+test "warnings, messages and the span's limit stay in UTC" with scenarios {
+  by = "--by day --zone Asia/Kolkata"
+  with_tool(() => {
+    expect run_on(["2027-01-05T08:00:00Z,valve,close\n"], by).stderr
+      .contains("warning: at 2027-01-05T08:00:00.000Z, ")
+    expect run_on(["2027-01-05T08:00:00Z,makeup,0.01\n2027-01-05T09:00:00Z,basin,9e16\n"], by)
+      == refusal(1, "the figures for 2027-01-04T18:30:00Z are too large to work with")
+    expect run_on(["2027-01-05T08:59:59Z,basin,900\n2049-10-29T16:00:00Z,makeup,\n"], by)
+      == span_refusal("2027-01-05T08:59:59.000Z", "2049-10-29T16:00:00.000Z")
+    expect run_on(["2027-01-05T08:00:00Z,basin,900\n2049-10-29T15:59:59Z,makeup,\n"], by).stderr
+      .starts_with("8,334 of 8,334 days listed")
+  })
+}
+
 fn where_options(conditions: [Text]) -> Text {
   conditions.map(text => "--where '{text}'").join(" ")
 }

@@ -2,13 +2,14 @@
 import filters
 import ./balance { Row }
 import ./columns { Column, Mistake }
+import ./schedule { Schedule }
 
 pub data SortKey { column: Column, descending: Bool }
 
-pub fn parse(text: Str) -> List<SortKey> {
+pub fn parse(text: Str, by: Schedule) -> List<SortKey> {
   sorts = filters.parse_sort(text) catch e { fail Mistake { message: e.public_message() } }
   sorts.map(sort => SortKey {
-    column: columns.named(sort.path.join(".")),
+    column: columns.named(sort.path.join("."), by),
     descending: sort.descending,
   })
 }

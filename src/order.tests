@@ -9,7 +9,7 @@ fn sorted(text: Str) -> List<Int> {
     hour_row(2, 500, 60, Readings { makeup: 100, basin: 250 }),
     hour_row(3, 0, 60, Readings { makeup: 100, basin: 250 }),
   ]
-  sort(edit hours, parse(text))
+  sort(edit hours, parse(text, :hours))
   hours.map(hour => number_of(hour))
 }
 
@@ -27,5 +27,6 @@ test "a later key breaks an earlier one's ties" {
 }
 
 test "a mistake is refused" {
-  expect parse(each("cycle", "cycles desc", "cycles.x", "cycles,", "-")) fails Mistake { .. }
+  mistake = each("cycle", "cycles desc", "cycles.x", "cycles,", "-", "start", "span_s")
+  expect parse(mistake, :hours) fails Mistake { .. }
 }

@@ -1,43 +1,47 @@
 // Words what the operator reads.
 import ./balance { Row }
 import ./columns { Column }
+import ./schedule { Schedule }
 import ./valve
 import ./volumes
 
-// The width of each column. A table can have 200,000 hours, so the cells are measured and then made
-// again a row at a time, rather than kept.
-pub type Layout { widths: List<Int> }
-  claim @widths.size == Column.all.size
+// The columns and their widths. A table can have 200,000 rows, so the cells are measured and then
+// made again a row at a time, rather than kept.
+pub type Layout { columns: List<Column>, widths: List<Int> }
+  claim @widths.size == @columns.size
 
-pub fn Layout.new(rows: [Row]) -> Layout {
+pub fn Layout.new(rows: [Row], by: Schedule) -> Layout {
+  claim result.columns == columns.of(by)
+
   // Every heading and cell fits, so none is pushed under another column.
-  claim every i, column in Column.all { column.name.size <= result.widths[i] }
+  claim every i, column in result.columns { column.name.size <= result.widths[i] }
   claim every row in rows {
-    every i, column in Column.all {
+    every i, column in result.columns {
       if column.cell(row) is some(cell) { cell.size <= result.widths[i] }
     }
   }
 
-  var widths = Column.all.map(column => column.name.size)
+  printed = columns.of(by)
+  var widths = printed.map(column => column.name.size)
   for row in rows {
-    for i, column in Column.all {
+    for i, column in printed {
       if column.cell(row) is some(cell) { widths[i] = max(widths[i], cell.size) }
     }
   }
 
-  Layout { widths }
+  Layout { columns: printed, widths }
 }
 
 pub fn Layout.headings(self) -> Text {
-  claim result == laid_out(@widths, Column.all.map(column => copy column.name))
+  claim result == laid_out(@widths, @columns.map(column => copy column.name))
 
-  line(@widths, Column.all.map(column => copy column.name))
+  line(@widths, @columns.map(column => copy column.name))
 }
 
 pub fn Layout.row(self, row: Row) -> Text {
-  claim result == laid_out(@widths, Column.all.map(column => column.cell(row) else ""))
+  claim result == laid_out(@widths, @columns.map(column => column.cell(row) else ""))
 
-  line(@widths, Column.all.map(column => column.cell(row) else ""))
+  line(@widths, @columns.map(column => column.cell(row) else ""))
 }
 
 // The first cell is at its column's left. Each other one is at its right, after two spaces or more.
@@ -66,16 +70,14 @@ fn line(widths: [Int], cells: [Text]) -> Text {
 }
 
 // Says how many rows were listed, and what their volumes add up to.
-pub fn summary_lines(listed: [Row], row_count: Int) -> List<Text> {
-  count = "{listed.size.with_commas()} of {row_count.with_noun("hour", "hours")} listed"
+pub fn summary_lines(listed: [Row], row_count: Int, by: Schedule) -> List<Text> {
+  count = "{listed.size.with_commas()} of {by.counted(row_count)} listed"
   if listed.is_empty() { return ["{count}."] }
 
   var lines: List<Text> = ["{count}: {volumes.total(listed).in_words()}."]
   unknown = listed.count(row => row.makeup is none)
   if unknown > 0 {
-    lines.push(
-      "Makeup and evaporation leave out {unknown.with_noun("hour", "hours")} with no estimate."
-    )
+    lines.push("Makeup and evaporation leave out {by.counted(unknown)} with no estimate.")
   }
 
   lines

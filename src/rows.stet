@@ -1,6 +1,7 @@
 // Rebuilds every row of the table.
 import ./balance { Flow, Row, Readings, Seconds }
 import ./events { Conductivity, Event, Probe }
+import ./schedule { Schedule }
 import ./timeline { Interval, Period, hour_of }
 import ./valve
 
@@ -13,15 +14,20 @@ pub data Rebuilt { rows: List<Row>, valve: valve.History }
 pub data TooLong { span: Interval }
 
 // The events may be in any order.
-pub fn rebuild(log: [Event], flow: Flow) -> Rebuilt {
+pub fn rebuild(log: [Event], flow: Flow, by: Schedule) -> Rebuilt {
   // The rows follow one another, from the first event's to the last event's.
   claim if succeeds { result.rows.is_empty() == log.is_empty() }
   claim if succeeds and events.span(log) is some(span) {
     timeline.covers(result.rows.map(row => row.period), span)
   }
 
-  // Each of them is one of UTC's hours.
-  claim if succeeds {
+  // Each says how much of it lies between those two events.
+  claim if succeeds and events.span(log) is some(span) {
+    every row in result.rows { row.span.units == span.micros_in(row.period) }
+  }
+
+  // Without a plant's clock, each is one of UTC's hours.
+  claim if succeeds and by is :hours {
     every row in result.rows {
       row.period.start.micros() % 3_600_000_000 == 0 and row.period.micros() == 3_600_000_000
     }
@@ -61,7 +67,7 @@ pub fn rebuild(log: [Event], flow: Flow) -> Rebuilt {
   }
 
   // No log, however wrong its times, makes more hours than the limit.
-  claim if succeeds { result.rows.size <= 200_000 }
+  claim if succeeds and by is :hours { result.rows.size <= 200_000 }
 
   // Logs are refused for their span just when it's over that.
   claim (fails TooLong(_)) == is_too_long(log)
@@ -75,7 +81,7 @@ pub fn rebuild(log: [Event], flow: Flow) -> Rebuilt {
   span = events.span(log) else return Rebuilt { rows: [], valve: valve.replay(log) }
   if hour_of(span.to) - hour_of(span.from) + 1 > max_hours { fail TooLong { span } }
 
-  periods = timeline.hours_of(span)
+  periods = by.periods(span)
   history = valve.replay(log)
   open_micros = timeline.split(history.open, periods)
   prove every period in periods {
@@ -84,33 +90,41 @@ pub fn rebuild(log: [Event], flow: Flow) -> Rebuilt {
     timeline.micros_are_counted(history.open, period, micro => valve.was_open(log, micro))
   }
 
-  Rebuilt { rows: balance_each(periods, open_micros, events.distinct(log), flow), valve: history }
+  rows = balance_each(periods, span, open_micros, events.distinct(log), flow)
+  Rebuilt { rows, valve: history }
 }
 
 // The order of the events never changes the rows or the warnings.
-pub proof fn order_is_ignored(log: [Event], shuffled: [Event], flow: Flow) {
+pub proof fn order_is_ignored(log: [Event], shuffled: [Event], flow: Flow, by: Schedule) {
   require is_permutation(shuffled, log)
-  claim (some(rebuild(shuffled, flow)) catch _ { none })
-    == (some(rebuild(log, flow)) catch _ { none })
+  claim (some(rebuild(shuffled, flow, by)) catch _ { none })
+    == (some(rebuild(log, flow, by)) catch _ { none })
 
-  same_outcome(shuffled, log, flow)
+  same_outcome(shuffled, log, flow, by)
 }
 
 // Nor does a second copy of the events in any stretch of time, wherever its lines are put.
-pub proof fn overlap_is_ignored(log: [Event], stretch: Interval, overlapped: [Event], flow: Flow) {
+pub proof fn overlap_is_ignored(
+  log: [Event],
+  stretch: Interval,
+  overlapped: [Event],
+  flow: Flow,
+  by: Schedule,
+) {
   require is_permutation(overlapped, log + log.filter(event => stretch.has(event.at.micros())))
-  claim (some(rebuild(overlapped, flow)) catch _ { none })
-    == (some(rebuild(log, flow)) catch _ { none })
+  claim (some(rebuild(overlapped, flow, by)) catch _ { none })
+    == (some(rebuild(log, flow, by)) catch _ { none })
 
   // A moment's events are all copied or none are, so no majority changes.
-  same_outcome(overlapped, log, flow)
+  same_outcome(overlapped, log, flow, by)
 }
 
 // Logs with the same events and the same majorities are both refused, or rebuilt alike.
-proof fn same_outcome(a: [Event], b: [Event], flow: Flow) {
+proof fn same_outcome(a: [Event], b: [Event], flow: Flow, by: Schedule) {
   require every event: Event { a.has(event) == b.has(event) }
   require valve.have_same_majorities(a, b)
-  claim (some(rebuild(a, flow)) catch _ { none }) == (some(rebuild(b, flow)) catch _ { none })
+  claim (some(rebuild(a, flow, by)) catch _ { none })
+    == (some(rebuild(b, flow, by)) catch _ { none })
 
   events.only_members_matter(a, b)
   valve.only_majorities_matter(a, b)
@@ -166,13 +180,21 @@ spec fn is_measured(row: Row, log: [Event], flow: Flow) -> Bool {
     and row.blowdown.units == balance.exact_blowdown(row.open, flow)
 }
 
-fn balance_each(periods: [Period], open_micros: [Int], log: [Event], flow: Flow) -> List<Row> {
+fn balance_each(
+  periods: [Period],
+  span: Interval,
+  open_micros: [Int],
+  log: [Event],
+  flow: Flow,
+) -> List<Row> {
   proved require open_micros.size == periods.size, is_in_time_order(log)
 
   claim if succeeds { result.map(row => row.period) == periods }
   claim if succeeds { result.map(row => row.open.units) == open_micros }
   claim if succeeds {
-    every row in result { is_measured(row, log, flow) }
+    every row in result {
+      row.span.units == span.micros_in(row.period) and is_measured(row, log, flow)
+    }
   }
 
   claim if flow <= 1_000_000
@@ -186,7 +208,8 @@ fn balance_each(periods: [Period], open_micros: [Int], log: [Event], flow: Flow)
   for i, period in periods {
     own = events_in(log, period)
     readings = Readings { makeup: mean(own, :makeup), basin: mean(own, :basin) }
-    rows.push(Row(period, Seconds.units(open_micros[i]), flow, readings))
+    logged = Seconds.units(period.overlap_micros(span))
+    rows.push(Row(period, logged, Seconds.units(open_micros[i]), flow, readings))
   }
 
   rows

@@ -2,7 +2,7 @@ fn event(since_1970: Duration, change: events.Change) -> Event {
   Event { at: Moment.epoch() + since_1970, change }
 }
 
-fn hours_of(log: [Event]) -> List<Row> { rebuild(log, 60).rows }
+fn hours_of(log: [Event]) -> List<Row> { rebuild(log, 60, :hours).rows }
 
 expect hours_of([]).is_empty()
 

@@ -23,6 +23,12 @@ pub fn Period.has(self, at: Moment) -> Bool { @start <= at < @end }
 
 pub spec fn Period.micros(self) -> Int { @end.micros() - @start.micros() }
 
+pub fn Period.overlap_micros(self, interval: Interval) -> Int {
+  claim result == interval.micros_in(self)
+
+  max(min(@end, interval.to).micros() - max(@start, interval.from).micros(), 0)
+}
+
 // How much of the interval lies in this period.
 pub spec fn Interval.micros_in(self, period: Period) -> Int {
   @micros_between(period.start.micros(), period.end.micros())

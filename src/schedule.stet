@@ -1,0 +1,47 @@
+// What the table has a row for, as `--by` and `--zone` say.
+import tzdata
+import zone { Zone }
+import ./plant_clock
+import ./timeline { Interval, Period, hour_of }
+
+pub type Schedule = hours | days(Zone)
+
+// `--by` or `--zone` can't be used. The message names which.
+pub data BadSchedule { message: Text }
+
+pub fn parse(by: Str?, zone_name: Str?) -> Schedule {
+  wanted = by else {
+    if zone_name is not none { fail BadSchedule { message: "--zone needs --by" } }
+    return :hours
+  }
+
+  clock = if zone_name is some(name) { clock_named(name) } else { Zone.new_utc() }
+  if wanted != "day" { fail BadSchedule { message: "--by: expected day" } }
+  :days(clock)
+}
+
+fn clock_named(name: Str) -> Zone {
+  tzdata.load(name) else fail BadSchedule {
+    message: "--zone: there's no zone called {name}. Use an IANA name, such as Europe/Berlin",
+  }
+}
+
+pub fn Schedule.periods(self, span: Interval) -> List<Period> {
+  // A span that's too long is refused before this.
+  proved require hour_of(span.to) - hour_of(span.from) < 200_000
+
+  claim timeline.covers(result, span)
+
+  match self {
+    :hours => timeline.hours_of(span)
+    :days(clock) => plant_clock.periods(clock, [0], span)
+  }
+}
+
+// As in "1 day" or "2,000 hours".
+pub fn Schedule.counted(self, rows: Int) -> Text {
+  match self {
+    :hours => rows.with_noun("hour", "hours")
+    :days(_) => rows.with_noun("day", "days")
+  }
+}
