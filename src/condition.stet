@@ -77,6 +77,7 @@ fn value_of(column: Column, row: Row) -> Value? {
 
 // Checks the filter's names and values, and adds each column that it compares to `compared`. In the
 // result, `x = null` is replaced by `not exists x`, since whether x is there is never unknown.
+// Each date is replaced by the moment that it begins.
 fn prepare(filter: Filter, by: Schedule, edit compared: Set<Column>) -> Filter {
   claim if succeeds {
     compared.has(:cycles) == ((old compared).has(:cycles) or has_cycles_comparison(filter))
@@ -89,13 +90,13 @@ fn prepare(filter: Filter, by: Schedule, edit compared: Set<Column>) -> Filter {
     :compare(_, :contains | :starts_with | :like, _) => {
       fail Mistake { message: "no column holds text, so use =, !=, <, <=, > or >=" }
     }
-    :compare(left, _, right) => {
+    :compare(left, sign, right) => {
       check_comparable([left, right], by, edit compared)
-      filter
+      :compare(operand_without_date(left, by), sign, operand_without_date(right, by))
     }
     :one_of(operand, values) => {
       check_comparable([operand] + values.map(value => Operand.value(value)), by, edit compared)
-      filter
+      :one_of(operand_without_date(operand, by), values.map(value => without_date(value, by)))
     }
     :is_null(:field(name)) => {
       _ = column_of(name, by)
@@ -104,6 +105,15 @@ fn prepare(filter: Filter, by: Schedule, edit compared: Set<Column>) -> Filter {
     :is_null(:value(_)) => fail Mistake { message: "only a column can be null" }
     :exists(name, _) => fail Mistake { message: "{name.text} can't be followed by a dot" }
   }
+}
+
+fn operand_without_date(operand: Operand, by: Schedule) -> Operand {
+  if operand is :value(value) { :value(without_date(value, by)) } else { operand }
+}
+
+// `filters` would take a date for its midnight in UTC.
+fn without_date(value: Value, by: Schedule) -> Value {
+  if value is :date(date) { :time(by.start_of_day(date)) } else { value }
 }
 
 type Kind = number | time

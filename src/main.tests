@@ -407,6 +407,50 @@ test "warnings, messages and the span's limit stay in UTC" with scenarios {
   })
 }
 
+test "a date in a condition is that day on the plant's clock" with scenarios {
+  a = """
+    2027-01-05T18:20:00Z,valve,open
+    2027-01-05T18:29:59Z,basin,3000
+    2027-01-05T18:30:00Z,basin,1000
+    2027-01-05T18:45:00Z,valve,close
+
+    """
+  b = """
+    2027-01-06T00:00:00+05:30,basin,1000
+    2027-01-06T08:00:00+05:30,makeup,420
+    2027-01-06T16:00:00+05:30,basin,1600
+    2027-01-07T08:00:00+05:30,makeup,430
+
+    """
+  expected = """
+    start                      span_s  open_s  makeup_l  blowdown_l  evaporation_l  makeup_us  basin_us  cycles
+    2027-01-06T00:00:00+05:30   86400     900    1857.2       600.0         1257.2     420.00   1300.00    3.09
+    """
+  wanted = each(
+    "start = 2027-01-06",
+    "2027-01-06 = start",
+    "start in (2027-01-01, 2027-01-06)",
+    "start not in (2027-01-05, 2027-01-07)",
+    "start >= 2027-01-06 and not start >= 2027-01-07",
+    "start = 2027-01-06T00:00:00+05:30",
+    "start = 2027-01-05T18:30:00Z",
+    "span_s = 86400 and 2027-01-06 in (2027-01-05T18:30:00Z)",
+  )
+  with_tool(() => {
+    result = run_on([a, b], "--by day --zone Asia/Kolkata --where '{wanted}'")
+    expect_table_and_no_warning(result, expected)
+  })
+}
+
+test "a date whose midnight is skipped stands for the jump" with scenarios {
+  log = "2017-10-14T12:00:00Z,basin,900\n2017-10-16T12:00:00Z,basin,900\n"
+  with_tool(() => {
+    result = run_on([log], "--by day --zone America/Sao_Paulo --where 'start = 2017-10-15'")
+    expect result.stdout.lines()[1..].map(line => line.words().list())
+      == [["2017-10-15T01:00:00-02:00", "82800", "0", "0.0"]]
+  })
+}
+
 fn where_options(conditions: [Text]) -> Text {
   conditions.map(text => "--where '{text}'").join(" ")
 }

@@ -1,4 +1,5 @@
 // What the table has a row for, as `--by` and `--zone` say.
+import time
 import tzdata
 import zone { Zone }
 import ./plant_clock
@@ -35,6 +36,14 @@ pub fn Schedule.periods(self, span: Interval) -> List<Period> {
   match self {
     :hours => timeline.hours_of(span)
     :days(clock) => plant_clock.periods(clock, [0], span)
+  }
+}
+
+// Returns the moment that a date in a condition stands for.
+pub fn Schedule.start_of_day(self, date: time.Date) -> Moment {
+  match self {
+    :hours => date.start_of_day()
+    :days(clock) => plant_clock.start_of_day(clock, date)
   }
 }
 
