@@ -6,6 +6,7 @@ import ./timeline
 pub type Column =
   | hour
   | start
+  | shift
   | span_s
   | open_s
   | makeup_l
@@ -20,6 +21,7 @@ pub fn of(by: Schedule) -> List<Column> {
   when: List<Column> = match by {
     :hours => [:hour]
     :days(_) => [:start, :span_s]
+    :shifts(_, _) => [:start, :shift, :span_s]
   }
 
   when + [:open_s, :makeup_l, :blowdown_l, :evaporation_l, :makeup_us, :basin_us, :cycles]
@@ -29,6 +31,7 @@ pub fn of(by: Schedule) -> List<Column> {
 pub spec fn figure(row: Row, column: Column) -> Int? {
   match column {
     :hour | :start => row.period.start.micros()
+    :shift => row.period.shift
     :span_s => row.span.units
     :open_s => row.open.units
     :blowdown_l => row.blowdown.units
@@ -46,6 +49,7 @@ pub fn Column.units(self, row: Row) -> Int? {
 
   match self {
     :hour | :start => row.period.start.micros()
+    :shift => row.period.shift
     :span_s => row.span.units
     :open_s => row.open.units
     :makeup_l => row.makeup?.units
@@ -65,6 +69,7 @@ pub fn Column.cell(self, row: Row) -> Text? {
   units = try @units(row)
   match self {
     :hour | :start => timeline.label(row.period.start, row.period.offset)
+    :shift => "{units}"
     :span_s => row.span.text().without_trailing_zeros()
     :open_s => row.open.text().without_trailing_zeros()
     :makeup_l | :blowdown_l | :evaporation_l => Litres.units(units).text()
@@ -78,6 +83,7 @@ type Hundredths = Decimal(2)
 spec fn shows(cell: Str, row: Row, column: Column) -> Bool {
   match column {
     :hour | :start => cell == timeline.label(row.period.start, row.period.offset)
+    :shift => cell.to_int() == row.period.shift
     :span_s => cell == row.span.text().without_trailing_zeros()
     :open_s => cell == row.open.text().without_trailing_zeros()
     :makeup_l | :blowdown_l | :evaporation_l => Litres.read(cell)?.units == figure(row, column)

@@ -60,6 +60,7 @@ test "a mistake is refused, even in a part that wouldn't be reached" {
     "hour = cycles",
     "1 = null",
     "start > 2027-01-05",
+    "shift = 1",
     "span_s = null",
   )
   expect parse(each("", "true or ") + mistake, :hours) fails Mistake { .. }

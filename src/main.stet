@@ -15,12 +15,12 @@ import ./timeline
 import ./valve
 import ./volumes
 
-// Rebuilds a cooling tower's water balance from its logs, and lists the hours or days that match.
+// Rebuilds a cooling tower's water balance from its logs, and lists the rows that match.
 data Options {
   // CSV files with the columns time, source and value (default: standard input)
   logs: List<cli.File>,
   flow: balance.Flow,        // litres a minute through the open blowdown valve
-  by: Text?,                 // day, for a row for each day in place of each hour
+  by: Text?,                 // day, or the shifts' start times, as in 06:00,18:00 (default: hours)
   zone: Text?,               // the plant's clock for --by, as in Europe/Berlin (default: UTC)
   conditions: List<Text>,    // which rows to list, as in 'cycles < 3 and blowdown_l > 400'
   sorts: List<cli.AnyText>,  // columns to sort by, with - for descending, as in -blowdown_l,cycles

@@ -451,6 +451,128 @@ test "a date whose midnight is skipped stands for the jump" with scenarios {
   })
 }
 
+test "shifts are numbered as they're typed, and can be searched and sorted" with scenarios {
+  moves = """
+    2027-01-05T04:50:00Z,valve,open
+    2027-01-05T05:20:00Z,valve,close
+    2027-01-05T22:45:00Z,valve,open
+    2027-01-05T23:15:00Z,valve,close
+    2027-01-06T06:00:00Z,valve,open
+    2027-01-06T06:05:00Z,valve,close
+
+    """
+  probes = """
+    2027-01-05T06:00:00+01:00,makeup,400
+    2027-01-05T13:59:59+01:00,basin,1100
+    2027-01-05T14:00:00+01:00,basin,1800
+    2027-01-05T16:00:00+01:00,makeup,400
+    2027-01-05T23:00:00+01:00,makeup,300
+    2027-01-06T04:00:00+01:00,basin,1000
+
+    """
+  all = """
+    start                      shift  span_s  open_s  makeup_l  blowdown_l  evaporation_l  makeup_us  basin_us  cycles
+    2027-01-04T22:00:00+01:00      1     600     600                 400.0
+    2027-01-05T06:00:00+01:00      2   28800    1200    2200.0       800.0         1400.0     400.00   1100.00    2.75
+    2027-01-05T14:00:00+01:00      3   28800       0                   0.0                    400.00   1800.00    4.50
+    2027-01-05T22:00:00+01:00      1   28800    1800    4000.0      1200.0         2800.0     300.00   1000.00    3.33
+    2027-01-06T06:00:00+01:00      2    3900     300                 200.0
+    """
+  chosen = """
+    start                      shift  span_s  open_s  makeup_l  blowdown_l  evaporation_l  makeup_us  basin_us  cycles
+    2027-01-05T22:00:00+01:00      1   28800    1800    4000.0      1200.0         2800.0     300.00   1000.00    3.33
+    2027-01-05T06:00:00+01:00      2   28800    1200    2200.0       800.0         1400.0     400.00   1100.00    2.75
+    """
+  by = "--by 22:00,06:00,14:00 --zone Europe/Berlin"
+  with_tool(() => {
+    result = run_on([moves, probes], by)
+    expect_table_and_no_warning(result, all)
+    expect result.stderr.starts_with("5 of 5 shifts listed: ")
+
+    search = run_on([moves, probes], "{by} --where 'cycles < 3 or shift = 1' --sort -start")
+    expect_table_and_no_warning(search, chosen)
+    expect search.stderr
+      == "2 of 5 shifts listed: makeup 6200.0 l, blowdown 2000.0 l, evaporation 4200.0 l.\n"
+  })
+}
+
+test "a skipped start time begins at the jump, and a shift with no length has no row"
+    with scenarios {
+  log = """
+    2027-03-27T14:00:00+01:00,basin,900
+    2027-03-28T01:50:00+01:00,valve,open
+    2027-03-28T03:05:00+02:00,valve,close
+    2027-03-29T02:40:00+02:00,basin,950
+
+    """
+  expected = """
+    start                      shift  span_s  open_s  makeup_l  blowdown_l  evaporation_l  makeup_us  basin_us  cycles
+    2027-03-27T14:00:00+01:00      3   43200     600                 400.0                              900.00
+    2027-03-28T03:00:00+02:00      2   39600     300                 200.0
+    2027-03-28T14:00:00+02:00      3   43200       0                   0.0
+    2027-03-29T02:00:00+02:00      1    1800       0                   0.0
+    2027-03-29T02:30:00+02:00      2     600       0                   0.0                              950.00
+    """
+  with_tool(() => {
+    result = run_on([log], "--by 02:00,02:30,14:00 --zone Europe/Berlin")
+    expect_table_and_no_warning(result, expected)
+  })
+}
+
+test "a repeated start time begins at its first showing" with scenarios {
+  log = """
+    2027-10-31T01:20:00+01:00,valve,open
+    2027-10-31T01:40:00Z,valve,close
+    2027-10-31T01:10:00Z,basin,1200
+    2027-11-01T01:30:00Z,basin,900
+
+    """
+  expected = """
+    start                      shift  span_s  open_s  makeup_l  blowdown_l  evaporation_l  makeup_us  basin_us  cycles
+    2027-10-30T01:30:00+01:00      1     600     600                 400.0
+    2027-10-31T01:30:00+01:00      1   90000    4200                2800.0                             1200.00
+    2027-11-01T01:30:00Z           1       0       0                   0.0                              900.00
+    """
+  with_tool(() => {
+    expect_table_and_no_warning(run_on([log], "--by 01:30 --zone Europe/London"), expected)
+  })
+}
+
+fn on_the_hours() -> Text {
+  List.filled_by(24, hour => "{hour.zero_pad(2)}:00").join(",")
+}
+
+test "--by takes 24 start times, and any from 00:00 to 23:59" with scenarios {
+  with_tool(() => {
+    expect run_command("{both} --by {on_the_hours()}").stderr
+      == run_command(both).stderr.replace("hours", "shifts")
+    expect run_command("{both} --by 23:59,00:00").stderr.starts_with("1 of 1 shift listed")
+  })
+}
+
+test "any other --by is refused before any log is read" with scenarios {
+  by = each(
+    "",
+    "hour",
+    "Day",
+    "day,06:00",
+    "6:00",
+    "+6:00",
+    "06.00",
+    "06:00:00",
+    "24:00",
+    "06:60",
+    "06:00,",
+    "06:00, 14:00",
+    "06:00,14:00,06:00",
+    "{on_the_hours()},00:30",
+  )
+  with_tool(() => {
+    expect run_command("--flow 40 x --by '{by}'")
+      == refusal(2, "--by: expected day, or 1 to 24 different start times, as in 06:00,14:00,22:00")
+  })
+}
+
 fn where_options(conditions: [Text]) -> Text {
   conditions.map(text => "--where '{text}'").join(" ")
 }

@@ -27,6 +27,6 @@ test "a later key breaks an earlier one's ties" {
 }
 
 test "a mistake is refused" {
-  mistake = each("cycle", "cycles desc", "cycles.x", "cycles,", "-", "start", "span_s")
+  mistake = each("cycle", "cycles desc", "cycles.x", "cycles,", "-", "start", "shift", "span_s")
   expect parse(mistake, :hours) fails Mistake { .. }
 }

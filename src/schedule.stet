@@ -2,10 +2,15 @@
 import time
 import tzdata
 import zone { Zone }
-import ./plant_clock
+import ./plant_clock { StartTime }
 import ./timeline { Interval, Period, hour_of }
 
-pub type Schedule = hours | days(Zone)
+const max_shifts = 24
+
+pub type Schedule = hours | days(Zone) | shifts(Zone, StartTimes)
+
+// In the operator's order.
+pub type StartTimes = List<StartTime> where 1 <= it.size <= max_shifts
 
 // `--by` or `--zone` can't be used. The message names which.
 pub data BadSchedule { message: Text }
@@ -17,8 +22,24 @@ pub fn parse(by: Str?, zone_name: Str?) -> Schedule {
   }
 
   clock = if zone_name is some(name) { clock_named(name) } else { Zone.new_utc() }
-  if wanted != "day" { fail BadSchedule { message: "--by: expected day" } }
-  :days(clock)
+  if wanted == "day" { return :days(clock) }
+  starts = parse_start_times(wanted) else fail BadSchedule {
+    message: "--by: expected day, or 1 to {max_shifts} different start times, as in 06:00,14:00,22:00",
+  }
+
+  :shifts(clock, starts)
+}
+
+fn parse_start_times(text: Str) -> StartTimes? {
+  var starts = List<StartTime>()
+  for typed in text.split(',') {
+    if typed.size != "HH:MM".size { return none }
+    start = (try time.TimeOfDay.parse(typed)).ms_since_midnight() / 1000
+    if starts.has(start) { return none }
+    starts.push(start)
+  }
+
+  StartTimes.of(starts)
 }
 
 fn clock_named(name: Str) -> Zone {
@@ -36,6 +57,7 @@ pub fn Schedule.periods(self, span: Interval) -> List<Period> {
   match self {
     :hours => timeline.hours_of(span)
     :days(clock) => plant_clock.periods(clock, [0], span)
+    :shifts(clock, starts) => plant_clock.periods(clock, starts, span)
   }
 }
 
@@ -43,7 +65,7 @@ pub fn Schedule.periods(self, span: Interval) -> List<Period> {
 pub fn Schedule.start_of_day(self, date: time.Date) -> Moment {
   match self {
     :hours => date.start_of_day()
-    :days(clock) => plant_clock.start_of_day(clock, date)
+    :days(clock) | :shifts(clock, _) => plant_clock.start_of_day(clock, date)
   }
 }
 
@@ -52,5 +74,6 @@ pub fn Schedule.counted(self, rows: Int) -> Text {
   match self {
     :hours => rows.with_noun("hour", "hours")
     :days(_) => rows.with_noun("day", "days")
+    :shifts(_, _) => rows.with_noun("shift", "shifts")
   }
 }
