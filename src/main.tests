@@ -3,6 +3,7 @@ import random
 import server/scenarios { CommandResult, run_command, start_command }
 import ./model { Site }
 import ./model_conditions { Term }
+import ./model_shifts { Plan }
 
 const valve_log: Str = embed "../examples/valve.csv"
 const conductivity_log: Str = embed "../examples/conductivity.csv"
@@ -590,7 +591,7 @@ fn check_against_model(site: Site, conditions: [Text], keys: [model.Key], matchi
       run_command("--flow {model.with_point(site.flow, 3)} {names.join(" ")} {wheres} {sorts}")
     expect result.exit_code == 0
     expect result.stdout == site.table(listed)
-    expect result.stderr == site.summary(listed) + site.warnings()
+    expect result.stderr == model.summary(listed, site.rows().size, "hour") + site.warnings()
   })
 }
 
@@ -604,9 +605,9 @@ test "events that crowd into a few moments match the model" (site: Site) with sc
   check_against_model(crowded, [], [], crowded.rows())
 }
 
-// Runs the tool on a site's logs, with no condition or order.
-fn run_on_site(site: Site) -> CommandResult {
-  run_on(model.files.map(file => site.log(file)).map(log => log.trim_prefix(header)))
+// Runs the tool on a site's logs. The flow is 40, unless the options give another.
+fn run_on_site(site: Site, options: Str = "") -> CommandResult {
+  run_on(model.files.map(file => site.log(file)).map(log => log.trim_prefix(header)), options)
 }
 
 test "the order of the logs and of their lines changes nothing" (site: Site, seed: Int)
@@ -656,6 +657,27 @@ fn Search.wants(self, row: model.Row) -> Bool {
 test "the usual searches match the model" (site: Site, search: Search, keys: List<model.Key>)
     with scenarios {
   check_against_model(site, [copy search.text], keys, site.rows().filter(row => search.wants(row)))
+}
+
+test "days and shifts match the model" (
+  drawn: Site,
+  plan: Plan,
+  search: Search,
+  keys: List<model.Key>,
+) with scenarios {
+  site = Site { ..each(drawn, drawn.crowded()), night: plan.plant.night else drawn.night }
+  sort = keys.map(key => key.text().replace("hour", "start")).join(",")
+  options = "--flow {model.with_point(site.flow, 3)} {plan.options()} --sort '{sort}'"
+  all = plan.rows(site)
+  with_tool(() => {
+    for wanted in [Search.all, search] {
+      listed = model.sorted(all.filter(row => wanted.wants(row)), keys)
+      result = run_on_site(site, "{options} --where '{wanted.text}'")
+      expect result.exit_code == 0
+      expect result.stdout == plan.table(site, listed)
+      expect result.stderr == model.summary(listed, all.size, plan.noun()) + site.warnings()
+    }
+  })
 }
 
 type Terms = List<Term> where 1 <= it.size <= 2

@@ -6,19 +6,22 @@ const hour = 60 * minute
 
 // A log runs for four hours, from 22:00 on one day into the next. Times count from that first
 // day's midnight in UTC, in microseconds.
-pub table Night | today: Str   | tomorrow: Str {
-  new_year      | "2026-12-31" | "2027-01-01"
-  epoch         | "1969-12-31" | "1970-01-01"
-  leap_day      | "2028-02-28" | "2028-02-29"
-  no_leap_day   | "1900-02-28" | "1900-03-01"
-  earliest      | "0000-01-01" | "0000-01-02"
-  latest        | "9999-12-30" | "9999-12-31"
+pub table Night | yesterday: Str  | today: Str   | tomorrow: Str {
+  new_year      | "2026-12-30"    | "2026-12-31" | "2027-01-01"
+  epoch         | "1969-12-30"    | "1969-12-31" | "1970-01-01"
+  leap_day      | "2028-02-27"    | "2028-02-28" | "2028-02-29"
+  no_leap_day   | "1900-02-27"    | "1900-02-28" | "1900-03-01"
+  earliest      | "-000001-12-31" | "0000-01-01" | "0000-01-02"
+  latest        | "9999-12-29"    | "9999-12-30" | "9999-12-31"
+  spring        | "2027-03-26"    | "2027-03-27" | "2027-03-28"
+  autumn        | "2027-10-29"    | "2027-10-30" | "2027-10-31"
 }
 
 // To the second.
 pub fn Night.clock(self, at: Int) -> Text {
-  day = if at < 24 * hour { @today } else { @tomorrow }
-  parts = [at / hour % 24, at / minute % 60, at / 1_000_000 % 60]
+  day = if at < 0 { @yesterday } else if at < 24 * hour { @today } else { @tomorrow }
+  time = at.floor_mod(24 * hour)
+  parts = [time / hour, time / minute % 60, time / 1_000_000 % 60]
   "{day}T{parts.map(part => part.zero_pad(2)).join(":")}"
 }
 
@@ -126,10 +129,11 @@ fn Site.moves(self) -> List<Move> {
   })
 }
 
-// Nothing changes between one event or edge of the hour and the next, so this adds up those spans.
-fn Site.micros_open(self, start: Int, last_event: Int) -> Int {
-  var cuts = @entries.map(entry => entry.at()).filter(at => start < at < start + hour)
-  cuts.extend([start, start + hour])
+// Nothing changes between one event or edge of the row and the next, so this adds up those spans.
+fn Site.micros_open(self, start: Int, end: Int) -> Int {
+  last_event = @entries.map(entry => entry.at()).max() else return 0
+  var cuts = @entries.map(entry => entry.at()).filter(at => start < at < end)
+  cuts.extend([start, end])
   cuts.sort()
 
   moves = @moves()
@@ -168,32 +172,38 @@ pub fn Site.rows(self) -> List<Row> {
   last = @entries.map(entry => entry.at()).max() else return []
   var rows = List<Row>()
   for number in first / hour..=last / hour {
-    var fed_levels = List<(Int, Level)>(), basin_levels = List<(Int, Level)>()
-    for entry in @entries.filter(entry => entry.at() / hour == number) {
-      if entry.logged is :makeup(level) | :both(level, _) { fed_levels.push((entry.at(), level)) }
-      if entry.logged is :basin(level) | :both(_, level) { basin_levels.push((entry.at(), level)) }
-    }
-
-    open = @micros_open(number * hour, last)
-    blowdown = (open * @flow / minute + 50) / 100
-    var row = Map<Field, Int>()
+    var row = @figures(number * hour, (number + 1) * hour)
     row[:hour] = number
-    row[:open_s] = open
-    row[:blowdown_l] = blowdown
-    if mean(fed_levels) is some(fed) { row[:makeup_us] = fed }
-    if mean(basin_levels) is some(basin) { row[:basin_us] = basin }
-    if mean(fed_levels) is some(fed) and mean(basin_levels) is some(basin) {
-      row[:cycles] = 100 * basin / fed
-      if blowdown > 0 {
-        row[:makeup_l] = max(blowdown, (blowdown * basin).ceil_div(fed))
-        row[:evaporation_l] = row[:makeup_l] - blowdown
-      }
-    }
-
     rows.push(row)
   }
 
   rows
+}
+
+// Returns all of a row but its first field.
+pub fn Site.figures(self, start: Int, end: Int) -> Row {
+  var fed_levels = List<(Int, Level)>(), basin_levels = List<(Int, Level)>()
+  for entry in @entries.filter(entry => start <= entry.at() < end) {
+    if entry.logged is :makeup(level) | :both(level, _) { fed_levels.push((entry.at(), level)) }
+    if entry.logged is :basin(level) | :both(_, level) { basin_levels.push((entry.at(), level)) }
+  }
+
+  open = @micros_open(start, end)
+  blowdown = (open * @flow / minute + 50) / 100
+  var row = Map<Field, Int>()
+  row[:open_s] = open
+  row[:blowdown_l] = blowdown
+  if mean(fed_levels) is some(fed) { row[:makeup_us] = fed }
+  if mean(basin_levels) is some(basin) { row[:basin_us] = basin }
+  if mean(fed_levels) is some(fed) and mean(basin_levels) is some(basin) {
+    row[:cycles] = 100 * basin / fed
+    if blowdown > 0 {
+      row[:makeup_l] = max(blowdown, (blowdown * basin).ceil_div(fed))
+      row[:evaporation_l] = row[:makeup_l] - blowdown
+    }
+  }
+
+  row
 }
 
 pub data Key { field: Field, descending: Bool }
@@ -211,7 +221,7 @@ pub fn sorted(rows: [Row], keys: [Key]) -> List<Row> {
   })
 }
 
-fn Night.cell(self, field: Field, figure: Int) -> Text {
+pub fn Night.cell(self, field: Field, figure: Int) -> Text {
   text = with_point(figure, field.places)
   match field {
     :hour => "{@clock(figure * hour)}Z"
@@ -220,18 +230,27 @@ fn Night.cell(self, field: Field, figure: Int) -> Text {
   }
 }
 
-pub fn Site.table(self, listed: [Row]) -> Text {
-  var lines = List.filled(listed.size + 1, Text())
-  for field in Field.all {
-    var cells: List<Text> = [field.name]
-    for row in listed {
-      cells.push(row.get(field).map(figure => @night.cell(field, figure)) else "")
-    }
+// The heading, and then the cells.
+pub fn Site.column(self, field: Field, listed: [Row]) -> List<Text> {
+  var cells: List<Text> = [field.name]
+  for row in listed {
+    cells.push(row.get(field).map(figure => @night.cell(field, figure)) else "")
+  }
 
+  cells
+}
+
+pub fn Site.table(self, listed: [Row]) -> Text {
+  lay_out(Field.all.map(field => @column(field, listed)))
+}
+
+pub fn lay_out(columns: [List<Text>]) -> Text {
+  var lines = List.filled(columns[0].size, Text())
+  for place, cells in columns {
     width = cells.map(cell => cell.size).max() else 0
     for i, cell in cells {
       gap = " ".repeat(width - cell.size)
-      lines[i].add(if field is :hour { "{cell}{gap}" } else { "  {gap}{cell}" })
+      lines[i].add(if place == 0 { "{cell}{gap}" } else { "  {gap}{cell}" })
     }
   }
 
@@ -240,8 +259,8 @@ pub fn Site.table(self, listed: [Row]) -> Text {
 
 fn counted(count: Int, noun: Str) -> Text { "{count} {noun}{if count == 1 { "" } else { "s" }}" }
 
-pub fn Site.summary(self, listed: [Row]) -> Text {
-  var text = "{listed.size} of {counted(@rows().size, "hour")} listed"
+pub fn summary(listed: [Row], row_count: Int, noun: Str) -> Text {
+  var text = "{listed.size} of {counted(row_count, noun)} listed"
   if listed.is_empty() { return "{text}.\n" }
 
   unknown = listed.count(row => not row.has(:makeup_l))
@@ -254,7 +273,7 @@ pub fn Site.summary(self, listed: [Row]) -> Text {
 
   text.add(": {totals.join(", ")}.\n")
   if unknown > 0 {
-    text.add("Makeup and evaporation leave out {counted(unknown, "hour")} with no estimate.\n")
+    text.add("Makeup and evaporation leave out {counted(unknown, noun)} with no estimate.\n")
   }
 
   text

@@ -37,6 +37,25 @@ END {
   exit bad
 }'
 
+# Days and shifts keep every open second, and every second from the first event to the last. Lord
+# Howe's clocks change by half an hour, at 02:00.
+for zone in Europe/Berlin Australia/Lord_Howe; do
+  for by in day 22:00,02:15,14:00; do
+    "$PROGRAM" --flow 37.3 year.csv --by "$by" --zone "$zone" > rows 2> /dev/null
+    tail -n +2 rows | cut -c 1-19 | LC_ALL=C sort -cu
+    tr -d . < rows | awk 'NR == 1 { for (i = 1; i <= NF; i++) at[$i] = i; next }
+    {
+      open += $at["open_s"]
+      span += $at["span_s"]
+      if ($at["cycles"] * $at["blowdown_l"] > 100 * $at["makeup_l"]) { print "cycles exceed the ratio: " $0; bad = 1 }
+    }
+    END {
+      if (open != 11000 * 1021 || span != 365 * 86400 - 60) { print open " open seconds in " span; bad = 1 }
+      exit bad
+    }'
+  done
+done
+
 # The totals are the sums of the printed columns, in tenths.
 expected=$(tr -d . < table | awk 'NR > 1 {
   if (NF == 8) { makeup += $3; blowdown += $4; evaporation += $5 } else blowdown += $3
@@ -56,6 +75,10 @@ cmp summary summary_again
 printf 'time,source,value\n2027-01-05T08:00:00Z,basin,900\n2049-10-29T15:59:59Z,basin,900\n' > longest.csv
 "$PROGRAM" --flow 40 longest.csv --where 'cycles = null' --sort -hour > table
 test "$(wc -l < table)" -eq 200001
+
+# With the most shifts it has more rows than that, since each hour is cut in two.
+"$PROGRAM" --flow 40 longest.csv --by "$(seq -s , -f '%02g:30' 0 23)" --zone Asia/Tokyo --sort -shift > table
+test "$(wc -l < table)" -eq 200002
 
 # A logger whose clock was reset is refused, and so are the furthest times that a log can have.
 for time in 1970-01-01T00:00:00 0000-01-01T00:00:00 9999-12-31T23:59:59; do

@@ -35,6 +35,12 @@ diff expected out
 expect_exit 0 "$PROGRAM" --flow 40 < log.csv
 diff expected out
 
+# The machine's own zone doesn't count, and a named one needs no file.
+expect_exit 0 env TZ=Asia/Tokyo "$PROGRAM" --flow 40 log.csv --by day
+expect_text out '2027-01-05T00:00:00Z '
+expect_exit 0 env TZ=Asia/Tokyo "$PROGRAM" --flow 40 log.csv --by day --zone Europe/Berlin
+expect_text out '2027-01-05T00:00:00+01:00 '
+
 expect_exit 1 "$PROGRAM" --flow 40 expected
 expect_text err 'line 1: expected a header'
 
