@@ -101,7 +101,9 @@ pub fn Row.new(
 
   // A row is only refused if a figure really is too large.
   claim succeeds == fits(open, flow, readings)
-  claim if open <= 3600 and flow <= 1_000_000 and (readings.basin else 1) <= 1_000_000 { succeeds }
+  claim if open <= 72 * 3600 and flow <= 1_000_000 and (readings.basin else 1) <= 1_000_000 {
+    succeeds
+  }
 
   blowdown = blowdown_of(open, flow) else fail TooLarge { start: period.start }
   var cycles: Cycles? = none, makeup: Litres? = none, evaporation: Litres? = none

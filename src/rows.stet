@@ -26,11 +26,9 @@ pub fn rebuild(log: [Event], flow: Flow, by: Schedule) -> Rebuilt {
     every row in result.rows { row.span.units == span.micros_in(row.period) }
   }
 
-  // Without a plant's clock, each is one of UTC's hours.
-  claim if succeeds and by is :hours {
-    every row in result.rows {
-      row.period.start.micros() % 3_600_000_000 == 0 and row.period.micros() == 3_600_000_000
-    }
+  // Each is one of the hours, days or shifts that were asked for.
+  claim if succeeds {
+    every row in result.rows { by.has(row.period) }
   }
 
   // A row's open time counts each of its microseconds in which the log has the valve open.
@@ -74,7 +72,10 @@ pub fn rebuild(log: [Event], flow: Flow, by: Schedule) -> Rebuilt {
   claim if fails TooLong(refusal) { events.span(log) == refusal.span }
 
   // Within that span, no real tower's logs are refused.
-  claim if not is_too_long(log) and flow <= 1_000_000 and log.all(event => is_plausible(event)) {
+  claim if not is_too_long(log)
+      and by.is_within_a_day_of_utc()
+      and flow <= 1_000_000
+      and log.all(event => is_plausible(event)) {
     succeeds
   }
 
@@ -94,11 +95,36 @@ pub fn rebuild(log: [Event], flow: Flow, by: Schedule) -> Rebuilt {
   Rebuilt { rows, valve: history }
 }
 
+// However the logs are cut into rows, they have the same open time in all.
+pub proof fn open_time_is_the_hours(log: [Event], flow: Flow, by: Schedule) {
+  claim if rebuild(log, flow, by) returns cut and rebuild(log, flow, :hours) returns hourly {
+    cut.rows.sum(row => row.open.units) == hourly.rows.sum(row => row.open.units)
+  }
+}
+
+// Every moment from the first event to the last lies in just one row.
+pub proof fn each_moment_has_one_row(log: [Event], flow: Flow, by: Schedule, at: Moment) {
+  require log.any(event => event.at <= at) and log.any(event => at <= event.at)
+  claim if rebuild(log, flow, by) returns rebuilt {
+    rebuilt.rows.count(row => row.period.has(at)) == 1
+  }
+
+  if rebuild(log, flow, by) returns rebuilt {
+    timeline.has_each_moment_once(rebuilt.rows.map(row => row.period), at)
+  }
+}
+
+// Whether two logs give the same rows and warnings, and neither is refused if the other isn't.
+spec fn are_rebuilt_alike(a: [Event], b: [Event], flow: Flow, by: Schedule) -> Bool {
+  (if rebuild(a, flow, by) returns of_a and rebuild(b, flow, by) returns of_b { of_a == of_b })
+    and (if rebuild(a, flow, by) returns _ and rebuild(b, flow, by) fails _ { false })
+    and (if rebuild(a, flow, by) fails _ and rebuild(b, flow, by) returns _ { false })
+}
+
 // The order of the events never changes the rows or the warnings.
 pub proof fn order_is_ignored(log: [Event], shuffled: [Event], flow: Flow, by: Schedule) {
   require is_permutation(shuffled, log)
-  claim (some(rebuild(shuffled, flow, by)) catch _ { none })
-    == (some(rebuild(log, flow, by)) catch _ { none })
+  claim are_rebuilt_alike(shuffled, log, flow, by)
 
   same_outcome(shuffled, log, flow, by)
 }
@@ -112,19 +138,17 @@ pub proof fn overlap_is_ignored(
   by: Schedule,
 ) {
   require is_permutation(overlapped, log + log.filter(event => stretch.has(event.at.micros())))
-  claim (some(rebuild(overlapped, flow, by)) catch _ { none })
-    == (some(rebuild(log, flow, by)) catch _ { none })
+  claim are_rebuilt_alike(overlapped, log, flow, by)
 
   // A moment's events are all copied or none are, so no majority changes.
   same_outcome(overlapped, log, flow, by)
 }
 
-// Logs with the same events and the same majorities are both refused, or rebuilt alike.
+// Logs with the same events and the same majorities can't be told apart by what's rebuilt.
 proof fn same_outcome(a: [Event], b: [Event], flow: Flow, by: Schedule) {
   require every event: Event { a.has(event) == b.has(event) }
   require valve.have_same_majorities(a, b)
-  claim (some(rebuild(a, flow, by)) catch _ { none })
-    == (some(rebuild(b, flow, by)) catch _ { none })
+  claim are_rebuilt_alike(a, b, flow, by)
 
   events.only_members_matter(a, b)
   valve.only_majorities_matter(a, b)
@@ -167,6 +191,12 @@ spec fn readings_in(log: [Event], period: Period, probe: Probe) -> List<Conducti
   })
 }
 
+spec fn readings_of(log: [Event], probe: Probe) -> List<Conductivity> {
+  log.flat_map(event => {
+    if event.change is :sampled(source, some(reading)) and source == probe { [reading] } else { [] }
+  })
+}
+
 // The mean is to the nearest hundredth, and a half goes up. Without readings there's none.
 spec fn is_mean(mean: Conductivity?, readings: [Conductivity]) -> Bool {
   found = mean else return readings.is_empty()
@@ -199,7 +229,7 @@ fn balance_each(
 
   claim if flow <= 1_000_000
       and log.all(event => is_plausible(event))
-      and open_micros.all(micros => 0 <= micros <= 3_600_000_000) {
+      and open_micros.all(micros => 0 <= micros <= 72 * 3_600_000_000) {
     succeeds
   }
 
@@ -225,6 +255,10 @@ spec fn is_in_time_order(log: [Event]) -> Bool {
 fn events_in(log: [Event], period: Period) -> [Event] {
   proved require is_in_time_order(log)
 
+  claim every probe: Probe {
+    readings_of(result, probe) == readings_in(log, period, probe)
+  }
+
   first = log.partition_point(event => event.at < period.start)
   end = log.partition_point(event => event.at < period.end)
   log[first..end]
@@ -232,8 +266,13 @@ fn events_in(log: [Event], period: Period) -> [Event] {
 
 // Rounds half up.
 fn mean(log: [Event], probe: Probe) -> Conductivity? {
+  claim is_mean(result, readings_of(log, probe))
+
   var total: i128 = 0, count = 0
-  for event in log {
+  for done, event in log {
+    invariant count == readings_of(log[..done], probe).size
+    invariant total == readings_of(log[..done], probe).sum(reading => reading.units)
+
     if event.change is :sampled(source, some(reading)) and source == probe {
       total += reading.units
       count += 1

@@ -48,11 +48,32 @@ fn clock_named(name: Str) -> Zone {
   }
 }
 
+// Whether the period is one of this schedule's hours, days or shifts.
+pub spec fn Schedule.has(self, period: Period) -> Bool {
+  match self {
+    :hours => period.is_whole_hour()
+    :days(clock) => plant_clock.is_shift(period, clock, [0])
+    :shifts(clock, starts) => plant_clock.is_shift(period, clock, starts)
+  }
+}
+
+pub spec fn Schedule.is_within_a_day_of_utc(self) -> Bool {
+  match self {
+    :hours => true
+    :days(clock) | :shifts(clock, _) => plant_clock.is_within_a_day_of_utc(clock)
+  }
+}
+
 pub fn Schedule.periods(self, span: Interval) -> List<Period> {
   // A span that's too long is refused before this.
   proved require hour_of(span.to) - hour_of(span.from) < 200_000
 
   claim timeline.covers(result, span)
+  claim every period in result { @has(period) }
+  claim if self is :hours { result.size <= 200_000 }
+  claim if @is_within_a_day_of_utc() {
+    every period in result { period.micros() <= 72 * 3_600_000_000 }
+  }
 
   match self {
     :hours => timeline.hours_of(span)

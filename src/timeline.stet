@@ -23,6 +23,10 @@ pub fn Period.has(self, at: Moment) -> Bool { @start <= at < @end }
 
 pub spec fn Period.micros(self) -> Int { @end.micros() - @start.micros() }
 
+pub spec fn Period.is_whole_hour(self) -> Bool {
+  @start.micros() % 3_600_000_000 == 0 and @micros() == 3_600_000_000 and @offset == 0
+}
+
 pub fn Period.overlap_micros(self, interval: Interval) -> Int {
   claim result == interval.micros_in(self)
 
@@ -61,7 +65,7 @@ pub fn hour_of(at: Moment) -> Int {
 }
 
 pub fn whole_hour(number: Int) -> Period {
-  claim result.start.micros() == number * 3_600_000_000 and result.micros() == 3_600_000_000
+  claim result.start.micros() == number * 3_600_000_000 and result.is_whole_hour()
 
   Period {
     start: Moment.from_seconds(number * 3600),
@@ -73,7 +77,8 @@ pub fn hours_of(span: Interval) -> List<Period> {
   // A span that's too long is refused before this.
   proved require hour_of(span.to) - hour_of(span.from) < 200_000
 
-  claim covers(result, span)
+  claim covers(result, span) and result.size <= 200_000
+  claim every period in result { period.is_whole_hour() }
 
   first = hour_of(span.from)
   List.filled_by(hour_of(span.to) - first + 1, i => whole_hour(first + i))
@@ -103,6 +108,20 @@ fn add_interval(edit by_period: [Int], periods: [Period], interval: Interval) {
 
   var i = periods.partition_point(period => period.end <= interval.from), from = interval.from
   while from < interval.to {
+    invariant interval.from <= from <= interval.to and 0 <= i <= periods.size
+    invariant if from < interval.to {
+      i < periods.size and from == max(interval.from, periods[i].start) and from < periods[i].end
+    }
+
+    invariant by_period.sum() == (old by_period).sum() + from.micros() - interval.from.micros()
+    invariant every k in 0..periods.size {
+      by_period[k] == (old by_period)[k] + if k < i { interval.micros_in(periods[k]) } else { 0 }
+    }
+
+    invariant if from == interval.to {
+      every k in i..periods.size { interval.micros_in(periods[k]) == 0 }
+    }
+
     to = min(interval.to, periods[i].end)
     by_period[i] += to.micros() - from.micros()
     from = to
@@ -114,7 +133,7 @@ fn add_interval(edit by_period: [Int], periods: [Period], interval: Interval) {
 pub fn label(at: Moment, offset: OffsetSeconds = 0) -> Text {
   claim if at.micros() % 1_000_000 == 0 and fits_rfc_3339(at, offset) { time.parse(result) == at }
 
-  if fits_rfc_3339(at, offset) { return time.Timestamp.of(at).format_with_offset(offset / 60) }
+  if fits_rfc_3339(at, offset) { return rfc_3339(at, offset / 60) }
 
   // Timestamp would move this time to one that it can write.
   shown = "{at + offset * 1s}"
@@ -129,12 +148,31 @@ fn fits_rfc_3339(at: Moment, offset: OffsetSeconds) -> Bool {
     and time.min_millis <= at.ms() + 1000 * offset <= time.max_millis
 }
 
+fn rfc_3339(at: Moment, minutes: time.Offset) -> Text {
+  proved require time.min_millis <= at.ms() <= time.max_millis
+
+  claim if at.micros() % 1_000_000 == 0 { time.parse(result) == at }
+
+  proof time.timestamp_round_trip(at.seconds(), [], minutes)
+  time.Timestamp.of(at).format_with_offset(minutes)
+}
+
 fn offset_label(offset: OffsetSeconds) -> Text {
   if offset == 0 { return "Z" }
   sign = if offset < 0 { "-" } else { "+" }
   size = offset.abs()
   seconds = if size % 60 == 0 { "" } else { ":{(size % 60).zero_pad(2)}" }
   "{sign}{(size / 3600).zero_pad(2)}:{(size / 60 % 60).zero_pad(2)}{seconds}"
+}
+
+// Periods that follow one another have each moment from their start to their end just once.
+pub proof fn has_each_moment_once(periods: [Period], at: Moment) {
+  decreases periods.size
+  require periods.size > 0, are_consecutive(periods)
+  claim periods.count(period => period.has(at))
+    == Int(periods[0].start <= at < periods[periods.size - 1].end)
+
+  if periods.size > 1 { has_each_moment_once(periods[..periods.size - 1], at) }
 }
 
 // Intervals that don't overlap have as much time in a period as they have microseconds there.
