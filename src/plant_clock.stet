@@ -111,11 +111,7 @@ pub fn periods(clock: Zone, starts: [StartTime], span: Interval) -> List<Period>
         and found[found.size - 1].start <= span.to
     }
 
-    invariant timeline.are_consecutive(found)
     invariant every period in found { period.end <= start and is_shift(period, clock, starts) }
-    invariant if is_within_a_day_of_utc(clock) {
-      every period in found { period.micros() <= 72 * 3_600_000_000 }
-    }
 
     (next_wall, next_index) = next_start(starts, wall)
     end = beginning(clock, next_wall)

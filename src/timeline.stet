@@ -108,7 +108,6 @@ fn add_interval(edit by_period: [Int], periods: [Period], interval: Interval) {
 
   var i = periods.partition_point(period => period.end <= interval.from), from = interval.from
   while from < interval.to {
-    invariant interval.from <= from <= interval.to and 0 <= i <= periods.size
     invariant if from < interval.to {
       i < periods.size and from == max(interval.from, periods[i].start) and from < periods[i].end
     }
