@@ -19,7 +19,7 @@ pub data Period {
   shift: Int = 1,             // the start time's place in the operator's list, if there is one
 } where start < end
 
-pub fn Period.has(self, at: Moment) -> Bool { @start <= at < @end }
+pub spec fn Period.has(self, at: Moment) -> Bool { @start <= at < @end }
 
 pub spec fn Period.micros(self) -> Int { @end.micros() - @start.micros() }
 
@@ -130,7 +130,14 @@ fn add_interval(edit by_period: [Int], periods: [Period], interval: Interval) {
 
 // Returns a whole second as a clock with this offset shows it, as in 2027-01-05T09:00:00+01:00.
 pub fn label(at: Moment, offset: OffsetSeconds = 0) -> Text {
-  claim if at.micros() % 1_000_000 == 0 and fits_rfc_3339(at, offset) { time.parse(result) == at }
+  // A time can only be read in the years 0 to 9999, and with an offset that a log could have.
+  claim if at.micros() % 1_000_000 == 0
+      and offset % 60 == 0
+      and -86_400 < offset < 86_400
+      and time.min_millis <= at.ms() <= time.max_millis
+      and time.min_millis <= at.ms() + 1000 * offset <= time.max_millis {
+    time.parse(result) == at
+  }
 
   if fits_rfc_3339(at, offset) { return rfc_3339(at, offset / 60) }
 
