@@ -44,7 +44,7 @@ A row is an hour, or with `--by` a day or a shift.
   `-00:44:30`. A `start` outside the years 0 to 9999 has a sign and six digits for its year. A condition
   can't take either form, so give it that time in UTC, or a date.
 - A figure that's too large is reported by its row's start in UTC. Only the table's own rows are
-  worked out, so an hour that's too large doesn't stop its day.
+  worked out, so with `--by` the hours' figures needn't fit.
 - A reading isn't carried into later rows.
 - The valve is closed until its first open. An open while it's open, or a close while it's closed,
   changes nothing. If it never closes, it's open until the last event in any log. Each of these three

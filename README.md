@@ -1,7 +1,8 @@
 # Blowdown Log Search
 
 Rebuilds a cooling tower's hourly makeup, blowdown, evaporation and cycles of concentration from its
-valve and conductivity logs, and lists the hours that match your condition.
+valve and conductivity logs, and lists the hours that match your condition. It can list days or shifts
+instead, by the plant's own clock.
 
 Build it with `stet release -o out/blowdown`. Then:
 
@@ -47,7 +48,7 @@ written, which may end in a cut figure, such as `12` for `1200`.
 | `hour` | the hour's start, in UTC | |
 | `open_s` | the seconds that the valve was open | |
 | `blowdown_l` | the open time × the flow, to the nearest 0.1 litre | |
-| `makeup_us`, `basin_us` | the mean of that probe's readings in the hour | it gave none |
+| `makeup_us`, `basin_us` | the mean of that probe's readings in the row | it gave none |
 | `cycles` | `basin_us` ÷ `makeup_us`, rounded down | either is empty |
 | `makeup_l` | the blowdown × that ratio, rounded up, and at least the blowdown | there are no cycles, or no blowdown |
 | `evaporation_l` | makeup − blowdown | makeup is empty |
@@ -55,70 +56,117 @@ written, which may end in a cut figure, such as `12` for `1200`.
 Makeup and evaporation are estimates, which assume that the basin is steady and that minerals leave
 only through the valve.
 
+## Days and shifts
+If makeup is tested once a day and the basin once a shift, few hours have both readings. `--by day`
+gives a row for each day, from midnight, and `--by` with start times gives one for each shift.
+
+    $ out/blowdown --flow 40 examples/*.csv --by 02:00,10:00,18:00 --zone Europe/Berlin
+    start                      shift  span_s  open_s  makeup_l  blowdown_l  evaporation_l  makeup_us  basin_us  cycles
+    2027-01-05T02:00:00+01:00      1   10800    2250    5259.3      1500.0         3759.3     405.00   1420.00    3.50
+    2027-01-05T10:00:00+01:00      2    7200     660    2871.0       440.0         2431.0     400.00   2610.00    6.52
+    2 of 2 shifts listed: makeup 8130.3 l, blowdown 1940.0 l, evaporation 6190.3 l.
+
+`--by` takes 1 to 24 different start times, as HH:MM, in any order. A shift runs until the next one
+begins. `--zone` is the plant's clock, by its IANA name, and needs `--by`. The default is UTC, whatever
+the machine's zone is. If either is given twice, the last one counts. These columns replace `hour`:
+
+| Column | What it is |
+|-|-|
+| `start` | when the row begins, on the plant's clock, with that moment's offset |
+| `shift` | its start time's place in your list, from 1. `--by day` has no such column |
+| `span_s` | how many of its seconds lie between the first and last events. Nothing is scaled up |
+
+A row is worked out just as an hour is, from its own open time and all of its own readings. It isn't a
+sum of hours, so **its totals can differ from the hourly ones**: makeup and evaporation by a lot, and
+blowdown by its rounding. The open seconds always add up to the same. An event exactly on a boundary
+belongs to the later row. Warnings, messages and the limit on the span stay in UTC.
+
+When the clocks change, a row begins at the first moment that the clock shows its date and start time,
+or later. So a skipped start time begins at the jump, and a repeated one at its first showing. A day or
+shift that's left with no length has no row.
+
+The zones' rules come from the copy of IANA's tz database that Stet builds into the program, now release
+2026f, and not from the machine. If your country changes its rules after that, the program has to be
+built again with a newer copy, or it will use the old ones with no warning.
+
 ## Conditions and order
+`--where` and `--sort` take the columns of the table that's printed, and refuse any other.
+
 `--where` takes `=`, `!=`, `<`, `<=`, `>`, `>=` and `in (…)`, with `and`, `or`, `not` and parentheses.
 
     --where 'hour >= 2027-01-05T07:00:00Z and (cycles < 2.5 or cycles > 6)'
     --where 'cycles = null'
+    --by day --where 'start = 2027-01-05'
 
-An hour with no cycles matches no condition that compares cycles, even under `not`, `!=` or `or`. A
+`hour` and `start` compare with times. A date means its midnight in UTC, or with `--by` the moment that
+day begins on the plant's clock.
+
+A row with no cycles matches no condition that compares cycles, even under `not`, `!=` or `or`. A
 comparison with any other empty figure is unknown, so only the rest of the condition can list that
-hour. Use `= null` to find empty figures.
+row. Use `= null` to find empty figures.
 
 `--sort` takes columns, with `-` for descending, as in `--sort -cycles,open_s`. Empty figures go last,
 and ties stay in time order.
 
 ## What's proved
-The proofs start from each log's events, the conditions and the sort keys once they've been read, and end
-at the table's text. They take Stet's libraries on trust, and say nothing of a run that panics, is killed
-or runs out of memory.
+The proofs start from each log's events, the start times, the zone, the conditions and the sort keys once
+they've been read, and end at the table's text. They take Stet's libraries and the zones' rules on trust,
+and say nothing of a run that panics, is killed or runs out of memory.
 
-**The hours**
+**The rows,** whether they're hours, days or shifts
 - Every log that's named is read, and each event that was found in it is used. That joining the logs
   keeps the number of opens and closes at a moment is only tested.
-- The order of the events changes neither the hours nor the oddities that are noted for a warning. Nor
+- The order of the events changes neither the rows nor the oddities that are noted for a warning. Nor
   does a second copy of all the events in any stretch of time.
-- Every hour from the first event to the last is there once, in time order.
-- An hour's open time counts just those microseconds, up to the last event, that follow a moment with
+- Every hour, day or shift from the first event's to the last event's is there once, in time order, and
+  every moment between those events lies in just one row.
+- In any zone, a day or shift begins at the first moment that the clock shows its start time or later,
+  and ends when the next start time begins. None is empty. Its offset, `shift` and `span_s` are what the
+  table of columns says.
+- A row's open time counts just those microseconds, up to the last event, that follow a moment with
   more opens than closes, with no moment since that has more closes than opens. An interval that spans
-  hours is split among them exactly.
+  rows is split among them exactly, so the days' or shifts' open time adds up to just what the hours' does.
 - The numbers of those two kinds of moment tally with those of the intervals and of the oddities that
   are noted for a warning.
-- An hour's conductivities are the means of its own readings, with a repeated sample counted once. Its
+- A row's conductivities are the means of its own readings, with a repeated sample counted once. Its
   blowdown, cycles, makeup and evaporation are what the table of columns says, rounding included, and
   are empty just when it says. No volume is negative.
-- Where an hour has both cycles and blowdown, it has a makeup, and its cycles are at most makeup ÷
+- Where a row has both cycles and blowdown, it has a makeup, and its cycles are at most makeup ÷
   blowdown. That's also proved of the three cells' text.
 - Logs are refused for their span just when it's more than 200,000 hours. No more hours than that are
   ever built, even on the way to a refusal.
-- Within that span, events are never refused if the flow and the readings are at most a million. Beyond
-  that, whether each figure fits in about 19 digits is checked on every run.
+- Within that span, events are never refused if the flow and the readings are at most a million, and the
+  zone stays within a day of UTC. Beyond that, whether each figure fits in about 19 digits is checked on
+  every run.
 
 **The listing**
-- If any `--where` compares cycles, however deep inside it, no hour without them is printed.
-- The listed hours are just those that every `--where` matches, each once. Apart from the rule above,
-  which hours a condition matches is only tested.
+- If any `--where` compares cycles, however deep inside it, no row without them is printed.
+- The listed rows are just those that every `--where` matches, each once. Apart from the rule above,
+  which rows a condition matches is only tested.
 - They're in the order of the sort keys, with empty figures last and ties in time order.
 
 **What's printed**
-- A run that succeeds prints the headings and one row for each listed hour, in order, and nothing else
-  on standard output. There's no table if a log, a condition or a sort order was refused, or a log
-  couldn't be read. Apart from `--help`, the exit code is 0 only after a whole table.
-- Once the hours are rebuilt, their warnings are printed, even if the table is cut short. There are as
+- A run that succeeds prints the headings and one line for each listed row, in order, and nothing else
+  on standard output. There's no table if a log, `--by`, `--zone`, a condition or a sort order was
+  refused, or a log couldn't be read. Apart from `--help`, the exit code is 0 only after a whole table.
+- Once the rows are rebuilt, their warnings are printed, even if the table is cut short. There are as
   many lines as kinds of oddity in the valve's log. What each line says is only tested.
 - Each cell fits its column, and is empty just when its figure is. Volumes, conductivities, cycles and
-  times in the years 0 to 9999 read back exactly. `open_s` is the exact figure with its trailing zeros
-  dropped. Dropping them is only tested.
-- The totals that are worked out are of the listed hours. One below 100 trillion litres is exact, and
+  `shift` read back exactly. So does a time on a whole second in the years 0 to 9999, if its offset is
+  whole minutes and under a day. `open_s` and `span_s` are the exact figures with their trailing zeros
+  dropped. Dropping them is only tested, and so is which offset a time's text shows.
+- The totals that are worked out are of the listed rows. One below 100 trillion litres is exact, and
   a larger one is marked "about". Putting them into the summary's sentence is only tested.
 
 ## What's only tested
 - Reading the logs: their CSV, times and numbers, and refusing bad lines.
-- Reading the text of `--where` and `--sort`, and the rest of what a condition means.
+- Reading the text of `--by`, `--zone`, `--where` and `--sort`, and the rest of what a condition means,
+  including its dates.
+- Which columns each kind of table has.
 - The summary's wording and counts, the warnings' times and wording, error messages and which exit code
   a failure has.
 
 Besides examples, the tests compare all that a run prints with a plain model, on generated logs, sort
-orders and conditions. Those logs span up to four hours. A year of logs goes through the built program,
-and so does the longest span. Logs are also generated in many layouts, shuffled, overlapped, and with
-bad rows and stray quotes.
+orders, conditions and shifts. Those logs span up to four hours, some on a night when the clocks change.
+A year of logs goes through the built program, and so does the longest span, by hour and by shift. Logs
+are also generated in many layouts, shuffled, overlapped, and with bad rows and stray quotes.

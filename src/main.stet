@@ -20,7 +20,7 @@ data Options {
   // CSV files with the columns time, source and value (default: standard input)
   logs: List<cli.File>,
   flow: balance.Flow,        // litres a minute through the open blowdown valve
-  by: Text?,                 // day, or the shifts' start times, as in 06:00,18:00 (default: hours)
+  by: Text?,                 // day, or shifts' start times such as 06:00,18:00, in place of hours
   zone: Text?,               // the plant's clock for --by, as in Europe/Berlin (default: UTC)
   conditions: List<Text>,    // which rows to list, as in 'cycles < 3 and blowdown_l > 400'
   sorts: List<cli.AnyText>,  // columns to sort by, with - for descending, as in -blowdown_l,cycles
