@@ -1,13 +1,17 @@
 # Notes
 
 ## Open questions
-None.
+- Is it right to raise `makeup_m3` where rounding it to the nearest would break rule 2? The request for
+  `--units m3` has both volumes rounded to the nearest 0.001, and the cycles unchanged. But at 3.00
+  cycles, 739.5 and 246.5 litres would be 0.740 and 0.247, whose ratio is only 2.996. Rule 2 is kept: in
+  just such rows, makeup is the least figure that keeps it, here 0.741, and evaporation and the totals
+  follow. Makeup gives way because it's an estimate, and blowdown is the figure for the permit.
 
 ## Rules that must always hold
 A row is an hour, or with `--by` a day or a shift.
 
 1. When the valve stays open across rows, those rows' open seconds add up to exactly that time.
-2. A row's cycles are never more than its makeup divided by its blowdown, as they're printed.
+2. A row's cycles are never more than its makeup divided by its blowdown, as they're printed, in either unit.
 3. A row that lacks either conductivity has no cycles.
 4. No condition that compares cycles lists a row that has none.
 5. Every hour, day or shift from the first event's to the last event's is there once, in time order
@@ -22,6 +26,7 @@ A row is an hour, or with `--by` a day or a shift.
 13. Logs are refused for their span just when it's more than 200,000 UTC hours, whatever the rows are.
 14. In any zone, every moment from the first event to the last lies in just one row, so all the days'
     or shifts' open seconds add up to exactly what the hours' do.
+15. The unit never changes a row's time, seconds, conductivities or cycles, or the warnings.
 
 ## Other rules
 - A log needs its header, but its columns may be in any order, and others are ignored. Letter case
@@ -39,6 +44,9 @@ A row is an hour, or with `--by` a day or a shift.
 - Hours are UTC's, so in a zone that's off by half an hour they aren't the wall clock's.
 - `--by` and `--zone` are taken just as they're typed, so `Day`, `6:00`, a space after a comma and
   `europe/berlin` are refused. If one is given twice, the earlier value isn't checked.
+- `--units` is taken just as it's typed too, so `L` and `M3` are refused, and an earlier one isn't checked.
+- Cubic metres are rounded from the printed litres, so 246.45 litres is 246.5 and then 0.247. Figures
+  that are too large in litres are refused in either unit.
 - When the clocks go back across a start time, the repeated time stays in the row that has begun.
 - An offset that isn't whole minutes, as in Liberia until 1972, is printed with its seconds, as in
   `-00:44:30`. A `start` outside the years 0 to 9999 has a sign and six digits for its year. A condition
@@ -61,4 +69,5 @@ A row is an hour, or with `--by` a day or a shift.
 - A second `--where` has to match too, and a second `--sort` breaks the first one's ties.
 - The totals are of the listed rows. A row with no makeup adds only its blowdown, and the summary
   says how many of those there were. If none has a makeup, only blowdown is totalled.
-- A total of 100 trillion litres or more isn't exact, and has "about" before it.
+- A total of 100 trillion litres or more, which is 100 billion cubic metres, isn't exact, and has "about"
+  before it. It's given to a whole litre, so in cubic metres it still has three decimals.
