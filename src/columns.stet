@@ -1,5 +1,6 @@
 // The table's columns. Printing, searching and sorting all read a row through these.
 import ./balance { Row, Litres }
+import ./cubic_metres { CubicMetres }
 import ./schedule { Schedule }
 import ./timeline
 
@@ -12,19 +13,28 @@ pub type Column =
   | makeup_l
   | blowdown_l
   | evaporation_l
+  | makeup_m3
+  | blowdown_m3
+  | evaporation_m3
   | makeup_us
   | basin_us
   | cycles
 
+// What the volumes are shown in, and the columns that hold them.
+pub table Unit | makeup: Column | blowdown: Column | evaporation: Column {
+  l            | :makeup_l      | :blowdown_l      | :evaporation_l
+  m3           | :makeup_m3     | :blowdown_m3     | :evaporation_m3
+}
+
 // Returns the columns of the table, from left to right.
-pub fn of(by: Schedule) -> List<Column> {
+pub fn of(by: Schedule, unit: Unit) -> List<Column> {
   when: List<Column> = match by {
     :hours => [:hour]
     :days(_) => [:start, :span_s]
     :shifts(_, _) => [:start, :shift, :span_s]
   }
 
-  when + [:open_s, :makeup_l, :blowdown_l, :evaporation_l, :makeup_us, :basin_us, :cycles]
+  when + [:open_s, unit.makeup, unit.blowdown, unit.evaporation, :makeup_us, :basin_us, :cycles]
 }
 
 // What each heading stands for, in the figure's smallest unit.
@@ -37,6 +47,9 @@ pub spec fn figure(row: Row, column: Column) -> Int? {
     :blowdown_l => row.blowdown.units
     :makeup_l => row.makeup?.units
     :evaporation_l => row.evaporation?.units
+    :blowdown_m3 => cubic_metres.exact_blowdown(row)
+    :makeup_m3 => cubic_metres.exact_makeup(row)
+    :evaporation_m3 => cubic_metres.exact_evaporation(row)
     :cycles => row.cycles?.units
     :makeup_us => row.readings.makeup?.units
     :basin_us => row.readings.basin?.units
@@ -55,6 +68,9 @@ pub fn Column.units(self, row: Row) -> Int? {
     :makeup_l => row.makeup?.units
     :blowdown_l => row.blowdown.units
     :evaporation_l => row.evaporation?.units
+    :makeup_m3 => cubic_metres.makeup(row)?.units
+    :blowdown_m3 => cubic_metres.blowdown(row).units
+    :evaporation_m3 => cubic_metres.evaporation(row)?.units
     :makeup_us => row.readings.makeup?.units
     :basin_us => row.readings.basin?.units
     :cycles => row.cycles?.units
@@ -73,6 +89,7 @@ pub fn Column.cell(self, row: Row) -> Text? {
     :span_s => row.span.text().without_trailing_zeros()
     :open_s => row.open.text().without_trailing_zeros()
     :makeup_l | :blowdown_l | :evaporation_l => Litres.units(units).text()
+    :makeup_m3 | :blowdown_m3 | :evaporation_m3 => CubicMetres.units(units).text()
     :makeup_us | :basin_us | :cycles => Hundredths.units(units).text()
   }
 }
@@ -87,6 +104,8 @@ spec fn shows(cell: Str, row: Row, column: Column) -> Bool {
     :span_s => cell == row.span.text().without_trailing_zeros()
     :open_s => cell == row.open.text().without_trailing_zeros()
     :makeup_l | :blowdown_l | :evaporation_l => Litres.read(cell)?.units == figure(row, column)
+    :makeup_m3 | :blowdown_m3 | :evaporation_m3 =>
+      CubicMetres.read(cell)?.units == figure(row, column)
     :makeup_us | :basin_us | :cycles => Hundredths.read(cell)?.units == figure(row, column)
   }
 }
@@ -107,10 +126,12 @@ pub proof fn printed_cycles_are_within_the_ratio(row: Row) {
 // The operator's condition or sort order can't be used.
 pub data Mistake { message: Text }
 
-pub fn named(name: Str, by: Schedule) -> Column {
-  claim if succeeds { result.name == name.lower_ascii() and of(by).has(result) }
+pub fn named(name: Str, by: Schedule, unit: Unit) -> Column {
+  claim if succeeds {
+    result.name == name.lower_ascii() and of(by, unit).has(result)
+  }
 
-  printed = of(by)
+  printed = of(by, unit)
   printed.first_where(column => column.name == name.lower_ascii()) else {
     names = printed.map(column => column.name).join(", ")
     fail Mistake { message: "there's no column called {name}. The columns are {names}" }

@@ -6,7 +6,7 @@
 import decimal
 import filters { Filter, Name, Operand, Value }
 import ./balance { Row }
-import ./columns { Column, Mistake }
+import ./columns { Column, Mistake, Unit }
 import ./schedule { Schedule }
 
 pub type Condition {
@@ -34,14 +34,14 @@ spec fn is_cycles(operand: Operand) -> Bool {
 }
 
 // Finds any mistake now, so that it can't pass for a search that matched nothing.
-pub fn parse(text: Str, by: Schedule) -> Condition {
+pub fn parse(text: Str, by: Schedule, unit: Unit) -> Condition {
   claim if succeeds {
     filters.parse(text) returns read and identical(result.typed, read)
   }
 
   typed = filters.parse(text) catch e { fail Mistake { message: e.public_message() } }
   var compared = Set<Column>()
-  filter = prepare(typed, by, edit compared)
+  filter = prepare(typed, by, unit, edit compared)
   if filter.paths() is none {
     fail Mistake { message: "the condition is nested too deeply" }
   }
@@ -78,28 +78,33 @@ fn value_of(column: Column, row: Row) -> Value? {
 // Checks the filter's names and values, and adds each column that it compares to `compared`. In the
 // result, `x = null` is replaced by `not exists x`, since whether x is there is never unknown.
 // Each date is replaced by the moment that it begins.
-fn prepare(filter: Filter, by: Schedule, edit compared: Set<Column>) -> Filter {
+fn prepare(filter: Filter, by: Schedule, unit: Unit, edit compared: Set<Column>) -> Filter {
   claim if succeeds {
     compared.has(:cycles) == ((old compared).has(:cycles) or has_cycles_comparison(filter))
   }
 
   match filter {
-    :all_of(parts) => :all_of(parts.map(part => prepare(part, by, edit compared)))
-    :any_of(parts) => :any_of(parts.map(part => prepare(part, by, edit compared)))
-    :none_of(parts) => :none_of(parts.map(part => prepare(part, by, edit compared)))
+    :all_of(parts) => :all_of(parts.map(part => prepare(part, by, unit, edit compared)))
+    :any_of(parts) => :any_of(parts.map(part => prepare(part, by, unit, edit compared)))
+    :none_of(parts) => :none_of(parts.map(part => prepare(part, by, unit, edit compared)))
     :compare(_, :contains | :starts_with | :like, _) => {
       fail Mistake { message: "no column holds text, so use =, !=, <, <=, > or >=" }
     }
     :compare(left, sign, right) => {
-      check_comparable([left, right], by, edit compared)
+      check_comparable([left, right], by, unit, edit compared)
       :compare(operand_without_date(left, by), sign, operand_without_date(right, by))
     }
     :one_of(operand, values) => {
-      check_comparable([operand] + values.map(value => Operand.value(value)), by, edit compared)
+      check_comparable(
+        [operand] + values.map(value => Operand.value(value)),
+        by,
+        unit,
+        edit compared,
+      )
       :one_of(operand_without_date(operand, by), values.map(value => without_date(value, by)))
     }
     :is_null(:field(name)) => {
-      _ = column_of(name, by)
+      _ = column_of(name, by, unit)
       :none_of([:exists(name, filters.everything())])
     }
     :is_null(:value(_)) => fail Mistake { message: "only a column can be null" }
@@ -118,13 +123,13 @@ fn without_date(value: Value, by: Schedule) -> Value {
 
 type Kind = number | time
 
-fn check_comparable(operands: [Operand], by: Schedule, edit compared: Set<Column>) {
+fn check_comparable(operands: [Operand], by: Schedule, unit: Unit, edit compared: Set<Column>) {
   claim if succeeds {
     compared.has(:cycles)
       == ((old compared).has(:cycles) or operands.any(operand => is_cycles(operand)))
   }
 
-  kinds = operands.map(operand => kind_of(operand, by))
+  kinds = operands.map(operand => kind_of(operand, by, unit))
   if kinds.has(:number) and kinds.has(:time) {
     when = if by is :hours { "hour" } else { "start" }
     fail Mistake {
@@ -133,13 +138,13 @@ fn check_comparable(operands: [Operand], by: Schedule, edit compared: Set<Column
   }
 
   for operand in operands {
-    if operand is :field(name) { compared.add(column_of(name, by)) }
+    if operand is :field(name) { compared.add(column_of(name, by, unit)) }
   }
 }
 
-fn kind_of(operand: Operand, by: Schedule) -> Kind {
+fn kind_of(operand: Operand, by: Schedule, unit: Unit) -> Kind {
   match operand {
-    :field(name) => if column_of(name, by) is :hour | :start { :time } else { :number }
+    :field(name) => if column_of(name, by, unit) is :hour | :start { :time } else { :number }
     :value(:int(_) | :float(_) | :decimal(_)) => :number
     :value(:date(_) | :time(_)) => :time
     :value(:null | :bool(_) | :text(_)) => {
@@ -148,10 +153,10 @@ fn kind_of(operand: Operand, by: Schedule) -> Kind {
   }
 }
 
-fn column_of(name: Name, by: Schedule) -> Column {
+fn column_of(name: Name, by: Schedule, unit: Unit) -> Column {
   if name.levels_up > 0 {
     fail Mistake { message: "a column's name can't start with ^" }
   }
 
-  columns.named(name.text, by)
+  columns.named(name.text, by, unit)
 }

@@ -5,7 +5,7 @@ import ./model_conditions { Term }
 
 // Returns the numbers of the hours that match.
 fn search(text: Str) -> List<Int> {
-  condition = parse(text, :hours)
+  condition = parse(text, :hours, :l)
   hours = [
     hour_row(0, 500, 60, Readings { makeup: 400, basin: 1000 }),    // 2.5 cycles
     hour_row(1, 100.5, 60, Readings { makeup: 400, basin: 1200 }),  // 3 cycles
@@ -63,7 +63,7 @@ test "a mistake is refused, even in a part that wouldn't be reached" {
     "shift = 1",
     "span_s = null",
   )
-  expect parse(each("", "true or ") + mistake, :hours) fails Mistake { .. }
+  expect parse(each("", "true or ") + mistake, :hours, :l) fails Mistake { .. }
 }
 
 test "a deeply nested condition is answered or refused, and never misread" {
@@ -80,7 +80,7 @@ test "a deeply nested condition is answered or refused, and never misread" {
 
 fn row_of(hour: Row) -> model.Row {
   var row = Map<Field, Int>()
-  for column in columns.of(:hours) {
+  for column in columns.of(:hours, :l) {
     field = Field.from_name(column.name) else panic("the model has every column")
     if column.units(hour) is some(units) { row[field] = units }
   }
@@ -100,11 +100,14 @@ fn check_term(term: Term) {
   rows = hours.map(hour => row_of(hour))
   text = term.text(rows, :epoch)
   if term.is_too_deep() {
-    expect parse(text, :hours) fails Mistake { message: "the filter is nested more than 100 deep" }
+    expect parse(text, :hours, :l) fails Mistake {
+      message: "the filter is nested more than 100 deep",
+    }
+
     return
   }
 
-  condition = parse(text, :hours)
+  condition = parse(text, :hours, :l)
   expect hours.map(hour => condition.matches(hour)) == rows.map(row => term.wants(row, rows))
 }
 

@@ -9,8 +9,8 @@ fn listed(conditions: [Str], sort: Str) -> List<Int> {
     hour_row(2, 500, 60, Readings { makeup: 100, basin: 250 }),
     hour_row(3, 500, 60, Readings { makeup: 100, basin: 700 }),
   ]
-  wanted = conditions.map(text => condition.parse(text, :hours))
-  choose(hours, wanted, order.parse(sort, :hours)).map(hour => number_of(hour))
+  wanted = conditions.map(text => condition.parse(text, :hours, :l))
+  choose(hours, wanted, order.parse(sort, :hours, :l)).map(hour => number_of(hour))
 }
 
 expect listed([], "") == [0, 1, 2, 3]

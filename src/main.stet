@@ -4,6 +4,7 @@ import filters
 import io
 import system
 import ./balance { Row }
+import ./columns
 import ./condition
 import ./events { Event }
 import ./listing
@@ -22,6 +23,7 @@ data Options {
   flow: balance.Flow,        // litres a minute through the open blowdown valve
   by: Text?,                 // day, or shifts' start times such as 06:00,18:00, in place of hours
   zone: Text?,               // the plant's clock for --by, as in Europe/Berlin (default: UTC)
+  unit: columns.Unit = :l,   // volumes in litres or cubic metres
   conditions: List<Text>,    // which rows to list, as in 'cycles < 3 and blowdown_l > 400'
   sorts: List<cli.AnyText>,  // columns to sort by, with - for descending, as in -blowdown_l,cycles
 }
@@ -31,6 +33,7 @@ Options is cli.Cli {
   flow as "--flow LITRES",
   by as "--by ROWS",
   zone as "--zone ZONE",
+  unit as "--units",
   conditions as "-w --where CONDITION",
   sorts as "-s --sort COLUMNS"
 }
@@ -134,16 +137,18 @@ fn run(options: Options) {
       rebuilt.rows == all
         and wanted.size == options.conditions.size
         and (every i, text in options.conditions {
-          condition.parse(text, rebuilt_by) returns rule and identical(rule, wanted[i])
+          condition.parse(text, rebuilt_by, options.unit) returns rule
+            and identical(rule, wanted[i])
         })
-        and keys == options.sorts.flat_map(typed => order.parse(typed.text(), rebuilt_by))
+        and keys
+          == options.sorts.flat_map(typed => order.parse(typed.text(), rebuilt_by, options.unit))
     }
   }
 
   claim before print_table(listed, layout) {
     (any listing.choose(_, _, _) returned chosen { chosen == listed })
       and any rows.rebuild(_, _, rebuilt_by) returned _ {
-        layout == report.Layout(listed, rebuilt_by)
+        layout == report.Layout(listed, rebuilt_by, options.unit)
       }
   }
 
@@ -164,17 +169,17 @@ fn run(options: Options) {
 
   claim never uses Stdout except [io.write_stdout]
 
-  // The totals are of the rows in the table.
-  claim before volumes.total(totalled) {
-    any print_table(listed, _) returned _ { listed == totalled }
+  // The totals are of the rows in the table, and in its unit.
+  claim before volumes.total(totalled, unit) {
+    unit == options.unit and any print_table(listed, _) returned _ { listed == totalled }
   }
 
   by = schedule.parse(options.by, options.zone) catch e { fail Failure.bad_option(e.message) }
-  wanted = options.conditions.map(text => condition.parse(text, by)) catch e {
+  wanted = options.conditions.map(text => condition.parse(text, by, options.unit)) catch e {
     fail Failure.bad_option("--where: {e.message}")
   }
 
-  keys = options.sorts.flat_map(typed => order.parse(typed.text(), by)) catch e {
+  keys = options.sorts.flat_map(typed => order.parse(typed.text(), by, options.unit)) catch e {
     fail Failure.bad_option("--sort: {e.message}")
   }
 
@@ -192,13 +197,13 @@ fn run(options: Options) {
 
   row_count = rebuilt.rows.size
   listed = listing.choose(take rebuilt.rows, wanted, keys)
-  print_table(listed, report.Layout(listed, by)) catch e {
+  print_table(listed, report.Layout(listed, by, options.unit)) catch e {
     print_warnings(rebuilt.valve.warnings)
     if e.reason is :closed { fail Failure.reader_left }
     fail Failure.write_failed("the output is incomplete: {e.text()}")
   }
 
-  for line in report.summary_lines(listed, row_count, by) { io.print_error(line) }
+  for line in report.summary_lines(listed, row_count, by, options.unit) { io.print_error(line) }
   print_warnings(rebuilt.valve.warnings)
 }
 

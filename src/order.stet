@@ -1,15 +1,15 @@
 // The operator's sort order, such as `-blowdown_l,cycles`.
 import filters
 import ./balance { Row }
-import ./columns { Column, Mistake }
+import ./columns { Column, Mistake, Unit }
 import ./schedule { Schedule }
 
 pub data SortKey { column: Column, descending: Bool }
 
-pub fn parse(text: Str, by: Schedule) -> List<SortKey> {
+pub fn parse(text: Str, by: Schedule, unit: Unit) -> List<SortKey> {
   sorts = filters.parse_sort(text) catch e { fail Mistake { message: e.public_message() } }
   sorts.map(sort => SortKey {
-    column: columns.named(sort.path.join("."), by),
+    column: columns.named(sort.path.join("."), by, unit),
     descending: sort.descending,
   })
 }

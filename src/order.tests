@@ -9,7 +9,7 @@ fn sorted(text: Str) -> List<Int> {
     hour_row(2, 500, 60, Readings { makeup: 100, basin: 250 }),
     hour_row(3, 0, 60, Readings { makeup: 100, basin: 250 }),
   ]
-  sort(edit hours, parse(text, :hours))
+  sort(edit hours, parse(text, :hours, :l))
   hours.map(hour => number_of(hour))
 }
 
@@ -28,5 +28,5 @@ test "a later key breaks an earlier one's ties" {
 
 test "a mistake is refused" {
   mistake = each("cycle", "cycles desc", "cycles.x", "cycles,", "-", "start", "shift", "span_s")
-  expect parse(mistake, :hours) fails Mistake { .. }
+  expect parse(mistake, :hours, :l) fails Mistake { .. }
 }

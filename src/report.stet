@@ -1,6 +1,6 @@
 // Words what the operator reads.
 import ./balance { Row }
-import ./columns { Column }
+import ./columns { Column, Unit }
 import ./schedule { Schedule }
 import ./valve
 import ./volumes
@@ -10,8 +10,8 @@ import ./volumes
 pub type Layout { columns: List<Column>, widths: List<Int> }
   claim @widths.size == @columns.size
 
-pub fn Layout.new(rows: [Row], by: Schedule) -> Layout {
-  claim result.columns == columns.of(by)
+pub fn Layout.new(rows: [Row], by: Schedule, unit: Unit) -> Layout {
+  claim result.columns == columns.of(by, unit)
 
   // Every heading and cell fits, so none is pushed under another column.
   claim every i, column in result.columns { column.name.size <= result.widths[i] }
@@ -21,7 +21,7 @@ pub fn Layout.new(rows: [Row], by: Schedule) -> Layout {
     }
   }
 
-  printed = columns.of(by)
+  printed = columns.of(by, unit)
   var widths = printed.map(column => column.name.size)
   for row in rows {
     for i, column in printed {
@@ -70,12 +70,12 @@ fn line(widths: [Int], cells: [Text]) -> Text {
 }
 
 // Says how many rows were listed, and what their volumes add up to.
-pub fn summary_lines(listed: [Row], row_count: Int, by: Schedule) -> List<Text> {
+pub fn summary_lines(listed: [Row], row_count: Int, by: Schedule, unit: Unit) -> List<Text> {
   count = "{listed.size.with_commas()} of {by.counted(row_count)} listed"
   if listed.is_empty() { return ["{count}."] }
 
-  var lines: List<Text> = ["{count}: {volumes.total(listed).in_words()}."]
-  unknown = listed.count(row => row.makeup is none)
+  var lines: List<Text> = ["{count}: {volumes.total(listed, unit).in_words(unit)}."]
+  unknown = listed.count(row => unit.makeup.units(row) is none)
   if unknown > 0 {
     lines.push("Makeup and evaporation leave out {by.counted(unknown)} with no estimate.")
   }
