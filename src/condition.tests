@@ -78,10 +78,11 @@ test "a deeply nested condition is answered or refused, and never misread" {
   expect found == if depth % 2 == 0 { [0, 1, 3] } else { [2] }
 }
 
-fn row_of(hour: Row) -> model.Row {
+fn row_of(hour: Row, unit: Unit) -> model.Row {
   var row = Map<Field, Int>()
-  for column in columns.of(:hours, :l) {
-    field = Field.from_name(column.name) else panic("the model has every column")
+  for column in columns.of(:hours, unit) {
+    field = Field.from_name(column.name.trim_suffix("_{unit.name}"))
+      else panic("the model has every column")
     if column.units(hour) is some(units) { row[field] = units }
   }
 
@@ -91,24 +92,26 @@ fn row_of(hour: Row) -> model.Row {
 
 // Here every draw meets each way of lacking a figure, which a generated log seldom has at once.
 fn check_term(term: Term) {
+  (unit, modelled) = each((Unit.l, model.Unit.l), (Unit.m3, model.Unit.m3))
   hours = [
     hour_row(-2, 500.000001, 60, Readings { makeup: 400.01, basin: 1000 }),
     hour_row(-1, 2.5, 60, Readings { makeup: 400 }),
     hour_row(0, 0, 60, Readings { makeup: 400, basin: 2800 }),
     hour_row(1, 7, 60, Readings { basin: 7 }),
   ]
-  rows = hours.map(hour => row_of(hour))
-  text = term.text(rows, :epoch)
+  rows = hours.map(hour => row_of(hour, unit))
+  text = term.text(rows, :epoch, modelled)
   if term.is_too_deep() {
-    expect parse(text, :hours, :l) fails Mistake {
+    expect parse(text, :hours, unit) fails Mistake {
       message: "the filter is nested more than 100 deep",
     }
 
     return
   }
 
-  condition = parse(text, :hours, :l)
-  expect hours.map(hour => condition.matches(hour)) == rows.map(row => term.wants(row, rows))
+  condition = parse(text, :hours, unit)
+  expect hours.map(hour => condition.matches(hour))
+    == rows.map(row => term.wants(row, rows, modelled))
 }
 
 test "a generated condition means what the model says" (term: Term) { check_term(term) }

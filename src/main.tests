@@ -792,15 +792,17 @@ fn check_against_model(site: Site, conditions: [Text], keys: [model.Key], matchi
   names = model.files.map(file => "{file.name}.csv")
   logs = model.files.map(file => site.log(file))
   wheres = where_options(conditions)
-  sorts = keys.chunks(2).map(pair => "--sort " + pair.map(key => key.text()).join(",")).join(" ")
+  sorts =
+    keys.chunks(2).map(pair => "--sort " + pair.map(key => key.text(site.unit)).join(",")).join(" ")
   listed = model.sorted(matching, keys)
   scenarios.run(main, autostart: false, () => {
     for i, name in names { scenarios.write_file(name, logs[i]) }
-    result =
-      run_command("--flow {model.with_point(site.flow, 3)} {names.join(" ")} {wheres} {sorts}")
+    flow = model.with_point(site.flow, 3)
+    result = run_command("--flow {flow} {site.unit.option} {names.join(" ")} {wheres} {sorts}")
     expect result.exit_code == 0
     expect result.stdout == site.table(listed)
-    expect result.stderr == model.summary(listed, site.rows().size, "hour") + site.warnings()
+    expect result.stderr
+      == model.summary(listed, site.rows().size, "hour", site.unit) + site.warnings()
   })
 }
 
@@ -816,7 +818,8 @@ test "events that crowd into a few moments match the model" (site: Site) with sc
 
 // Runs the tool on a site's logs. The flow is 40, unless the options give another.
 fn run_on_site(site: Site, options: Str = "") -> CommandResult {
-  run_on(model.files.map(file => site.log(file)).map(log => log.trim_prefix(header)), options)
+  logs = model.files.map(file => site.log(file))
+  run_on(logs.map(log => log.trim_prefix(header)), "{site.unit.option} {options}")
 }
 
 test "the order of the logs and of their lines changes nothing" (site: Site, seed: Int)
@@ -842,30 +845,36 @@ test "a second copy of the lines up to any moment changes nothing" (site: Site, 
   })
 }
 
-table Search | text: Str {
-  all        | "true"
-  wasteful   | "cycles < 3 and blowdown_l > 400"
-  not_low    | "not cycles < 1.5"
-  either     | "cycles != 1 or open_s > 0"
-  thirsty    | "not makeup_l <= 500 or open_s = 0"
-  unsampled  | "cycles = null"
+table Search | in_litres: Str                      | in_cubic_metres: Str {
+  all        | "true"                              | "true"
+  wasteful   | "cycles < 3 and blowdown_l > 400"   | "cycles < 3 and blowdown_m3 > 0.4"
+  not_low    | "not cycles < 1.5"                  | "not cycles < 1.5"
+  either     | "cycles != 1 or open_s > 0"         | "cycles != 1 or open_s > 0"
+  thirsty    | "not makeup_l <= 500 or open_s = 0" | "not makeup_m3 <= 0.5 or open_s = 0"
+  unsampled  | "cycles = null"                     | "cycles = null"
 }
 
-fn Search.wants(self, row: model.Row) -> Bool {
+fn Search.text(self, unit: model.Unit) -> Text {
+  if unit is :l { @in_litres } else { @in_cubic_metres }
+}
+
+fn Search.wants(self, row: model.Row, unit: model.Unit) -> Bool {
   open = row[:open_s]
+  litre = if unit is :l { 10 } else { 1 }  // in a volume's last place
   match self {
     :all => true
-    :wasteful => row.get(:cycles) is some(cycles) and cycles < 300 and row[:blowdown_l] > 4000
+    :wasteful => row.get(:cycles) is some(cycles) and cycles < 300 and row[:blowdown] > 400 * litre
     :not_low => row.get(:cycles) is some(cycles) and cycles >= 150
     :either => row.get(:cycles) is some(cycles) and (cycles != 100 or open > 0)
-    :thirsty => (row.get(:makeup_l) is some(makeup) and makeup > 5000) or open == 0
+    :thirsty => (row.get(:makeup) is some(makeup) and makeup > 500 * litre) or open == 0
     :unsampled => not row.has(:cycles)
   }
 }
 
 test "the usual searches match the model" (site: Site, search: Search, keys: List<model.Key>)
     with scenarios {
-  check_against_model(site, [copy search.text], keys, site.rows().filter(row => search.wants(row)))
+  matching = site.rows().filter(row => search.wants(row, site.unit))
+  check_against_model(site, [search.text(site.unit)], keys, matching)
 }
 
 test "days and shifts match the model" (
@@ -875,16 +884,17 @@ test "days and shifts match the model" (
   keys: List<model.Key>,
 ) with scenarios {
   site = Site { ..each(drawn, drawn.crowded()), night: plan.plant.night else drawn.night }
-  sort = keys.map(key => key.text().replace("hour", "start")).join(",")
+  sort = keys.map(key => key.text(site.unit).replace("hour", "start")).join(",")
   options = "--flow {model.with_point(site.flow, 3)} {plan.options()} --sort '{sort}'"
   all = plan.rows(site)
   with_tool(() => {
     for wanted in [Search.all, search] {
-      listed = model.sorted(all.filter(row => wanted.wants(row)), keys)
-      result = run_on_site(site, "{options} --where '{wanted.text}'")
+      listed = model.sorted(all.filter(row => wanted.wants(row, site.unit)), keys)
+      result = run_on_site(site, "{options} --where '{wanted.text(site.unit)}'")
       expect result.exit_code == 0
       expect result.stdout == plan.table(site, listed)
-      expect result.stderr == model.summary(listed, all.size, plan.noun()) + site.warnings()
+      expect result.stderr
+        == model.summary(listed, all.size, plan.noun(), site.unit) + site.warnings()
     }
   })
 }
@@ -893,14 +903,14 @@ type Terms = List<Term> where 1 <= it.size <= 2
 
 fn check_terms(site: Site, terms: [Term], keys: [model.Key]) {
   rows = site.rows()
-  conditions = terms.map(term => term.text(rows, site.night))
+  conditions = terms.map(term => term.text(rows, site.night, site.unit))
   if terms.any(term => term.is_too_deep()) {
     with_tool(() => {
       expect run_command("{both} {where_options(conditions)}")
         == refusal(2, "--where: the filter is nested more than 100 deep")
     })
   } else {
-    matching = rows.filter(row => terms.all(term => term.wants(row, rows)))
+    matching = rows.filter(row => terms.all(term => term.wants(row, rows, site.unit)))
     check_against_model(site, conditions, keys, matching)
   }
 }
@@ -913,5 +923,5 @@ test "any conditions match the model" (site: Site, terms: Terms, keys: List<mode
 test "a condition is answered up to 100 deep, and refused from 101" with scenarios {
   term = model_conditions.nested(each(100, 101))
   entry = model.Entry { quarter: 0, offset: :at_start, logged: :open, zone: :utc, file: :a }
-  check_terms(Site { night: :leap_day, entries: [entry], flow: 1 }, [term], [])
+  check_terms(Site { night: :leap_day, entries: [entry], flow: 1, unit: :l }, [term], [])
 }

@@ -83,8 +83,13 @@ fn Entry.lines(self, night: Night) -> Text {
   }
 }
 
-// The flow is in thousandths of a litre a minute.
-pub data Site { night: Night, entries: List<Entry>, flow: Flow }
+pub table Unit | option: Str  | places: Int {
+  l            | ""           | 1
+  m3           | "--units m3" | 3
+}
+
+// The flow is in thousandths of a litre a minute, whatever unit the site wants its volumes in.
+pub data Site { night: Night, entries: List<Entry>, flow: Flow, unit: Unit }
 
 // The files are named in this order, which isn't that of their names.
 pub const files: [File] = [:b, :c, :a]
@@ -146,15 +151,19 @@ fn Site.micros_open(self, start: Int, end: Int) -> Int {
   open
 }
 
-pub table Field | places: Int {
-  hour          | 0
-  open_s        | 6
-  makeup_l      | 1
-  blowdown_l    | 1
-  evaporation_l | 1
-  makeup_us     | 2
-  basin_us      | 2
-  cycles        | 2
+pub type Field = hour | open_s | makeup | blowdown | evaporation | makeup_us | basin_us | cycles
+
+pub fn Field.heading(self, unit: Unit) -> Text {
+  if self is :makeup | :blowdown | :evaporation { "{@name}_{unit.name}" } else { copy @name }
+}
+
+pub fn Field.places(self, unit: Unit) -> Int {
+  match self {
+    :hour => 0
+    :open_s => 6
+    :makeup | :blowdown | :evaporation => unit.places
+    :makeup_us | :basin_us | :cycles => 2
+  }
 }
 
 // Each figure counts its last decimal place, and an empty one is left out.
@@ -192,15 +201,31 @@ pub fn Site.figures(self, start: Int, end: Int) -> Row {
   blowdown = (open * @flow / minute + 50) / 100
   var row = Map<Field, Int>()
   row[:open_s] = open
-  row[:blowdown_l] = blowdown
+  row[:blowdown] = blowdown
   if mean(fed_levels) is some(fed) { row[:makeup_us] = fed }
   if mean(basin_levels) is some(basin) { row[:basin_us] = basin }
   if mean(fed_levels) is some(fed) and mean(basin_levels) is some(basin) {
     row[:cycles] = 100 * basin / fed
     if blowdown > 0 {
-      row[:makeup_l] = max(blowdown, (blowdown * basin).ceil_div(fed))
-      row[:evaporation_l] = row[:makeup_l] - blowdown
+      row[:makeup] = max(blowdown, (blowdown * basin).ceil_div(fed))
+      row[:evaporation] = row[:makeup] - blowdown
     }
+  }
+
+  if @unit is :m3 { in_cubic_metres(row) } else { row }
+}
+
+fn in_cubic_metres(litres: Row) -> Row {
+  var row = copy litres
+  row.retain((field, _) => field is not :makeup | :evaporation)
+  row[:blowdown] = (litres[:blowdown] + 5) / 10
+  if litres.has(:makeup) and row[:blowdown] > 0 {
+    row[:makeup] = (litres[:makeup] + 5) / 10
+
+    // NOTES.md's rule 2 outranks that rounding.
+    excess = row[:cycles] * row[:blowdown] - 100 * row[:makeup]
+    if excess > 0 { row[:makeup] += (excess + 99) / 100 }
+    row[:evaporation] = row[:makeup] - row[:blowdown]
   }
 
   row
@@ -208,7 +233,9 @@ pub fn Site.figures(self, start: Int, end: Int) -> Row {
 
 pub data Key { field: Field, descending: Bool }
 
-pub fn Key.text(self) -> Text { "{if @descending { "-" } else { "" }}{@field.name}" }
+pub fn Key.text(self, unit: Unit) -> Text {
+  "{if @descending { "-" } else { "" }}{@field.heading(unit)}"
+}
 
 pub fn sorted(rows: [Row], keys: [Key]) -> List<Row> {
   rows.sorted_by(row => {
@@ -221,10 +248,10 @@ pub fn sorted(rows: [Row], keys: [Key]) -> List<Row> {
   })
 }
 
-pub fn Night.cell(self, field: Field, figure: Int) -> Text {
-  text = with_point(figure, field.places)
+pub fn Site.cell(self, field: Field, figure: Int) -> Text {
+  text = with_point(figure, field.places(@unit))
   match field {
-    :hour => "{@clock(figure * hour)}Z"
+    :hour => "{@night.clock(figure * hour)}Z"
     :open_s => text.trim_end_chars("0").trim_suffix(".")
     else => text
   }
@@ -232,9 +259,9 @@ pub fn Night.cell(self, field: Field, figure: Int) -> Text {
 
 // The heading, and then the cells.
 pub fn Site.column(self, field: Field, listed: [Row]) -> List<Text> {
-  var cells: List<Text> = [field.name]
+  var cells: List<Text> = [field.heading(@unit)]
   for row in listed {
-    cells.push(row.get(field).map(figure => @night.cell(field, figure)) else "")
+    cells.push(row.get(field).map(figure => @cell(field, figure)) else "")
   }
 
   cells
@@ -259,16 +286,16 @@ pub fn lay_out(columns: [List<Text>]) -> Text {
 
 fn counted(count: Int, noun: Str) -> Text { "{count} {noun}{if count == 1 { "" } else { "s" }}" }
 
-pub fn summary(listed: [Row], row_count: Int, noun: Str) -> Text {
+pub fn summary(listed: [Row], row_count: Int, noun: Str, unit: Unit) -> Text {
   var text = "{listed.size} of {counted(row_count, noun)} listed"
   if listed.is_empty() { return "{text}.\n" }
 
-  unknown = listed.count(row => not row.has(:makeup_l))
-  totals = [Field.makeup_l, :blowdown_l, :evaporation_l]
-    .filter(field => field is :blowdown_l or unknown < listed.size)
+  unknown = listed.count(row => not row.has(:makeup))
+  totals = [Field.makeup, :blowdown, :evaporation]
+    .filter(field => field is :blowdown or unknown < listed.size)
     .map(field => {
       total = listed.sum(row => row.get(field) else 0)
-      "{field.name.trim_suffix("_l")} {with_point(total, 1)} l"
+      "{field.name} {with_point(total, unit.places)} {unit.name}"
     })
 
   text.add(": {totals.join(", ")}.\n")

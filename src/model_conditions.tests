@@ -1,6 +1,6 @@
 // Generated conditions, and what README.md says that they mean. Like model.tests, this calls none
 // of the code.
-import ./model { Field, Night, Row }
+import ./model { Field, Night, Row, Unit }
 
 pub table Sign | text: Str {
   equal        | "="
@@ -40,8 +40,8 @@ fn Name.field(self) -> Field {
   }
 }
 
-fn Name.text(self) -> Text {
-  if self is :shouted(field) { field.name.upper_ascii() } else { copy @field().name }
+fn Name.text(self, unit: Unit) -> Text {
+  if self is :shouted(field) { field.heading(unit).upper_ascii() } else { @field().heading(unit) }
 }
 
 // An hour can't be compared with a number, so the left column stands in for the right one there.
@@ -55,27 +55,30 @@ fn Near.value(self, field: Field, rows: [Row]) -> Int {
   10 * (rows[@row % rows.size].get(field) else 0) + @nudge
 }
 
-fn Near.text(self, field: Field, rows: [Row], night: Night) -> Text {
+fn Near.text(self, field: Field, rows: [Row], night: Night, unit: Unit) -> Text {
   value = @value(field, rows)
   if field is :hour { return "{night.clock(value * 360_000_000)}Z" }
-  model.with_point(value, field.places + 1)
+  model.with_point(value, field.places(unit) + 1)
 }
 
-pub fn Term.text(self, rows: [Row], night: Night) -> Text {
+pub fn Term.text(self, rows: [Row], night: Night, unit: Unit) -> Text {
   match self {
     :constant(answer) => "{answer}"
-    :compare(name, sign, near) => "{name.text()} {sign.text} {near.text(name.field(), rows, night)}"
-    :flipped(near, sign, name) => "{near.text(name.field(), rows, night)} {sign.text} {name.text()}"
-    :between_columns(left, sign, right) => "{left.text()}{sign.text}{right_of(left, right).text()}"
+    :compare(name, sign, near) =>
+      "{name.text(unit)} {sign.text} {near.text(name.field(), rows, night, unit)}"
+    :flipped(near, sign, name) =>
+      "{near.text(name.field(), rows, night, unit)} {sign.text} {name.text(unit)}"
+    :between_columns(left, sign, right) =>
+      "{left.text(unit)}{sign.text}{right_of(left, right).text(unit)}"
     :among(name, values) | :not_among(name, values) => {
-      list = values.map(near => near.text(name.field(), rows, night)).join(", ")
-      "{name.text()} {if self is :among(_, _) { "in" } else { "not in" }} ({list})"
+      list = values.map(near => near.text(name.field(), rows, night, unit)).join(", ")
+      "{name.text(unit)} {if self is :among(_, _) { "in" } else { "not in" }} ({list})"
     }
-    :empty(name) => "{name.text()} = null"
-    :present(name) => "{name.text()} != null"
-    :negated(term) => "not ({term.text(rows, night)})"
-    :both(a, b) => "({a.text(rows, night)}) and ({b.text(rows, night)})"
-    :either(a, b) => "({a.text(rows, night)}) or ({b.text(rows, night)})"
+    :empty(name) => "{name.text(unit)} = null"
+    :present(name) => "{name.text(unit)} != null"
+    :negated(term) => "not ({term.text(rows, night, unit)})"
+    :both(a, b) => "({a.text(rows, night, unit)}) and ({b.text(rows, night, unit)})"
+    :either(a, b) => "({a.text(rows, night, unit)}) or ({b.text(rows, night, unit)})"
   }
 }
 
@@ -123,12 +126,12 @@ fn Sign.holds(self, left: i128, right: i128) -> Bool {
   }
 }
 
-fn in_millionths(name: Name, row: Row) -> i128? {
-  i128(try row.get(name.field())) * Int(10).pow(6 - name.field().places)
+fn in_millionths(name: Name, row: Row, unit: Unit) -> i128? {
+  i128(try row.get(name.field())) * Int(10).pow(6 - name.field().places(unit))
 }
 
 // None is unknown.
-fn Term.verdict(self, row: Row, rows: [Row]) -> Bool? {
+fn Term.verdict(self, row: Row, rows: [Row], unit: Unit) -> Bool? {
   match self {
     :constant(answer) => answer
     :compare(name, sign, near) => {
@@ -138,7 +141,10 @@ fn Term.verdict(self, row: Row, rows: [Row]) -> Bool? {
       sign.holds(near.value(name.field(), rows), 10 * try row.get(name.field()))
     }
     :between_columns(left, sign, right) => {
-      sign.holds(try in_millionths(left, row), try in_millionths(right_of(left, right), row))
+      sign.holds(
+        try in_millionths(left, row, unit),
+        try in_millionths(right_of(left, right), row, unit),
+      )
     }
     :among(name, values) | :not_among(name, values) => {
       figure = try row.get(name.field())
@@ -146,9 +152,9 @@ fn Term.verdict(self, row: Row, rows: [Row]) -> Bool? {
     }
     :empty(name) => not row.has(name.field())
     :present(name) => row.has(name.field())
-    :negated(term) => not try term.verdict(row, rows)
-    :both(a, b) => decided_by(false, a.verdict(row, rows), b.verdict(row, rows))
-    :either(a, b) => decided_by(true, a.verdict(row, rows), b.verdict(row, rows))
+    :negated(term) => not try term.verdict(row, rows, unit)
+    :both(a, b) => decided_by(false, a.verdict(row, rows, unit), b.verdict(row, rows, unit))
+    :either(a, b) => decided_by(true, a.verdict(row, rows, unit), b.verdict(row, rows, unit))
   }
 }
 
@@ -158,6 +164,6 @@ fn decided_by(decisive: Bool, a: Bool?, b: Bool?) -> Bool? {
   if a is none or b is none { none } else { not decisive }
 }
 
-pub fn Term.wants(self, row: Row, rows: [Row]) -> Bool {
-  (row.has(:cycles) or not @compares_cycles()) and @verdict(row, rows) == true
+pub fn Term.wants(self, row: Row, rows: [Row], unit: Unit) -> Bool {
+  (row.has(:cycles) or not @compares_cycles()) and @verdict(row, rows, unit) == true
 }

@@ -108,7 +108,7 @@ pub fn Plan.table(self, site: Site, listed: [Row]) -> Text {
     shift = by_start[row[:hour]]
     starts.push(@plant.label(shift.from, site.night))
     places.push("{shift.place}")
-    spans.push(site.night.cell(:open_s, shift.span))
+    spans.push(site.cell(:open_s, shift.span))
   }
 
   var columns: List<List<Text>> = [starts, places, spans]
