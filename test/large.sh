@@ -65,6 +65,25 @@ END {
 }')
 test "$(head -n 1 summary | tr -d .)" = "$expected" || { echo "expected $expected"; cat summary; exit 1; }
 
+# In cubic metres, only the volumes change. Each is the nearest figure, unless the cycles need more makeup.
+"$PROGRAM" --flow 37.3 year.csv --units m3 > cubic 2> cubic_summary
+expected=$(paste table cubic | tr -d . | awk 'NR > 1 {
+  n = NF / 2
+  for (i = 1; i <= n; i++) if ((i <= 2 || i > n - 3) && $i != $(n + i)) bad = $0
+  if (n == 8) {
+    nearest = int(($3 + 5) / 10)
+    if ($12 != int(($4 + 5) / 10) || $13 != $11 - $12 || $16 * $12 > 100 * $11) bad = $0
+    if ($11 < nearest || ($11 > nearest && $16 * $12 <= 100 * ($11 - 1))) bad = $0
+    raised += $11 > nearest
+    makeup += $11; blowdown += $12; evaporation += $13
+  } else blowdown += $(n + 3)
+}
+END {
+  if (bad || !raised) { print raised " raised, and this is wrong: " bad > "/dev/stderr"; exit 1 }
+  printf "8,760 of 8,760 hours listed: makeup %.0f m3, blowdown %.0f m3, evaporation %.0f m3", makeup, blowdown, evaporation
+}')
+test "$(head -n 1 cubic_summary | tr -d .)" = "$expected" || { echo "expected $expected"; cat cubic_summary; exit 1; }
+
 # A second export of the whole year, newest first, changes nothing.
 { head -n 1 year.csv; tail -n +2 year.csv | LC_ALL=C sort -r; } > newest_first.csv
 "$PROGRAM" --flow 37.3 newest_first.csv year.csv > table_again 2> summary_again
@@ -74,6 +93,8 @@ cmp summary summary_again
 # A wrong date that's just inside the limit leaves nearly 200,000 empty hours.
 printf 'time,source,value\n2027-01-05T08:00:00Z,basin,900\n2049-10-29T15:59:59Z,basin,900\n' > longest.csv
 "$PROGRAM" --flow 40 longest.csv --where 'cycles = null' --sort -hour > table
+test "$(wc -l < table)" -eq 200001
+"$PROGRAM" --flow 40 longest.csv --units m3 --where 'blowdown_m3 = 0' --sort -makeup_m3 > table
 test "$(wc -l < table)" -eq 200001
 
 # With the most shifts it has more rows than that, since each hour is cut in two.
