@@ -816,6 +816,21 @@ test "events that crowd into a few moments match the model" (site: Site) with sc
   check_against_model(crowded, [], [], crowded.rows())
 }
 
+// A generated log seldom has a row where rounding to the nearest would put the cycles above the
+// ratio. Here the cycles are exact, so about half of the hours are such rows.
+test "cubic metres at exact cycles match the model" (flow: model.Flow, keys: List<model.Key>)
+    with scenarios {
+  opening = model.Entry { quarter: 0, offset: :at_start, logged: :open, zone: :utc, file: :a }
+  var entries: List<model.Entry> = [opening]
+  for hour, basin in [404_000, 880_000, 1_200_000, 2_996_000] {
+    logged = model.Logged.both(:usual(400_000), :usual(basin))
+    entries.push(model.Entry { ..opening, quarter: 4 * hour + 1, logged })
+  }
+
+  site = Site { night: :new_year, entries, flow, unit: :m3 }
+  check_against_model(site, [], keys, site.rows())
+}
+
 // Runs the tool on a site's logs. The flow is 40, unless the options give another.
 fn run_on_site(site: Site, options: Str = "") -> CommandResult {
   logs = model.files.map(file => site.log(file))
