@@ -123,6 +123,28 @@ pub proof fn printed_cycles_are_within_the_ratio(row: Row) {
   }
 }
 
+pub proof fn printed_cycles_are_within_the_ratio_in_cubic_metres(row: Row) {
+  claim if Column.cycles.cell(row) is some(cycles_cell)
+      and Column.makeup_m3.cell(row) is some(makeup_cell) {
+    Column.blowdown_m3.cell(row) is some(blowdown_cell)
+      and Hundredths.read(cycles_cell) is some(cycles)
+      and CubicMetres.read(makeup_cell) is some(makeup)
+      and CubicMetres.read(blowdown_cell) is some(blowdown)
+      and blowdown > 0
+      and cycles.units * blowdown.units <= 100 * makeup.units
+  }
+}
+
+// The rows and their cells know nothing of the unit, so this is all that it does to a table.
+pub proof fn unit_changes_only_the_volumes(by: Schedule) {
+  claim of(by, :m3) == of(by, :l).map(column => match column {
+    :makeup_l => Column.makeup_m3
+    :blowdown_l => Column.blowdown_m3
+    :evaporation_l => Column.evaporation_m3
+    else => column
+  })
+}
+
 // The operator's condition or sort order can't be used.
 pub data Mistake { message: Text }
 
