@@ -32,6 +32,7 @@ pub fn total(rows: [Row], unit: Unit) -> Volumes {
 
   var sum = Volumes {}
   for done, row in rows {
+    // The steps below extend this by one row.
     invariant sum.is_total_of(rows[..done], unit)
 
     // The vector adds each of its three parts on its own.
