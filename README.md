@@ -2,7 +2,7 @@
 
 Rebuilds a cooling tower's hourly makeup, blowdown, evaporation and cycles of concentration from its
 valve and conductivity logs, and lists the hours that match your condition. It can list days or shifts
-instead, by the plant's own clock.
+instead, by the plant's own clock, and give its volumes in litres or cubic metres.
 
 Build it with `stet release -o out/blowdown`. Then:
 
@@ -55,6 +55,29 @@ written, which may end in a cut figure, such as `12` for `1200`.
 
 Makeup and evaporation are estimates, which assume that the basin is steady and that minerals leave
 only through the valve.
+
+## Cubic metres
+`--units m3` gives the volumes in cubic metres, for hours, days and shifts alike. `--units l` is the
+default, and if it's given twice, the last one counts. `--flow` stays in litres a minute.
+
+    $ out/blowdown --flow 40 examples/*.csv --units m3 --where 'cycles < 3 and blowdown_m3 > 0.4'
+    hour                  open_s  makeup_m3  blowdown_m3  evaporation_m3  makeup_us  basin_us  cycles
+    2027-01-05T07:00:00Z     720      1.393        0.480           0.913     410.00   1190.00    2.90
+    2027-01-05T08:00:00Z    1230      1.802        0.820           0.982     405.00    890.00    2.19
+    2 of 6 hours listed: makeup 3.195 m3, blowdown 1.300 m3, evaporation 1.895 m3.
+
+These columns replace the three in litres, for `--where` and `--sort` too. The others don't change.
+
+| Column | What it is | It's empty if |
+|-|-|-|
+| `blowdown_m3` | `blowdown_l` ÷ 1,000, to the nearest 0.001. A half goes up | |
+| `makeup_m3` | `makeup_l` ÷ 1,000 in the same way, but at least `cycles` × `blowdown_m3` | `makeup_l` is, or the blowdown is 0.000 |
+| `evaporation_m3` | makeup − blowdown | makeup is empty |
+
+**Makeup is sometimes above the nearest figure,** because a row's cycles are never more than its makeup
+÷ blowdown. At 3.00 cycles, 739.5 and 246.5 litres would be 0.740 and 0.247, whose ratio is only 2.996, so
+the makeup is 0.741. Each total is the sum of its printed column, so it can differ from the litres' total
+÷ 1,000.
 
 ## Days and shifts
 If makeup is tested once a day and the basin once a shift, few hours have both readings. `--by day`
@@ -109,9 +132,9 @@ row. Use `= null` to find empty figures.
 and ties stay in time order.
 
 ## What's proved
-The proofs start from each log's events, the start times, the zone, the conditions and the sort keys once
-they've been read, and end at the table's text. They take Stet's libraries and the zones' rules on trust,
-and say nothing of a run that panics, is killed or runs out of memory.
+The proofs start from each log's events, the start times, the zone, the unit, the conditions and the sort
+keys once they've been read, and end at the table's text. They take Stet's libraries and the zones' rules on
+trust, and say nothing of a run that panics, is killed or runs out of memory.
 
 **The rows,** whether they're hours, days or shifts
 - Every log that's named is read, and each event that was found in it is used. That joining the logs
@@ -139,6 +162,14 @@ and say nothing of a run that panics, is killed or runs out of memory.
   zone stays within a day of UTC. Beyond that, whether each figure fits in about 19 digits is checked on
   every run.
 
+**Cubic metres**
+- The three volumes are what their table of columns says, rounding included, and are empty just when it
+  says. None is negative.
+- Where a row has a `makeup_m3`, its cycles are at most that ÷ `blowdown_m3`, in the three cells' text.
+  Makeup is only above the nearest figure where 0.001 less would break that. In litres, it's then over
+  `makeup_l` by less than half the cycles plus one.
+- The unit changes only those three columns. The rows and their warnings are worked out without it.
+
 **The listing**
 - If any `--where` compares cycles, however deep inside it, no row without them is printed.
 - The listed rows are just those that every `--where` matches, each once. Apart from the rule above,
@@ -155,18 +186,20 @@ and say nothing of a run that panics, is killed or runs out of memory.
   `shift` read back exactly. So does a time on a whole second in the years 0 to 9999, if its offset is
   whole minutes and under a day. `open_s` and `span_s` are the exact figures with their trailing zeros
   dropped. Dropping them is only tested, and so is which offset a time's text shows.
-- The totals that are worked out are of the listed rows. One below 100 trillion litres is exact, and
-  a larger one is marked "about". Putting them into the summary's sentence is only tested.
+- The totals that are worked out are of the listed rows. One below 100 trillion litres, or 100 billion
+  cubic metres, is the exact sum of its column, and any other is marked "about". Putting them into the
+  summary's sentence is only tested.
 
 ## What's only tested
 - Reading the logs: their CSV, times and numbers, and refusing bad lines.
-- Reading the text of `--by`, `--zone`, `--where` and `--sort`, and the rest of what a condition means,
-  including its dates.
+- Reading the text of `--by`, `--zone`, `--units`, `--where` and `--sort`, and the rest of what a
+  condition means, including its dates.
 - Which columns each kind of table has.
 - The summary's wording and counts, the warnings' times and wording, error messages and which exit code
   a failure has.
 
 Besides examples, the tests compare all that a run prints with a plain model, on generated logs, sort
-orders, conditions and shifts. Those logs span up to four hours, some on a night when the clocks change.
-A year of logs goes through the built program, and so does the longest span, by hour and by shift. Logs
-are also generated in many layouts, shuffled, overlapped, and with bad rows and stray quotes.
+orders, conditions and shifts, in both units. Those logs span up to four hours, some on a night when the
+clocks change. A year of logs goes through the built program, and so does the longest span, by hour in
+both units and by shift. Logs are also generated in many layouts, shuffled, overlapped, and with bad rows
+and stray quotes.
