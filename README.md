@@ -132,42 +132,43 @@ row. Use `= null` to find empty figures.
 and ties stay in time order.
 
 ## What's proved
-The proofs start from each log's events, the start times, the zone, the unit, the conditions and the sort
-keys once they've been read, and end at the table's text. They take Stet's libraries and the zones' rules on
-trust, and say nothing of a run that panics, is killed or runs out of memory.
+The proofs start once the logs and the options have been read, and end at the table's text. They take
+Stet's libraries and the zones' rules on trust, and say nothing of a run that panics, is killed or runs
+out of memory.
 
 **The rows,** whether they're hours, days or shifts
-- Every log that's named is read, and each event that was found in it is used. That joining the logs
-  keeps the number of opens and closes at a moment is only tested.
-- The order of the events changes neither the rows nor the oddities that are noted for a warning. Nor
-  does a second copy of all the events in any stretch of time.
+- Every log that's named is read, and each event that was found in it is used. It's only tested that
+  joining the logs adds no event, and keeps the number of opens and closes at each moment.
+- The order of the events changes neither the rows nor the warnings. Nor does a second copy of all the
+  events in any stretch of time.
 - Every hour, day or shift from the first event's to the last event's is there once, in time order, and
   every moment between those events lies in just one row.
 - In any zone, a day or shift begins at the first moment that the clock shows its start time or later,
   and ends when the next start time begins. None is empty. Its offset, `shift` and `span_s` are what the
   table of columns says.
-- A row's open time counts just those microseconds, up to the last event, that follow a moment with
-  more opens than closes, with no moment since that has more closes than opens. An interval that spans
-  rows is split among them exactly, so the days' or shifts' open time adds up to just what the hours' does.
-- The numbers of those two kinds of moment tally with those of the intervals and of the oddities that
-  are noted for a warning.
+- A row's open time is the time in it that the valve was open, to the microsecond. The valve is open from
+  an open until the next close, or else the last event. Events at one moment count together, as under Logs.
+- An open interval that spans rows is split among them exactly, so the days' or shifts' open time adds up
+  to just what the hours' does.
+- You're warned of an open while the valve is open, a close while it's closed, and a valve that never
+  closes. That's only tested, apart from a proof that the opens, closes, intervals and warnings tally.
 - A row's conductivities are the means of its own readings, with a repeated sample counted once. Its
   blowdown, cycles, makeup and evaporation are what the table of columns says, rounding included, and
   are empty just when it says. No volume is negative.
-- Where a row has both cycles and blowdown, it has a makeup, and its cycles are at most makeup ÷
-  blowdown. That's also proved of the three cells' text.
+- A row with cycles and a blowdown above 0 has a makeup, and its cycles are at most makeup ÷ blowdown,
+  as they're printed.
 - Logs are refused for their span just when it's more than 200,000 hours. No more hours than that are
   ever built, even on the way to a refusal.
-- Within that span, events are never refused if the flow and the readings are at most a million, and the
-  zone stays within a day of UTC. Beyond that, whether each figure fits in about 19 digits is checked on
-  every run.
+- No figure is refused as too large if the flow and the readings are at most a million, and the zone stays
+  within a day of UTC. Beyond that, whether each figure fits in about 19 digits is checked on every run.
 
 **Cubic metres**
 - The three volumes are what their table of columns says, rounding included, and are empty just when it
   says. None is negative.
-- Where a row has a `makeup_m3`, its cycles are at most that ÷ `blowdown_m3`, in the three cells' text.
-  Makeup is only above the nearest figure where 0.001 less would break that. In litres, it's then over
-  `makeup_l` by less than half the cycles plus one.
+- Where a row has a `makeup_m3`, its cycles are at most that ÷ `blowdown_m3`, as they're printed.
+- Makeup is only above the nearest figure where 0.001 less would break that rule. It's then over
+  `makeup_l` by less than 1 + cycles ÷ 2 litres, so by less than 4 litres at 6.00 cycles. That's for each
+  row, and it adds up in a total.
 - The unit changes only those three columns. The rows and their warnings are worked out without it.
 
 **The listing**
@@ -181,19 +182,20 @@ trust, and say nothing of a run that panics, is killed or runs out of memory.
   on standard output. There's no table if a log, `--by`, `--zone`, a condition or a sort order was
   refused, or a log couldn't be read. Apart from `--help`, the exit code is 0 only after a whole table.
 - Once the rows are rebuilt, their warnings are printed, even if the table is cut short. There are as
-  many lines as kinds of oddity in the valve's log. What each line says is only tested.
-- Each cell fits its column, and is empty just when its figure is. Volumes, conductivities, cycles and
-  `shift` read back exactly. So does a time on a whole second in the years 0 to 9999, if its offset is
-  whole minutes and under a day. `open_s` and `span_s` are the exact figures with their trailing zeros
-  dropped. Dropping them is only tested, and so is which offset a time's text shows.
-- The totals that are worked out are of the listed rows. One below 100 trillion litres, or 100 billion
-  cubic metres, is the exact sum of its column, and any other is marked "about". Putting them into the
-  summary's sentence is only tested.
+  many lines as kinds of warning. What each line says is only tested.
+- Each cell fits its column, and is empty just when its figure is.
+- Volumes, conductivities, cycles and `shift` are printed with nothing rounded away. So are `open_s` and
+  `span_s`, though dropping their trailing zeros is only tested.
+- A printed time is the row's exact start, for a whole second in the years 0 to 9999 and an offset of whole
+  minutes under a day. That it's shown with the plant's offset is only tested.
+- The totals are of the listed rows. One below 100 trillion litres, or 100 billion cubic metres, is the
+  exact sum of its column, and any other is marked "about". That the summary prints them, each with the
+  right name and unit, is only tested.
 
 ## What's only tested
 - Reading the logs: their CSV, times and numbers, and refusing bad lines.
-- Reading the text of `--by`, `--zone`, `--units`, `--where` and `--sort`, and the rest of what a
-  condition means, including its dates.
+- Reading the text of `--flow`, `--by`, `--zone`, `--units`, `--where` and `--sort`.
+- Which rows a condition matches, apart from the rule about cycles, and what its dates mean.
 - Which columns each kind of table has.
 - The summary's wording and counts, the warnings' times and wording, error messages and which exit code
   a failure has.
