@@ -1,12 +1,5 @@
 # Notes
 
-## Open questions
-- Is it right to raise `makeup_m3` where rounding it to the nearest would break rule 2? The request for
-  `--units m3` has both volumes rounded to the nearest 0.001, and the cycles unchanged. But at 3.00
-  cycles, 739.5 and 246.5 litres would be 0.740 and 0.247, whose ratio is only 2.996. Rule 2 is kept: in
-  just such rows, makeup is the least figure that keeps it, here 0.741, and evaporation and the totals
-  follow. Makeup gives way because it's an estimate, and blowdown is the figure for the permit.
-
 ## Rules that must always hold
 A row is an hour, or with `--by` a day or a shift.
 
@@ -27,6 +20,8 @@ A row is an hour, or with `--by` a day or a shift.
 14. In any zone, every moment from the first event to the last lies in just one row, so all the days'
     or shifts' open seconds add up to exactly what the hours' do.
 15. The unit never changes a row's time, seconds, conductivities or cycles, or the warnings.
+16. `makeup_m3` is the nearest figure to its litres, unless that would break rule 2. In just such rows
+    it's raised to the least figure that keeps the rule, and evaporation and the totals follow.
 
 ## Other rules
 - A log needs its header, but its columns may be in any order, and others are ignored. Letter case
