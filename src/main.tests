@@ -452,6 +452,71 @@ test "a date whose midnight is skipped stands for the jump" with scenarios {
   })
 }
 
+test "a date has all of its hours" with scenarios {
+  with_tool(() => {
+    expect run_command("{both} -w 'hour >= 2027-01-05 and hour <= 2027-01-05'") == run_command(both)
+    expect run_command("{both} -w 'hour > 2027-01-05'").stderr == "0 of 6 hours listed.\n"
+  })
+}
+
+const month_end_log = """
+  2027-01-31T22:10:00Z,valve,open
+  2027-01-31T22:15:00Z,valve,close
+  2027-01-31T23:50:00Z,valve,open
+  2027-02-01T00:20:00Z,valve,close
+  2027-02-01T02:00:00Z,valve,open
+  2027-02-01T02:03:00Z,valve,close
+
+  """
+
+test "a month's total includes its last day" with scenarios {
+  expected = """
+    hour                  open_s  makeup_l  blowdown_l  evaporation_l  makeup_us  basin_us  cycles
+    2027-01-31T22:00:00Z     300                 200.0
+    2027-01-31T23:00:00Z     600                 400.0
+    """
+  with_tool(() => {
+    result = run_on([month_end_log], "--where 'hour >= 2027-01-01 and hour <= 2027-01-31'")
+    expect_table_and_no_warning(result, expected)
+    expect result.stderr.starts_with("2 of 5 hours listed: blowdown 600.0 l.\n")
+  })
+}
+
+test "a date can be on either side, or among times" with scenarios {
+  expected = """
+    hour                  open_s  makeup_l  blowdown_l  evaporation_l  makeup_us  basin_us  cycles
+    2027-02-01T00:00:00Z    1200                 800.0
+    2027-02-01T02:00:00Z     180                 120.0
+    """
+  wheres = where_options([
+    "2027-01-31 < hour and hour <= 9999-12-31",
+    "hour in (2027-02-01, 2027-01-31T23:00:00Z) and hour != 2027-02-01T01:00:00Z",
+  ])
+  with_tool(() => expect_table_and_no_warning(run_on([month_end_log], wheres), expected))
+}
+
+test "a date has every shift that begins on it" with scenarios {
+  log = """
+    2027-03-27T23:00:00+01:00,valve,open
+    2027-03-27T23:05:00+01:00,valve,close
+    2027-03-28T13:50:00+02:00,valve,open
+    2027-03-28T14:20:00+02:00,valve,close
+    2027-03-29T05:45:00+02:00,valve,open
+    2027-03-29T06:30:00+02:00,valve,close
+
+    """
+  expected = """
+    start                      shift  span_s  open_s  makeup_l  blowdown_l  evaporation_l  makeup_us  basin_us  cycles
+    2027-03-28T06:00:00+02:00      1   28800     600                 400.0
+    2027-03-28T14:00:00+02:00      2   28800    1200                 800.0
+    2027-03-28T22:00:00+02:00      3   28800     900                 600.0
+    """
+  with_tool(() => {
+    result = run_on([log], "--by 06:00,14:00,22:00 --zone Europe/Berlin -w 'start = 2027-03-28'")
+    expect_table_and_no_warning(result, expected)
+  })
+}
+
 test "shifts are numbered as they're typed, and can be searched and sorted" with scenarios {
   moves = """
     2027-01-05T04:50:00Z,valve,open
