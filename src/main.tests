@@ -2,7 +2,7 @@
 import random
 import server/scenarios { CommandResult, run_command, start_command }
 import ./model { Site }
-import ./model_conditions { Term }
+import ./model_conditions { Sign, Term }
 import ./model_shifts { Plan }
 
 const valve_log: Str = embed "../examples/valve.csv"
@@ -978,6 +978,39 @@ test "days and shifts match the model" (
     }
   })
 }
+
+// The dates that are tried are those in the table, and the first and last that can be typed.
+test "a date compares with the date that's printed in each row" (drawn: Site, plan: Plan?)
+    with scenarios {
+  site = Site { ..drawn, night: plan?.plant.night else drawn.night }
+  (options, name) = if plan is some(by) { (by.options(), "start") } else { (Text(), "hour") }
+  with_tool(() => {
+    all = starts_listed(site, options)
+    dates = all.map(start => date_in(start)).filter(date => not date.starts_with("-"))
+    for date in Set.of(dates + ["0000-01-01", "9999-12-31"]) {
+      for sign in Sign.all {
+        expected = all.filter(start => sign.holds(date_in(start), date))
+        flipped = "{date} {model_conditions.mirrored(sign).text} {name}"
+        expect starts_listed(site, "{options} -w '{name} {sign.text} {date}'") == expected
+        expect starts_listed(site, "{options} -w '{flipped}'") == expected
+      }
+
+      if all.last() is some(last) and not last.starts_with("-") {
+        expect starts_listed(site, "{options} -w '{name} in ({last}, {date})'")
+          == all.filter(start => start == last or date_in(start) == date)
+      }
+    }
+  })
+}
+
+// Returns the first cell of each row that's printed.
+fn starts_listed(site: Site, options: Str) -> List<Text> {
+  result = run_on_site(site, options)
+  expect result.exit_code == 0
+  result.stdout.lines()[1..].map(line => copy line.cut(' ').0)
+}
+
+fn date_in(start: Str) -> Text { start.cut('T').0 }
 
 type Terms = List<Term> where 1 <= it.size <= 2
 

@@ -11,11 +11,21 @@ pub table Sign | text: Str {
   at_least     | ">="
 }
 
+// The sign that says the same with its sides swapped.
+pub table mirrored(sign: Sign) -> Sign {
+  :equal    => :equal
+  :unequal  => :unequal
+  :less     => :greater
+  :at_most  => :at_least
+  :greater  => :less
+  :at_least => :at_most
+}
+
 // A value to compare with. It's one row's own figure, or a tenth of its last place to either side,
-// since those are where a comparison goes wrong.
+// since those are where a comparison goes wrong. A time may be cut to its date.
 pub type Pick = Int where 0 <= it <= 3
 pub type Nudge = Int where -1 <= it <= 1
-pub data Near { row: Pick, nudge: Nudge }
+pub data Near { row: Pick, nudge: Nudge, is_date: Bool }
 
 // Cycles have a rule of their own, so they're drawn more often than the other columns.
 pub type Name = cycles | shouted(Field) | plain(Field)
@@ -57,8 +67,19 @@ fn Near.value(self, field: Field, rows: [Row]) -> Int {
 
 fn Near.text(self, field: Field, rows: [Row], night: Night, unit: Unit) -> Text {
   value = @value(field, rows)
-  if field is :hour { return "{night.clock(value * 360_000_000)}Z" }
-  model.with_point(value, field.places(unit) + 1)
+  if field is not :hour { return model.with_point(value, field.places(unit) + 1) }
+  time = night.clock(value * 360_000_000)
+  if @is_date { time.cut('T').0 } else { "{time}Z" }
+}
+
+// Whether the row's figure, the sign and this value make a true comparison, in that order.
+fn Near.compared(self, field: Field, figure: Int, sign: Sign, rows: [Row]) -> Bool {
+  value = @value(field, rows)
+  if field is :hour and @is_date {
+    return sign.holds(figure.floor_div(24), value.floor_div(240))
+  }
+
+  sign.holds(10 * figure, value)
 }
 
 pub fn Term.text(self, rows: [Row], night: Night, unit: Unit) -> Text {
@@ -115,7 +136,7 @@ fn Term.compares_cycles(self) -> Bool {
   }
 }
 
-fn Sign.holds(self, left: i128, right: i128) -> Bool {
+pub fn Sign.holds<T: Ordered + Equal>(self, left: T, right: T) -> Bool {
   match self {
     :equal => left == right
     :unequal => left != right
@@ -135,10 +156,10 @@ fn Term.verdict(self, row: Row, rows: [Row], unit: Unit) -> Bool? {
   match self {
     :constant(answer) => answer
     :compare(name, sign, near) => {
-      sign.holds(10 * try row.get(name.field()), near.value(name.field(), rows))
+      near.compared(name.field(), try row.get(name.field()), sign, rows)
     }
     :flipped(near, sign, name) => {
-      sign.holds(near.value(name.field(), rows), 10 * try row.get(name.field()))
+      near.compared(name.field(), try row.get(name.field()), mirrored(sign), rows)
     }
     :between_columns(left, sign, right) => {
       sign.holds(
@@ -148,7 +169,8 @@ fn Term.verdict(self, row: Row, rows: [Row], unit: Unit) -> Bool? {
     }
     :among(name, values) | :not_among(name, values) => {
       figure = try row.get(name.field())
-      values.any(near => near.value(name.field(), rows) == 10 * figure) == (self is :among(_, _))
+      values.any(near => near.compared(name.field(), figure, :equal, rows))
+        == (self is :among(_, _))
     }
     :empty(name) => not row.has(name.field())
     :present(name) => row.has(name.field())
