@@ -22,6 +22,7 @@ A row is an hour, or with `--by` a day or a shift.
 15. The unit never changes a row's time, seconds, conductivities or cycles, or the warnings.
 16. `makeup_m3` is the nearest figure to its litres, unless that would break rule 2. In just such rows
     it's raised to the least figure that keeps the rule, and evaporation and the totals follow.
+17. `<`, `=` and `>` with one date share out all the rows, each to just one, by its printed date.
 
 ## Other rules
 - A log needs its header, but its columns may be in any order, and others are ignored. Letter case
@@ -57,8 +58,9 @@ A row is an hour, or with `--by` a day or a shift.
   long a valve that never closes stays open.
 - The first and last rows aren't scaled up for the part that the logs don't cover.
 - `--flow` has at most three decimal places. If it's given twice, the last one counts.
-- A condition tests the figures as they're printed. A date in one means its midnight in UTC, or with
-  `--by` the moment that day begins on the plant's clock. For a day that the clocks skip, that's the jump.
+- A condition tests the figures as they're printed. No row has a date that the clocks skip.
+- A date that's compared with a typed time or date, and not with a column, means its midnight in UTC, or
+  with `--by` the moment that day begins on the plant's clock.
 - `cycles = null` doesn't count as comparing cycles, so that rows without them can still be listed.
 - A condition is refused if a part of it is inside more than 100 parentheses and `not`s.
 - A second `--where` has to match too, and a second `--sort` breaks the first one's ties.

@@ -121,8 +121,10 @@ built again with a newer copy, or it will use the old ones with no warning.
     --where 'cycles = null'
     --by day --where 'start = 2027-01-05'
 
-`hour` and `start` compare with times. A date means its midnight in UTC, or with `--by` the moment that
-day begins on the plant's clock.
+`hour` and `start` compare with times and dates, and an `in` may mix the two. A time is compared with the
+moment that the row begins. A date is compared with the date that's printed in the row, so
+`hour <= 2027-01-31` includes all of that day, and `start = 2027-01-05` lists every shift that begins on
+that date, including the night shift. Hours are printed in UTC, so their dates are UTC's.
 
 A row with no cycles matches no condition that compares cycles, even under `not`, `!=` or `or`. A
 comparison with any other empty figure is unknown, so only the rest of the condition can list that

@@ -4,7 +4,7 @@
 // has no cycles. Here an empty figure is given to it as unknown instead, which `not` leaves
 // unknown.
 import decimal
-import filters { Filter, Name, Operand, Value }
+import filters { Comparison, Filter, Name, Operand, Value }
 import ./balance { Row }
 import ./columns { Column, Mistake, Unit }
 import ./schedule { Schedule }
@@ -59,7 +59,7 @@ pub fn Condition.matches(self, row: Row) -> Bool {
   if @compares_cycles and row.cycles is none { return false }
 
   verdict = @filter.evaluate(
-    name => value_of(known_column(name), row),
+    name => value_of(name, row),
     (name, _) => known_column(name).units(row) is not none,
   )
   verdict == true
@@ -69,15 +69,20 @@ fn known_column(name: Name) -> Column {
   Column.from_name(name.text.lower_ascii()) else panic("`prepare` has checked every name")
 }
 
+// A field for the date in a row's `hour` or `start`. It's no column, so only `prepare` can name it.
+const day_number = "day number"
+
 // A number is read back from its cell, so that the condition is about just what's printed.
-fn value_of(column: Column, row: Row) -> Value? {
+fn value_of(name: Name, row: Row) -> Value? {
+  if name.text == day_number { return :int(row.period.day_number()) }
+  column = known_column(name)
   if column is :hour | :start { return :time(row.period.start) }
   :decimal(decimal.Unbounded.read(try column.cell(row)) else panic("a cell is a number"))
 }
 
 // Checks the filter's names and values, and adds each column that it compares to `compared`. In the
 // result, `x = null` is replaced by `not exists x`, since whether x is there is never unknown.
-// Each date is replaced by the moment that it begins.
+// No date is left either, since `filters` would take it for its midnight in UTC.
 fn prepare(filter: Filter, by: Schedule, unit: Unit, edit compared: Set<Column>) -> Filter {
   claim if succeeds {
     compared.has(:cycles) == ((old compared).has(:cycles) or has_cycles_comparison(filter))
@@ -92,7 +97,7 @@ fn prepare(filter: Filter, by: Schedule, unit: Unit, edit compared: Set<Column>)
     }
     :compare(left, sign, right) => {
       check_comparable([left, right], by, unit, edit compared)
-      :compare(operand_without_date(left, by), sign, operand_without_date(right, by))
+      comparison(left, sign, right, by)
     }
     :one_of(operand, values) => {
       check_comparable(
@@ -101,7 +106,7 @@ fn prepare(filter: Filter, by: Schedule, unit: Unit, edit compared: Set<Column>)
         unit,
         edit compared,
       )
-      :one_of(operand_without_date(operand, by), values.map(value => without_date(value, by)))
+      membership(operand, values, by)
     }
     :is_null(:field(name)) => {
       _ = column_of(name, by, unit)
@@ -112,11 +117,36 @@ fn prepare(filter: Filter, by: Schedule, unit: Unit, edit compared: Set<Column>)
   }
 }
 
+// The only columns that `check_comparable` allows beside a date are `hour` and `start`.
+fn comparison(left: Operand, sign: Comparison, right: Operand, by: Schedule) -> Filter {
+  row_date = Operand.field(Name { text: day_number })
+  match (left, right) {
+    (:field(_), :value(:date(date))) => :compare(row_date, sign, :value(:int(date.day_number())))
+    (:value(:date(date)), :field(_)) => :compare(:value(:int(date.day_number())), sign, row_date)
+    else => :compare(operand_without_date(left, by), sign, operand_without_date(right, by))
+  }
+}
+
+fn membership(operand: Operand, values: [Value], by: Schedule) -> Filter {
+  days = values.filter_map(value => if value is :date(date) {
+    Value.int(date.day_number())
+  } else {
+    none
+  })
+
+  if operand is :value(_) or days.is_empty() {
+    return :one_of(operand_without_date(operand, by), values.map(value => without_date(value, by)))
+  }
+
+  times = values.filter(value => value is not :date(_))
+  :any_of([:one_of(:field(Name { text: day_number }), days), :one_of(operand, times)])
+}
+
 fn operand_without_date(operand: Operand, by: Schedule) -> Operand {
   if operand is :value(value) { :value(without_date(value, by)) } else { operand }
 }
 
-// `filters` would take a date for its midnight in UTC.
+// A date that's compared with another value, and not with a row, stands for the moment it begins.
 fn without_date(value: Value, by: Schedule) -> Value {
   if value is :date(date) { :time(by.start_of_day(date)) } else { value }
 }

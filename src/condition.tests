@@ -19,7 +19,8 @@ expect search("cycles < 3 and blowdown_l > 400") == [0]
 expect search("Cycles >= 3 AND open_s = 100.5") == [1]
 expect search("cycles in (2.5, 7)") == [0, 3]
 expect search("evaporation_l > blowdown_l") == [0, 1]
-expect search("hour > 1970-01-01 and hour < 1970-01-01T05:00:00+02:00") == [1, 2]
+expect search("hour > 1970-01-01T00:00:00Z and hour < 1970-01-01T05:00:00+02:00") == [1, 2]
+expect search("hour > 1970-01-01").is_empty()
 expect search("true") == [0, 1, 2, 3]
 expect search("open_s = 0 or not open_s < 500 and basin_us = null") == [2, 3]
 
@@ -51,6 +52,8 @@ test "a mistake is refused, even in a part that wouldn't be reached" {
     "cycle < 3",
     "cycle = null",
     "cycles",
+    "`day number` = 0",
+    "open_s > 2027-01-05",
     "^cycles < 3",
     "cycles.x = 3",
     `cycles = "3"`,
@@ -76,6 +79,11 @@ test "a deeply nested condition is answered or refused, and never misread" {
 
   expect depth <= 50
   expect found == if depth % 2 == 0 { [0, 1, 3] } else { [2] }
+}
+
+test "dates among times are answered at the limit of nesting" {
+  innermost = "false or true and hour not in (1969-12-31, 1970-01-01T01:00:00Z)"
+  expect search("false or true and (".repeat(100) + innermost + ")".repeat(100)) == [0, 2, 3]
 }
 
 fn row_of(hour: Row, unit: Unit) -> model.Row {

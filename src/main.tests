@@ -443,12 +443,34 @@ test "a date in a condition is that day on the plant's clock" with scenarios {
   })
 }
 
-test "a date whose midnight is skipped stands for the jump" with scenarios {
+test "a day whose midnight is skipped is found by its date" with scenarios {
   log = "2017-10-14T12:00:00Z,basin,900\n2017-10-16T12:00:00Z,basin,900\n"
   with_tool(() => {
     result = run_on([log], "--by day --zone America/Sao_Paulo --where 'start = 2017-10-15'")
     expect result.stdout.lines()[1..].map(line => line.words().list())
       == [["2017-10-15T01:00:00-02:00", "82800", "0", "0.0"]]
+  })
+}
+
+test "a date that the clocks skip has no row" with scenarios {
+  log = "2011-12-30T09:00:00Z,basin,900\n2011-12-30T11:00:00Z,basin,900\n"
+  (sign, expected) = each(("<", "2011-12-29"), ("=", ""), (">", "2011-12-31"))
+  with_tool(() => {
+    result = run_on([log], "--by day --zone Pacific/Apia --where 'start {sign} 2011-12-30'")
+    expect result.stdout.lines()[1..].map(line => date_in(line)).join(" ") == expected
+  })
+}
+
+test "a row that begins outside the years 0 to 9999 is before or after every date" with scenarios {
+  (at, by, beyond) = each(
+    ("0000-01-01T00:00:00Z", "--by 06:00", "<"),
+    ("9999-12-31T23:59:59Z", "--by 06:00 --zone Asia/Tokyo", ">"),
+  )
+  with_tool(() => {
+    for sign in ["<", "=", ">"] {
+      result = run_on(["{at},basin,900\n"], "{by} --where 'start {sign} {date_in(at)}'")
+      expect result.stderr.starts_with("{Int(sign == beyond)} of 1 shift listed")
+    }
   })
 }
 

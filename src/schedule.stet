@@ -82,7 +82,7 @@ pub fn Schedule.periods(self, span: Interval) -> List<Period> {
   }
 }
 
-// Returns the moment that a date in a condition stands for.
+// Returns the moment that a date begins on the table's clock.
 pub fn Schedule.start_of_day(self, date: time.Date) -> Moment {
   match self {
     :hours => date.start_of_day()
