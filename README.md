@@ -175,7 +175,10 @@ out of memory.
 
 **The listing**
 - If any `--where` compares cycles, however deep inside it, no row without them is printed.
-- The listed rows are just those that every `--where` matches, each once. Apart from the rule above,
+- A condition that's one comparison with a date, by `=`, `<`, `<=`, `>` or `>=` and on either side, matches
+  just the rows whose start falls on a date that fits, at the row's own offset. So `<`, `=` and `>` share out
+  the rows, each to just one.
+- The listed rows are just those that every `--where` matches, each once. Apart from the rules above,
   which rows a condition matches is only tested.
 - They're in the order of the sort keys, with empty figures last and ties in time order.
 
@@ -197,7 +200,7 @@ out of memory.
 ## What's only tested
 - Reading the logs: their CSV, times and numbers, and refusing bad lines.
 - Reading the text of `--flow`, `--by`, `--zone`, `--units`, `--where` and `--sort`.
-- Which rows a condition matches, apart from the rule about cycles, and what its dates mean.
+- Which rows a condition matches, apart from the rules above about cycles and a single date.
 - Which columns each kind of table has.
 - The summary's wording and counts, the warnings' times and wording, error messages and which exit code
   a failure has.

@@ -15,6 +15,7 @@ pub type Condition {
   compares_cycles: Bool,
 }
   claim @compares_cycles == has_cycles_comparison(@typed)
+  claim keeps_date_comparison(@typed, @filter)
 
 // Whether cycles are on either side of a comparison, or before an `in`, anywhere in the filter.
 pub spec fn has_cycles_comparison(filter: Filter) -> Bool {
@@ -31,6 +32,44 @@ pub spec fn has_cycles_comparison(filter: Filter) -> Bool {
 
 spec fn is_cycles(operand: Operand) -> Bool {
   operand is :field(name) and name.text.lower_ascii() == "cycles"
+}
+
+// If all that was typed is a column, a sign and a date, this is whether the row's date fits it.
+spec fn date_verdict(typed: Filter, row: Row) -> Bool? {
+  match typed {
+    :compare(:field(_), sign, :value(:date(date))) =>
+      holds(row.period.day_number(), sign, date.day_number())
+    :compare(:value(:date(date)), sign, :field(_)) =>
+      holds(date.day_number(), sign, row.period.day_number())
+    else => none
+  }
+}
+
+spec fn holds(left: Int, sign: Comparison, right: Int) -> Bool? {
+  match sign {
+    :equal => left == right
+    :less => left < right
+    :at_most => left <= right
+    :greater => left > right
+    :at_least => left >= right
+    :contains | :starts_with | :like => none
+  }
+}
+
+// Whether such a comparison is now of two counts of days, with its sign and its sides as they were.
+spec fn keeps_date_comparison(typed: Filter, prepared: Filter) -> Bool {
+  :compare(left, sign, right) = typed else return true
+  (:field(_), :value(:date(_))) | (:value(:date(_)), :field(_)) = (left, right) else return true
+  :compare(new_left, new_sign, new_right) = prepared else return false
+  new_sign == sign and is_in_days(left, new_left) and is_in_days(right, new_right)
+}
+
+spec fn is_in_days(typed: Operand, prepared: Operand) -> Bool {
+  if typed is :value(:date(date)) {
+    return prepared is :value(:int(day)) and day == date.day_number()
+  }
+
+  not is_cycles(typed) and prepared is :field(name) and name.text == day_number
 }
 
 // Finds any mistake now, so that it can't pass for a search that matched nothing.
@@ -54,6 +93,8 @@ pub fn Condition.matches(self, row: Row) -> Bool {
       and (row.readings.makeup is none or row.readings.basin is none) {
     not result
   }
+
+  claim if date_verdict(@typed, row) is some(expected) { result == expected }
 
   // Even if the other side of an `or` is true.
   if @compares_cycles and row.cycles is none { return false }
@@ -87,6 +128,8 @@ fn prepare(filter: Filter, by: Schedule, unit: Unit, edit compared: Set<Column>)
   claim if succeeds {
     compared.has(:cycles) == ((old compared).has(:cycles) or has_cycles_comparison(filter))
   }
+
+  claim if succeeds { keeps_date_comparison(filter, result) }
 
   match filter {
     :all_of(parts) => :all_of(parts.map(part => prepare(part, by, unit, edit compared)))
