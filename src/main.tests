@@ -134,6 +134,64 @@ test "each kind of gap in the valve's log gets one warning" with scenarios {
   })
 }
 
+// `times` is the first time, and the count of any others.
+fn missing(times: Str) -> Text {
+  "blowdown: warning: at {times}, the valve's log may be missing: the valve is counted as closed for more than 24 hours, or has no events"
+}
+
+fn warnings_in(result: CommandResult) -> List<Text> {
+  result.stderr.lines().filter(line => line.contains("warning")).map(line => copy line)
+}
+
+fn expect_table_and_warnings(result: CommandResult, expected: Str, warnings: [Text]) {
+  expect result.exit_code == 0
+  expect result.stdout == "{expected}\n"
+  expect warnings_in(result) == warnings
+}
+
+test "logs with no valve event are warned of, however short" with scenarios {
+  log = """
+    2027-01-05T08:00:00Z,makeup,400
+    2027-01-05T08:00:00Z,basin,1200
+    2027-01-05T09:00:00Z,makeup,400
+    2027-01-05T09:00:00Z,basin,1000
+
+    """
+  expected = """
+    hour                  open_s  makeup_l  blowdown_l  evaporation_l  makeup_us  basin_us  cycles
+    2027-01-05T08:00:00Z       0                   0.0                    400.00   1200.00    3.00
+    2027-01-05T09:00:00Z       0                   0.0                    400.00   1000.00    2.50
+    """
+  with_tool(() => {
+    expect_table_and_warnings(run_on([log]), expected, [missing("2027-01-05T08:00:00.000Z")])
+    expect warnings_in(run_command("--flow 40 conductivity.csv"))
+      == [missing("2027-01-05T06:00:00.000Z")]
+    expect warnings_in(run_on(["2027-01-05T08:30:00Z,basin,\n"]))
+      == [missing("2027-01-05T08:30:00.000Z")]
+  })
+}
+
+test "a valve that's closed for more than 24 hours is warned of" with scenarios {
+  moves = "2027-01-05T08:00:00Z,valve,open\n2027-01-05T08:10:00Z,valve,close\n"
+  probes = """
+    2027-01-05T12:00:00Z,makeup,400
+    2027-01-05T12:00:00Z,basin,1200
+    2027-01-06T08:10:01Z,makeup,400
+    2027-01-06T08:10:01Z,basin,1600
+
+    """
+  expected = """
+    start                 span_s  open_s  makeup_l  blowdown_l  evaporation_l  makeup_us  basin_us  cycles
+    2027-01-05T00:00:00Z   57600     600    1200.0       400.0          800.0     400.00   1200.00    3.00
+    2027-01-06T00:00:00Z   29401       0                   0.0                    400.00   1600.00    4.00
+    """
+  with_tool(() => {
+    result = run_on([moves, probes], "--by day")
+    expect_table_and_warnings(result, expected, [missing("2027-01-05T08:10:00.000Z")])
+    expect warnings_in(run_on([moves, probes.replace(":10:01Z", ":10:00Z")])).is_empty()
+  })
+}
+
 test "a pulse in a newest-first log leaves a closed valve closed" with scenarios {
   log = """
     2027-01-05T12:05:00Z,valve,close
