@@ -4,6 +4,7 @@ import server/scenarios { CommandResult, run_command, start_command }
 import ./model { Site }
 import ./model_conditions { Sign, Term }
 import ./model_shifts { Plan }
+import ./model_stretches { Steps }
 
 const valve_log: Str = embed "../examples/valve.csv"
 const conductivity_log: Str = embed "../examples/conductivity.csv"
@@ -1002,6 +1003,27 @@ test "a second copy of the lines up to any moment changes nothing" (site: Site, 
         .map(entry => model.Entry { ..entry, zone, file: :c })
       expect run_on_site(Site { ..logged, entries: logged.entries + copies }) == expected
     }
+  })
+}
+
+test "long stretches match the model, whatever the lines' order, their copies and the unit" (
+  steps: Steps,
+  seed: Int,
+) with scenarios {
+  lines = model_stretches.lines_of(steps)
+  expected = [
+    model_stretches.in_words(model_stretches.missing(lines)).map(times => missing(times)),
+  ].filter_map(line => line)
+
+  var rng = random.new(seed)
+  from = rng.choice(lines)?.at else Moment.epoch()
+  var mixed = lines + lines.filter(line => from <= line.at <= from + 24h)
+  rng.shuffle(edit mixed)
+  with_tool(() => {
+    found = warnings_in(run_on([lines.map(line => line.text()).join("")]))
+    expect found.filter(line => line.contains("24 hours")) == expected
+    expect warnings_in(run_on([mixed.map(line => line.text()).join("")], "--units m3 --by day"))
+      == found
   })
 }
 

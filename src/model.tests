@@ -317,11 +317,19 @@ pub fn Site.warnings(self) -> Text {
     }
   }
 
-  @night.warning(twice, "opened while already open, and is counted as open throughout")
-    + @night.warning(stray, "closed with no open before it, so that time isn't counted")
+  // Four hours are too few for a long stretch, so model_stretches.tests has those.
+  has_valve = @entries.any(entry => entry.logged is :open | :close)
+  missing = if has_valve { [] } else { @entries.map(entry => entry.at()).sorted().first_items(1) }
+
+  @night.warning(twice, "the valve opened while already open, and is counted as open throughout")
+    + @night.warning(stray, "the valve closed with no open before it, so that time isn't counted")
     + @night.warning(
       unclosed,
-      "opened and never closed, and is counted as open until the last event",
+      "the valve opened and never closed, and is counted as open until the last event",
+    )
+    + @night.warning(
+      missing,
+      "the valve's log may be missing: the valve is counted as closed for more than 24 hours, or has no events",
     )
 }
 
@@ -329,5 +337,5 @@ fn Night.warning(self, times: [Int], what: Str) -> Text {
   at = times.first() else return ""
   fraction = (at % 1_000_000).zero_pad(6).trim_suffix("000")
   also = if times.size > 1 { " and {counted(times.size - 1, "other time")}" } else { "" }
-  "blowdown: warning: at {@clock(at)}.{fraction}Z{also}, the valve {what}\n"
+  "blowdown: warning: at {@clock(at)}.{fraction}Z{also}, {what}\n"
 }

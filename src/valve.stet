@@ -1,5 +1,6 @@
 // Works out when the blowdown valve was open.
 import ./events { Event }
+import ./stretches
 import ./timeline { Interval }
 
 // A sign that the log is incomplete, and what was done about it.
@@ -7,6 +8,7 @@ pub table Oddity | message: Str {
   opened_twice   | "the valve opened while already open, and is counted as open throughout"
   never_opened   | "the valve closed with no open before it, so that time isn't counted"
   never_closed   | "the valve opened and never closed, and is counted as open until the last event"
+  missing        | "the valve's log may be missing: the valve is counted as closed for more than 24 hours, or has no events"
 }
 
 pub data Warning { oddity: Oddity, at: Moment }
@@ -25,6 +27,17 @@ pub spec fn was_open(log: [Event], micro: Int) -> Bool {
   is_left_open(log, micro) and log.any(event => micro < event.at.micros())
 }
 
+// Nor is anything known of the time before its first.
+spec fn was_closed(log: [Event], micro: Int) -> Bool {
+  events.span(log) is some(span) and span.has(micro) and not was_open(log, micro)
+}
+
+// Whether the logs give reason to think that the valve's events are missing from this moment on.
+spec fn is_missing_from(log: [Event], at: Moment) -> Bool {
+  if log.all(event => event.change is :sampled(_, _)) { return events.span(log)?.from == at }
+  stretches.begins_long(at, micro => was_closed(log, micro))
+}
+
 // Whether some moment up to this microsecond has more opens than closes, and none since then has
 // more closes than opens.
 spec fn is_left_open(log: [Event], micro: Int) -> Bool {
@@ -37,6 +50,10 @@ spec fn is_left_open(log: [Event], micro: Int) -> Bool {
 
 spec fn count_of(warnings: [Warning], oddity: Oddity) -> Int {
   warnings.count(warning => warning.oddity == oddity)
+}
+
+spec fn times_of(warnings: [Warning], oddity: Oddity) -> [Moment] {
+  warnings.filter(warning => warning.oddity == oddity).map(warning => warning.at)
 }
 
 // What the valve's events at one moment come to, unless they cancel out.
@@ -88,6 +105,11 @@ pub fn replay(log: [Event]) -> History {
 
   claim moves_in(log).count(move => not move.is_open) + count_of(result.warnings, :never_closed)
     == result.open.size + count_of(result.warnings, :never_opened)
+
+  // No log passes for a closed valve in silence. Each stretch has one warning, in time order.
+  spec missing = times_of(result.warnings, :missing)
+  claim missing.strictly_sorted((a, b) => a < b)
+  claim every at: Moment { missing.has(at) == is_missing_from(log, at) }
 
   span = events.span(log) else return History { open: [], warnings: [] }
   moves = moves_in(log)
