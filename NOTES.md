@@ -56,6 +56,8 @@ A row is an hour, or with `--by` a day or a shift.
   so two opens at one moment are no oddity on a closed valve, and are one on an open valve.
 - Opens and closes that cancel out still count as events, for the first and last rows and for how
   long a valve that never closes stays open.
+- For the "missing" warning, any open or close is a valve event, even one that changes nothing. Logs with
+  no valve event get it once however long they are, and logs with no events at all don't get it.
 - The first and last rows aren't scaled up for the part that the logs don't cover.
 - `--flow` has at most three decimal places. If it's given twice, the last one counts.
 - A condition tests the figures as they're printed. No row has a date that the clocks skip.

@@ -42,6 +42,22 @@ message gives the earliest and latest times. A wrong date inside that limit can'
 A last line with no line ending is trusted, with no warning. So beware of a log that's still being
 written, which may end in a cut figure, such as `12` for `1200`.
 
+## Warnings
+You're warned of an open while the valve is open, a close while it's closed, and a valve that never
+closes. You're also warned of these:
+
+| Word | What it's about | Its time |
+|-|-|-|
+| missing | each stretch of more than 24 hours in which the valve is counted as closed | the stretch's start |
+| missing | logs with samples but no valve event, however short they are | their first event |
+
+A stretch may begin at the first event, or end at the last. Events that leave the valve as it was don't
+end it. Each kind of warning is one line on standard error, with its first time in UTC and a count of the
+others. None changes a figure or the exit code.
+
+**The logs can't show what really happened, so smaller slips go unnoticed.** A gap of 24 hours or less in
+the valve's log reads as no blowdown. And a valve that really was closed for days gets the warning too.
+
 ## Columns
 | Column | What it is | It's empty if |
 |-|-|-|
@@ -154,6 +170,7 @@ out of memory.
   to just what the hours' does.
 - You're warned of an open while the valve is open, a close while it's closed, and a valve that never
   closes. That's only tested, apart from a proof that the opens, closes, intervals and warnings tally.
+- A "missing" warning is raised just where the table of warnings says, once for each, and in time order.
 - A row's conductivities are the means of its own readings, with a repeated sample counted once. Its
   blowdown, cycles, makeup and evaporation are what the table of columns says, rounding included, and
   are empty just when it says. No volume is negative.
@@ -208,5 +225,6 @@ out of memory.
 Besides examples, the tests compare all that a run prints with a plain model, on generated logs, sort
 orders, conditions and shifts, in both units. Those logs span up to four hours, some on a night when the
 clocks change. A year of logs goes through the built program, and so does the longest span, by hour in
-both units and by shift. Logs are also generated in many layouts, shuffled, overlapped, and with bad rows
+both units and by shift. Logs that run for days are generated for the warnings about long stretches.
+Logs are also generated in many layouts, shuffled, overlapped, and with bad rows
 and stray quotes.

@@ -34,6 +34,21 @@ fn expect_table_and_no_warning(result: CommandResult, expected: Str) {
   expect not result.stderr.contains("warning")
 }
 
+// `times` is the first time, and the count of any others.
+fn missing(times: Str) -> Text {
+  "blowdown: warning: at {times}, the valve's log may be missing: the valve is counted as closed for more than 24 hours, or has no events"
+}
+
+fn warnings_in(result: CommandResult) -> List<Text> {
+  result.stderr.lines().filter(line => line.contains("warning")).map(line => copy line)
+}
+
+fn expect_table_and_warnings(result: CommandResult, expected: Str, warnings: [Text]) {
+  expect result.exit_code == 0
+  expect result.stdout == "{expected}\n"
+  expect warnings_in(result) == warnings
+}
+
 test "the logs are merged, and every hour is listed" with scenarios {
   with_tool(() => {
     result = run_command(each(both, "conductivity.csv valve.csv --flow 40.0"))
@@ -133,21 +148,6 @@ test "each kind of gap in the valve's log gets one warning" with scenarios {
       "blowdown: warning: at 2027-01-05T01:00:00.000Z, the valve opened and never closed, and is counted as open until the last event",
     ]
   })
-}
-
-// `times` is the first time, and the count of any others.
-fn missing(times: Str) -> Text {
-  "blowdown: warning: at {times}, the valve's log may be missing: the valve is counted as closed for more than 24 hours, or has no events"
-}
-
-fn warnings_in(result: CommandResult) -> List<Text> {
-  result.stderr.lines().filter(line => line.contains("warning")).map(line => copy line)
-}
-
-fn expect_table_and_warnings(result: CommandResult, expected: Str, warnings: [Text]) {
-  expect result.exit_code == 0
-  expect result.stdout == "{expected}\n"
-  expect warnings_in(result) == warnings
 }
 
 test "logs with no valve event are warned of, however short" with scenarios {
@@ -279,7 +279,9 @@ test "samples are one just when their probe, moment and rounded reading agree" w
     hour                  open_s  makeup_l  blowdown_l  evaporation_l  makeup_us  basin_us  cycles
     2027-01-05T08:00:00Z       0                   0.0                    600.00   1400.00    2.33
     """
-  with_tool(() => expect_table_and_no_warning(run_on([log]), expected))
+  with_tool(() => {
+    expect_table_and_warnings(run_on([log]), expected, [missing("2027-01-05T08:00:00.000Z")])
+  })
 }
 
 fn span_refusal(earliest: Str, latest: Str) -> CommandResult {
@@ -303,7 +305,7 @@ test "a log that spans exactly 200,000 hours is accepted" with scenarios {
     """
   with_tool(() => {
     result = run_on([log], "--where 'not (basin_us = null)'")
-    expect_table_and_no_warning(result, expected)
+    expect_table_and_warnings(result, expected, [missing("2027-01-05T08:00:00.000Z")])
     expect result.stderr.starts_with("2 of 200,000 hours listed")
   })
 }
@@ -395,10 +397,11 @@ test "a day is worked out from all of its own readings" with scenarios {
     """
   with_tool(() => {
     result = run_on([log], "--by day")
-    expect_table_and_no_warning(result, expected)
+    expect result.exit_code == 0 and result.stdout == "{expected}\n"
     expect result.stderr == """
       4 of 4 days listed: makeup 2100.0 l, blowdown 1200.0 l, evaporation 1500.0 l.
       Makeup and evaporation leave out 3 days with no estimate.
+      {missing("2027-01-06T00:15:00.000Z")}
 
       """
   })
@@ -498,7 +501,7 @@ test "a date in a condition is that day on the plant's clock" with scenarios {
   )
   with_tool(() => {
     result = run_on([a, b], "--by day --zone Asia/Kolkata --where '{wanted}'")
-    expect_table_and_no_warning(result, expected)
+    expect_table_and_warnings(result, expected, [missing("2027-01-05T18:45:00.000Z")])
   })
 }
 

@@ -32,9 +32,11 @@ spec fn was_closed(log: [Event], micro: Int) -> Bool {
   events.span(log) is some(span) and span.has(micro) and not was_open(log, micro)
 }
 
+spec fn has_only_samples(log: [Event]) -> Bool { log.all(event => event.change is :sampled(_, _)) }
+
 // Whether the logs give reason to think that the valve's events are missing from this moment on.
 spec fn is_missing_from(log: [Event], at: Moment) -> Bool {
-  if log.all(event => event.change is :sampled(_, _)) { return events.span(log)?.from == at }
+  if has_only_samples(log) { return events.span(log)?.from == at }
   stretches.begins_long(at, micro => was_closed(log, micro))
 }
 
@@ -118,7 +120,29 @@ pub fn replay(log: [Event]) -> History {
     moves_agree_with_log(log, moves, micro)
   }
 
-  follow(moves, span)
+  var history = follow(moves, span)
+  history.warnings.append(warnings_at(missing_times(log, history.open, span), :missing))
+  history
+}
+
+fn warnings_at(times: [Moment], oddity: Oddity) -> List<Warning> {
+  times.map(at => Warning { oddity, at })
+}
+
+// Opens and closes that change nothing are still a sign that the valve's log was given.
+fn missing_times(log: [Event], open: [Interval], span: Interval) -> List<Moment> {
+  proved require events.span(log) == span, stretches.are_apart(open, span)
+  proved require every micro: Int {
+    open.any(interval => interval.has(micro)) == was_open(log, micro)
+  }
+
+  claim result.strictly_sorted((a, b) => a < b)
+  claim every at: Moment { result.has(at) == is_missing_from(log, at) }
+
+  if log.all(event => event.change is :sampled(_, _)) { return [span.from] }
+  closed = stretches.gaps(open, span)
+  proof stretches.long_starts_are_right(closed, micro => was_closed(log, micro))
+  stretches.long_starts(closed)
 }
 
 // Pairs each open with the next close.
@@ -126,6 +150,7 @@ fn follow(moves: [Move], span: Interval) -> History {
   proved require moves.strictly_sorted((a, b) => a.at < b.at)
   proved require every move in moves { span.from <= move.at <= span.to }
 
+  claim stretches.are_apart(result.open, span)
   claim every micro: Int {
     result.open.count(interval => interval.has(micro))
       == Int(last_move_opens(moves, micro) and micro < span.to.micros())
@@ -137,10 +162,12 @@ fn follow(moves: [Move], span: Interval) -> History {
     invariant every interval in open {
       done > 0
         and span.from <= interval.from
-        and interval.to <= (open_since else moves[done - 1].at)
+        and interval.from < interval.to
+        and interval.to <= moves[done - 1].at
+        and if open_since is some(from) { interval.to < from }
     }
 
-    invariant every i in 1..open.size { open[i - 1].to <= open[i].from }
+    invariant open.strictly_sorted((a, b) => a.to < b.from)
     invariant every micro: Int {
       open.count(interval => interval.has(micro))
           + Int(open_since is some(from) and from.micros() <= micro)
@@ -153,7 +180,7 @@ fn follow(moves: [Move], span: Interval) -> History {
     invariant moves[..done].count(seen => not seen.is_open)
       == open.size + count_of(warnings, :never_opened)
 
-    invariant count_of(warnings, :never_closed) == 0
+    invariant every warning in warnings { warning.oddity is :opened_twice | :never_opened }
 
     prove every micro: Int {
       if micro >= move.at.micros() { open.count(interval => interval.has(micro)) == 0 }
@@ -186,6 +213,7 @@ pub spec fn have_same_majorities(a: [Event], b: [Event]) -> Bool {
 // How large a majority is, and the order of its events, make no difference to the history.
 pub proof fn only_majorities_matter(a: [Event], b: [Event]) {
   require have_same_majorities(a, b), events.span(a) == events.span(b)
+  require has_only_samples(a) == has_only_samples(b)
   claim identical(replay(a), replay(b))
 
   prove every move in moves_in(a) { moves_in(b).has(move) }
