@@ -113,6 +113,39 @@ test "the listed hours are totalled, on standard error" with scenarios {
   })
 }
 
+test "a search of cycles says how many rows it skipped" with scenarios {
+  expected = """
+    hour                  open_s  makeup_l  blowdown_l  evaporation_l  makeup_us  basin_us  cycles
+    2027-01-05T07:00:00Z     720    1393.2       480.0          913.2     410.00   1190.00    2.90
+    2027-01-05T08:00:00Z    1230    1802.0       820.0          982.0     405.00    890.00    2.19
+    """
+  with_tool(() => {
+    result = run_command("{both} --where 'cycles < 3 or blowdown_l > 400'")
+    expect_table_and_no_warning(result, expected)
+    expect result.stderr == """
+      2 of 6 hours listed: makeup 3195.2 l, blowdown 1300.0 l, evaporation 1895.2 l.
+      The search skipped 2 hours with no cycles.
+
+      """
+
+    // They're counted even if nothing is listed, and another condition would leave them out too.
+    expect run_command("{both} -w 'hour > 2027-01-05' -w 'cycles > 1'").stderr
+      == "0 of 6 hours listed.\nThe search skipped 2 hours with no cycles.\n"
+    expect not run_command("{both} -w 'cycles != null'").stderr.contains("skipped")
+    expect not run_command("{both} --by day -w 'cycles > 1'").stderr.contains("skipped")
+  })
+}
+
+test "the skipped rows are counted like the rest of the summary" with scenarios {
+  year = "2027-01-01T00:00:00Z,valve,close\n2027-12-31T23:00:00Z,basin,900\n"
+  with_tool(() => {
+    expect run_on([year], "-w 'cycles > 1'").stderr.lines()[1]
+      == "The search skipped 8,760 hours with no cycles."
+    expect run_command("{both} --by 09:00,11:00 -w 'cycles > 1'").stderr.lines().last()
+      == "The search skipped 1 shift with no cycles."
+  })
+}
+
 test "a mistake in the condition or the order is reported before any log is read" with scenarios {
   with_tool(() => {
     expect run_command("--flow 40 x -s 'cycles desc'")
