@@ -970,7 +970,13 @@ fn where_options(conditions: [Text]) -> Text {
 }
 
 // Runs the tool on a site's logs, and compares all that it prints with the model's.
-fn check_against_model(site: Site, conditions: [Text], keys: [model.Key], matching: [model.Row]) {
+fn check_against_model(
+  site: Site,
+  conditions: [Text],
+  keys: [model.Key],
+  matching: [model.Row],
+  compares_cycles: Bool = false,
+) {
   names = model.files.map(file => "{file.name}.csv")
   logs = model.files.map(file => site.log(file))
   wheres = where_options(conditions)
@@ -984,7 +990,7 @@ fn check_against_model(site: Site, conditions: [Text], keys: [model.Key], matchi
     expect result.exit_code == 0
     expect result.stdout == site.table(listed)
     expect result.stderr
-      == model.summary(listed, site.rows().size, "hour", site.unit) + site.warnings()
+      == model.summary(listed, site.rows(), compares_cycles, "hour", site.unit) + site.warnings()
   })
 }
 
@@ -1076,6 +1082,8 @@ fn Search.text(self, unit: model.Unit) -> Text {
   if unit is :l { @in_litres } else { @in_cubic_metres }
 }
 
+fn Search.compares_cycles(self) -> Bool { self is :wasteful | :not_low | :either }
+
 fn Search.wants(self, row: model.Row, unit: model.Unit) -> Bool {
   open = row[:open_s]
   litre = if unit is :l { 10 } else { 1 }  // in a volume's last place
@@ -1092,7 +1100,7 @@ fn Search.wants(self, row: model.Row, unit: model.Unit) -> Bool {
 test "the usual searches match the model" (site: Site, search: Search, keys: List<model.Key>)
     with scenarios {
   matching = site.rows().filter(row => search.wants(row, site.unit))
-  check_against_model(site, [search.text(site.unit)], keys, matching)
+  check_against_model(site, [search.text(site.unit)], keys, matching, search.compares_cycles())
 }
 
 test "days and shifts match the model" (
@@ -1112,7 +1120,8 @@ test "days and shifts match the model" (
       expect result.exit_code == 0
       expect result.stdout == plan.table(site, listed)
       expect result.stderr
-        == model.summary(listed, all.size, plan.noun(), site.unit) + site.warnings()
+        == model.summary(listed, all, wanted.compares_cycles(), plan.noun(), site.unit)
+          + site.warnings()
     }
   })
 }
@@ -1162,7 +1171,8 @@ fn check_terms(site: Site, terms: [Term], keys: [model.Key]) {
     })
   } else {
     matching = rows.filter(row => terms.all(term => term.wants(row, rows, site.unit)))
-    check_against_model(site, conditions, keys, matching)
+    compares_cycles = terms.any(term => term.compares_cycles())
+    check_against_model(site, conditions, keys, matching, compares_cycles)
   }
 }
 

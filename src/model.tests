@@ -286,7 +286,17 @@ pub fn lay_out(columns: [List<Text>]) -> Text {
 
 fn counted(count: Int, noun: Str) -> Text { "{count} {noun}{if count == 1 { "" } else { "s" }}" }
 
-pub fn summary(listed: [Row], row_count: Int, noun: Str, unit: Unit) -> Text {
+pub fn summary(listed: [Row], all: [Row], compares_cycles: Bool, noun: Str, unit: Unit) -> Text {
+  var text = totals_of(listed, all.size, noun, unit)
+  lacking = all.count(row => not row.has(:cycles))
+  if compares_cycles and lacking > 0 {
+    text.add("The search skipped {counted(lacking, noun)} with no cycles.\n")
+  }
+
+  text
+}
+
+fn totals_of(listed: [Row], row_count: Int, noun: Str, unit: Unit) -> Text {
   var text = "{listed.size} of {counted(row_count, noun)} listed"
   if listed.is_empty() { return "{text}.\n" }
 

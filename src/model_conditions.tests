@@ -122,7 +122,7 @@ pub fn nested(depth: Int) -> Term {
   term
 }
 
-fn Term.compares_cycles(self) -> Bool {
+pub fn Term.compares_cycles(self) -> Bool {
   match self {
     :constant(_) | :empty(_) | :present(_) => false
     :compare(name, _, _) | :flipped(_, _, name) | :among(name, _) | :not_among(name, _) => {
