@@ -11,6 +11,7 @@ Build it with `stet release -o out/blowdown`. Then:
     2027-01-05T08:00:00Z    1230    1802.0       820.0          982.0     405.00    890.00    2.19
     2027-01-05T07:00:00Z     720    1393.2       480.0          913.2     410.00   1190.00    2.90
     2 of 6 hours listed: makeup 3195.2 l, blowdown 1300.0 l, evaporation 1895.2 l.
+    The search skipped 2 hours with no cycles.
 
 `--flow` is the litres a minute that pass through the open valve. The totals and any warnings go to
 standard error. The exit code is 0 even if nothing matches, 1 for a bad log, 2 for a bad option or a
@@ -81,6 +82,7 @@ default, and if it's given twice, the last one counts. `--flow` stays in litres 
     2027-01-05T07:00:00Z     720      1.393        0.480           0.913     410.00   1190.00    2.90
     2027-01-05T08:00:00Z    1230      1.802        0.820           0.982     405.00    890.00    2.19
     2 of 6 hours listed: makeup 3.195 m3, blowdown 1.300 m3, evaporation 1.895 m3.
+    The search skipped 2 hours with no cycles.
 
 These columns replace the three in litres, for `--where` and `--sort` too. The others don't change.
 
@@ -142,8 +144,11 @@ moment that the row begins. A date is compared with the date that's printed in t
 `hour <= 2027-01-31` includes all of that day, and `start = 2027-01-05` lists every shift that begins on
 that date, including the night shift. Hours are printed in UTC, so their dates are UTC's.
 
-A row with no cycles matches no condition that compares cycles, even under `not`, `!=` or `or`. A
-comparison with any other empty figure is unknown, so only the rest of the condition can list that
+A row with no cycles matches no condition that compares cycles, even under `not`, `!=` or `or`. If any
+`--where` compares cycles and any row has none, the summary ends by saying how many rows were skipped,
+even if nothing is listed. It counts every row with no cycles, whatever else the conditions say.
+
+A comparison with any other empty figure is unknown, so only the rest of the condition can list that
 row. Use `= null` to find empty figures.
 
 `--sort` takes columns, with `-` for descending, as in `--sort -cycles,open_s`. Empty figures go last,
@@ -191,7 +196,9 @@ out of memory.
 - The unit changes only those three columns. The rows and their warnings are worked out without it.
 
 **The listing**
-- If any `--where` compares cycles, however deep inside it, no row without them is printed.
+- If any `--where` compares cycles, however deep inside it, no row without them is printed. The count
+  of skipped rows is then all the rows without them, and otherwise 0. That the summary prints it is only
+  tested.
 - A condition that's one comparison with a date, by `=`, `<`, `<=`, `>` or `>=` and on either side, matches
   just the rows whose start falls on a date that fits, at the row's own offset. So `<`, `=` and `>` share out
   the rows, each to just one.

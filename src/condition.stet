@@ -88,6 +88,9 @@ pub fn parse(text: Str, by: Schedule, unit: Unit) -> Condition {
   Condition { typed: proof_only(typed), filter, compares_cycles: compared.has(:cycles) }
 }
 
+// Whether the row is passed over untested, because it has no cycles to compare.
+pub fn Condition.skips(self, row: Row) -> Bool { @compares_cycles and row.cycles is none }
+
 pub fn Condition.matches(self, row: Row) -> Bool {
   claim if has_cycles_comparison(@typed)
       and (row.readings.makeup is none or row.readings.basin is none) {
@@ -97,7 +100,7 @@ pub fn Condition.matches(self, row: Row) -> Bool {
   claim if date_verdict(@typed, row) is some(expected) { result == expected }
 
   // Even if the other side of an `or` is true.
-  if @compares_cycles and row.cycles is none { return false }
+  if @skips(row) { return false }
 
   verdict = @filter.evaluate(
     name => value_of(name, row),

@@ -26,6 +26,18 @@ pub fn choose(take rows: List<Row>, wanted: [Condition], keys: [SortKey]) -> Lis
   rows
 }
 
+pub fn count_skipped(rows: [Row], wanted: [Condition]) -> Int {
+  // It's every row with no cycles, whatever else the conditions say.
+  claim result
+    == if wanted.any(rule => condition.has_cycles_comparison(rule.typed)) {
+      rows.count(row => row.cycles is none)
+    } else {
+      0
+    }
+
+  rows.count(row => wanted.any(rule => rule.skips(row)))
+}
+
 // Whether these are just the rows that match every condition, in the keys' order.
 pub spec fn is_listing(listed: [Row], rows: [Row], wanted: [Condition], keys: [SortKey]) -> Bool {
   is_permutation(listed, rows.filter(row => wanted.all(rule => rule.matches(row))))

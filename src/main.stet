@@ -196,6 +196,7 @@ fn run(options: Options) {
   }
 
   row_count = rebuilt.rows.size
+  skipped = listing.count_skipped(rebuilt.rows, wanted)
   listed = listing.choose(take rebuilt.rows, wanted, keys)
   print_table(listed, report.Layout(listed, by, options.unit)) catch e {
     print_warnings(rebuilt.valve.warnings)
@@ -203,7 +204,10 @@ fn run(options: Options) {
     fail Failure.write_failed("the output is incomplete: {e.text()}")
   }
 
-  for line in report.summary_lines(listed, row_count, by, options.unit) { io.print_error(line) }
+  for line in report.summary_lines(listed, row_count, skipped, by, options.unit) {
+    io.print_error(line)
+  }
+
   print_warnings(rebuilt.valve.warnings)
 }
 

@@ -100,8 +100,11 @@ test "a second --where or --sort adds to the first" with scenarios {
 
 test "the listed hours are totalled, on standard error" with scenarios {
   with_tool(() => {
-    expect run_command("{both} -w 'cycles < 3'").stderr
-      == "2 of 6 hours listed: makeup 3195.2 l, blowdown 1300.0 l, evaporation 1895.2 l.\n"
+    expect run_command("{both} -w 'cycles < 3'").stderr == """
+      2 of 6 hours listed: makeup 3195.2 l, blowdown 1300.0 l, evaporation 1895.2 l.
+      The search skipped 2 hours with no cycles.
+
+      """
     expect run_command(both).stderr == """
       6 of 6 hours listed: makeup 4095.2 l, blowdown 1940.0 l, evaporation 2595.2 l.
       Makeup and evaporation leave out 3 hours with no estimate.
@@ -109,7 +112,8 @@ test "the listed hours are totalled, on standard error" with scenarios {
       """
 
     nothing = run_command("{both} -w 'cycles > 9'")
-    expect nothing.exit_code == 0 and nothing.stderr == "0 of 6 hours listed.\n"
+    expect nothing.exit_code == 0
+    expect nothing.stderr == "0 of 6 hours listed.\nThe search skipped 2 hours with no cycles.\n"
   })
 }
 
@@ -674,8 +678,11 @@ test "shifts are numbered as they're typed, and can be searched and sorted" with
 
     search = run_on([moves, probes], "{by} --where 'cycles < 3 or shift = 1' --sort -start")
     expect_table_and_no_warning(search, chosen)
-    expect search.stderr
-      == "2 of 5 shifts listed: makeup 6200.0 l, blowdown 2000.0 l, evaporation 4200.0 l.\n"
+    expect search.stderr == """
+      2 of 5 shifts listed: makeup 6200.0 l, blowdown 2000.0 l, evaporation 4200.0 l.
+      The search skipped 2 shifts with no cycles.
+
+      """
   })
 }
 

@@ -69,8 +69,23 @@ fn line(widths: [Int], cells: [Text]) -> Text {
   "{text.trim_end_chars(" ")}\n"
 }
 
+pub fn summary_lines(
+  listed: [Row],
+  row_count: Int,
+  skipped: Int,
+  by: Schedule,
+  unit: Unit,
+) -> List<Text> {
+  var lines = total_lines(listed, row_count, by, unit)
+  if skipped > 0 {
+    lines.push("The search skipped {by.counted(skipped)} with no cycles.")
+  }
+
+  lines
+}
+
 // Says how many rows were listed, and what their volumes add up to.
-pub fn summary_lines(listed: [Row], row_count: Int, by: Schedule, unit: Unit) -> List<Text> {
+fn total_lines(listed: [Row], row_count: Int, by: Schedule, unit: Unit) -> List<Text> {
   count = "{listed.size.with_commas()} of {by.counted(row_count)} listed"
   if listed.is_empty() { return ["{count}."] }
 
