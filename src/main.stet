@@ -13,8 +13,8 @@ import ./report
 import ./rows
 import ./schedule
 import ./timeline
-import ./valve
 import ./volumes
+import ./oddities { Warning }
 
 // Rebuilds a cooling tower's water balance from its logs, and lists the rows that match.
 data Options {
@@ -104,7 +104,7 @@ fn print_table(listed: [Row], layout: report.Layout) {
   io.write_stdout(pending)
 }
 
-fn print_warnings(warnings: [valve.Warning]) {
+fn print_warnings(warnings: [Warning]) {
   claim io.print_error.calls.size == report.warning_lines(warnings).size
 
   for line in report.warning_lines(warnings) { io.print_error("blowdown: warning: {line}") }
@@ -163,9 +163,7 @@ fn run(options: Options) {
 
   // However the table ends, the operator is told what was assumed in it. Any other way to write
   // would end the program on the spot if the reader went away, as `head` does.
-  claim after rows.rebuild(_, _, _) returned rebuilt {
-    print_warnings(rebuilt.valve.warnings) called
-  }
+  claim after rows.rebuild(_, _, _) returned rebuilt { print_warnings(rebuilt.warnings) called }
 
   claim never uses Stdout except [io.write_stdout]
 
@@ -199,7 +197,7 @@ fn run(options: Options) {
   skipped = listing.count_skipped(rebuilt.rows, wanted)
   listed = listing.choose(take rebuilt.rows, wanted, keys)
   print_table(listed, report.Layout(listed, by, options.unit)) catch e {
-    print_warnings(rebuilt.valve.warnings)
+    print_warnings(rebuilt.warnings)
     if e.reason is :closed { fail Failure.reader_left }
     fail Failure.write_failed("the output is incomplete: {e.text()}")
   }
@@ -208,7 +206,7 @@ fn run(options: Options) {
     io.print_error(line)
   }
 
-  print_warnings(rebuilt.valve.warnings)
+  print_warnings(rebuilt.warnings)
 }
 
 // Prints the message on standard error, with any control characters escaped, and returns the code.

@@ -2,8 +2,8 @@
 import ./balance { Row }
 import ./columns { Column, Unit }
 import ./schedule { Schedule }
-import ./valve
 import ./volumes
+import ./oddities { Oddity, Warning }
 
 // The columns and their widths. A table can have 200,000 rows, so the cells are measured and then
 // made again a row at a time, rather than kept.
@@ -99,11 +99,10 @@ fn total_lines(listed: [Row], row_count: Int, by: Schedule, unit: Unit) -> List<
 }
 
 // Returns one line for each kind of warning, however often it arose.
-pub fn warning_lines(warnings: [valve.Warning]) -> List<Text> {
-  claim result.size
-    == valve.Oddity.all.count(oddity => warnings.any(warning => warning.oddity == oddity))
+pub fn warning_lines(warnings: [Warning]) -> List<Text> {
+  claim result.size == Oddity.all.count(oddity => warnings.any(warning => warning.oddity == oddity))
 
-  valve.Oddity.all.filter_map(oddity => {
+  Oddity.all.filter_map(oddity => {
     first = try warnings.first_where(warning => warning.oddity == oddity)
     others = warnings.count(warning => warning.oddity == oddity) - 1
     also = if others > 0 { " and {others.with_noun("other time", "other times")}" } else { "" }

@@ -1,6 +1,7 @@
 // Rebuilds every row of the table.
 import ./balance { Flow, Row, Readings, Seconds }
 import ./events { Conductivity, Event, Probe }
+import ./oddities { Warning }
 import ./schedule { Schedule }
 import ./timeline { Interval, Period, hour_of }
 import ./valve
@@ -8,7 +9,7 @@ import ./valve
 // Nearly 23 years. Every hour takes memory, so without a limit one mistyped year could use it all.
 pub const max_hours = 200_000
 
-pub data Rebuilt { rows: List<Row>, valve: valve.History }
+pub data Rebuilt { rows: List<Row>, valve: valve.History, warnings: List<Warning> }
 
 // The logs span more than `max_hours`.
 pub data TooLong { span: Interval }
@@ -49,6 +50,7 @@ pub fn rebuild(log: [Event], flow: Flow, by: Schedule) -> Rebuilt {
 
   // The valve's history is the log's own, with all of its warnings.
   claim if succeeds { result.valve == valve.replay(log) }
+  claim if succeeds { result.warnings == result.valve.warnings }
 
   // A row has cycles just when both probes gave a reading in it.
   claim if succeeds {
@@ -79,7 +81,7 @@ pub fn rebuild(log: [Event], flow: Flow, by: Schedule) -> Rebuilt {
     succeeds
   }
 
-  span = events.span(log) else return Rebuilt { rows: [], valve: valve.replay(log) }
+  span = events.span(log) else return Rebuilt { rows: [], valve: valve.replay(log), warnings: [] }
   if hour_of(span.to) - hour_of(span.from) + 1 > max_hours { fail TooLong { span } }
 
   periods = by.periods(span)
@@ -92,7 +94,7 @@ pub fn rebuild(log: [Event], flow: Flow, by: Schedule) -> Rebuilt {
   }
 
   rows = balance_each(periods, span, open_micros, events.distinct(log), flow)
-  Rebuilt { rows, valve: history }
+  Rebuilt { rows, valve: history, warnings: history.warnings }
 }
 
 // However the logs are cut into rows, they have the same open time in all.

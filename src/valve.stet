@@ -2,16 +2,7 @@
 import ./events { Event }
 import ./stretches
 import ./timeline { Interval }
-
-// A sign that the log is incomplete, and what was done about it.
-pub table Oddity | message: Str {
-  opened_twice   | "the valve opened while already open, and is counted as open throughout"
-  never_opened   | "the valve closed with no open before it, so that time isn't counted"
-  never_closed   | "the valve opened and never closed, and is counted as open until the last event"
-  missing        | "the valve's log may be missing: the valve is counted as closed for more than 24 hours, or has no events"
-}
-
-pub data Warning { oddity: Oddity, at: Moment }
+import ./oddities { Warning, count_of, times_of, warnings_at }
 
 pub data History { open: List<Interval>, warnings: List<Warning> }
 
@@ -48,14 +39,6 @@ spec fn is_left_open(log: [Event], micro: Int) -> Bool {
       if opening.at < later.at and later.at.micros() <= micro { net_opens(log, later.at) >= 0 }
     }
   }
-}
-
-spec fn count_of(warnings: [Warning], oddity: Oddity) -> Int {
-  warnings.count(warning => warning.oddity == oddity)
-}
-
-spec fn times_of(warnings: [Warning], oddity: Oddity) -> [Moment] {
-  warnings.filter(warning => warning.oddity == oddity).map(warning => warning.at)
 }
 
 // What the valve's events at one moment come to, unless they cancel out.
@@ -123,10 +106,6 @@ pub fn replay(log: [Event]) -> History {
   var history = follow(moves, span)
   history.warnings.append(warnings_at(missing_times(log, history.open, span), :missing))
   history
-}
-
-fn warnings_at(times: [Moment], oddity: Oddity) -> List<Warning> {
-  times.map(at => Warning { oddity, at })
 }
 
 // Opens and closes that change nothing are still a sign that the valve's log was given.
