@@ -39,6 +39,10 @@ fn missing(times: Str) -> Text {
   "blowdown: warning: at {times}, the valve's log may be missing: the valve is counted as closed for more than 24 hours, or has no events"
 }
 
+fn unlikely(times: Str) -> Text {
+  "blowdown: warning: at {times}, the cycles are unlikely: they're below 1.00 or above 20.00, so a probe may be faulty"
+}
+
 fn warnings_in(result: CommandResult) -> List<Text> {
   result.stderr.lines().filter(line => line.contains("warning")).map(line => copy line)
 }
@@ -227,6 +231,45 @@ test "a valve that's closed for more than 24 hours is warned of" with scenarios 
     result = run_on([moves, probes], "--by day")
     expect_table_and_warnings(result, expected, [missing("2027-01-05T08:10:00.000Z")])
     expect warnings_in(run_on([moves, probes.replace(":10:01Z", ":10:00Z")])).is_empty()
+  })
+}
+
+test "a dry probe is warned of, even if its row isn't listed" with scenarios {
+  log = """
+    2027-01-05T08:00:00Z,makeup,0.3
+    2027-01-05T08:00:00Z,basin,1200
+    2027-01-05T08:00:00Z,valve,open
+    2027-01-05T08:10:00Z,valve,close
+    2027-01-05T09:00:00Z,makeup,400
+    2027-01-05T09:00:00Z,basin,1200
+    2027-01-05T09:00:00Z,valve,open
+    2027-01-05T09:10:00Z,valve,close
+
+    """
+  expected = """
+    hour                  open_s  makeup_l  blowdown_l  evaporation_l  makeup_us  basin_us  cycles
+    2027-01-05T09:00:00Z     600    1200.0       400.0          800.0     400.00   1200.00    3.00
+    """
+  with_tool(() => {
+    result = run_on([log], "--where 'cycles < 4'")
+    expect_table_and_warnings(result, expected, [unlikely("2027-01-05T08:00:00.000Z")])
+  })
+}
+
+test "cycles are unlikely by their printed figure, at their row's start in UTC" with scenarios {
+  var log = "2027-01-05T00:30:00Z,valve,open\n2027-01-05T00:40:00Z,valve,close\n"
+
+  // These print as 1.00, 20.00, 0.99 and 20.01.
+  for hour, basin in ["400", "8003.99", "399.99", "8004"] {
+    log.add("2027-01-05T0{hour}:30:00Z,makeup,400\n2027-01-05T0{hour}:30:00Z,basin,{basin}\n")
+  }
+
+  with_tool(() => {
+    expect warnings_in(run_on([log], "--sort -hour"))
+      == [unlikely("2027-01-05T02:00:00.000Z and 1 other time")]
+    expect warnings_in(run_on([log], "--by 04:15,12:00 --zone Europe/Berlin"))
+      == [unlikely("2027-01-05T03:15:00.000Z")]
+    expect warnings_in(run_on([log], "--by day")).is_empty()
   })
 }
 
