@@ -1040,7 +1040,8 @@ fn check_against_model(
     expect result.exit_code == 0
     expect result.stdout == site.table(listed)
     expect result.stderr
-      == model.summary(listed, site.rows(), compares_cycles, "hour", site.unit) + site.warnings()
+      == model.summary(listed, site.rows(), compares_cycles, "hour", site.unit)
+        + site.warnings(site.rows())
   })
 }
 
@@ -1171,7 +1172,7 @@ test "days and shifts match the model" (
       expect result.stdout == plan.table(site, listed)
       expect result.stderr
         == model.summary(listed, all, wanted.compares_cycles(), plan.noun(), site.unit)
-          + site.warnings()
+          + site.warnings(all, tick: 1)
     }
   })
 }

@@ -316,7 +316,8 @@ fn totals_of(listed: [Row], row_count: Int, noun: Str, unit: Unit) -> Text {
   text
 }
 
-pub fn Site.warnings(self) -> Text {
+// A row's field `hour` counts in units of `tick` microseconds.
+pub fn Site.warnings(self, rows: [Row], tick: Int = hour) -> Text {
   var twice = List<Int>(), stray = List<Int>(), unclosed = List<Int>()
   for move in @moves() {
     match (move.is_open, unclosed.is_empty()) {
@@ -330,6 +331,7 @@ pub fn Site.warnings(self) -> Text {
   // Four hours are too few for a long stretch, so model_stretches.tests has those.
   has_valve = @entries.any(entry => entry.logged is :open | :close)
   missing = if has_valve { [] } else { @entries.map(entry => entry.at()).sorted().first_items(1) }
+  unlikely = rows.filter(row => row.has(:cycles) and (row[:cycles] < 100 or row[:cycles] > 2000))
 
   @night.warning(twice, "the valve opened while already open, and is counted as open throughout")
     + @night.warning(stray, "the valve closed with no open before it, so that time isn't counted")
@@ -341,11 +343,15 @@ pub fn Site.warnings(self) -> Text {
       missing,
       "the valve's log may be missing: the valve is counted as closed for more than 24 hours, or has no events",
     )
+    + @night.warning(
+      unlikely.map(row => row[:hour] * tick),
+      "the cycles are unlikely: they're below 1.00 or above 20.00, so a probe may be faulty",
+    )
 }
 
 fn Night.warning(self, times: [Int], what: Str) -> Text {
   at = times.first() else return ""
-  fraction = (at % 1_000_000).zero_pad(6).trim_suffix("000")
+  fraction = at.floor_mod(1_000_000).zero_pad(6).trim_suffix("000")
   also = if times.size > 1 { " and {counted(times.size - 1, "other time")}" } else { "" }
   "blowdown: warning: at {@clock(at)}.{fraction}Z{also}, {what}\n"
 }

@@ -1,7 +1,7 @@
 // Rebuilds every row of the table.
 import ./balance { Flow, Row, Readings, Seconds }
 import ./events { Conductivity, Event, Probe }
-import ./oddities { Warning }
+import ./oddities { Oddity, Warning, times_of }
 import ./schedule { Schedule }
 import ./timeline { Interval, Period, hour_of }
 import ./valve
@@ -50,7 +50,21 @@ pub fn rebuild(log: [Event], flow: Flow, by: Schedule) -> Rebuilt {
 
   // The valve's history is the log's own, with all of its warnings.
   claim if succeeds { result.valve == valve.replay(log) }
-  claim if succeeds { result.warnings == result.valve.warnings }
+  claim if succeeds {
+    every oddity: Oddity {
+      if oddity is not :unlikely {
+        times_of(result.warnings, oddity) == times_of(result.valve.warnings, oddity)
+      }
+    }
+  }
+
+  // Cycles that no tower would have are never passed in silence, and no others are doubted.
+  claim if succeeds {
+    times_of(result.warnings, :unlikely)
+      == result.rows
+        .filter(row => row.cycles is some(cycles) and not (100 <= cycles.units <= 2000))
+        .map(row => row.period.start)
+  }
 
   // A row has cycles just when both probes gave a reading in it.
   claim if succeeds {
