@@ -51,13 +51,16 @@ closes. You're also warned of these:
 |-|-|-|
 | missing | each stretch of more than 24 hours in which the valve is counted as closed | the stretch's start |
 | missing | logs with samples but no valve event, however short they are | their first event |
+| unlikely | each row whose printed cycles are below 1.00 or above 20.00, whether it's listed or not | the row's start |
 
 A stretch may begin at the first event, or end at the last. Events that leave the valve as it was don't
 end it. Each kind of warning is one line on standard error, with its first time in UTC and a count of the
 others. None changes a figure or the exit code.
 
 **The logs can't show what really happened, so smaller slips go unnoticed.** A gap of 24 hours or less in
-the valve's log reads as no blowdown. And a valve that really was closed for days gets the warning too.
+the valve's log reads as no blowdown. A faulty probe is believed if its row's cycles come to between 1.00
+and 20.00, or if the row has none. With `--by`, it's the day's or shift's cycles that count, so good
+readings can hide a bad one. And a valve that really was closed for days gets its warning too.
 
 ## Columns
 | Column | What it is | It's empty if |
@@ -175,7 +178,8 @@ out of memory.
   to just what the hours' does.
 - You're warned of an open while the valve is open, a close while it's closed, and a valve that never
   closes. That's only tested, apart from a proof that the opens, closes, intervals and warnings tally.
-- A "missing" warning is raised just where the table of warnings says, once for each, and in time order.
+- A "missing" or "unlikely" warning is raised just where the table of warnings says, once for each, and
+  in time order.
 - A row's conductivities are the means of its own readings, with a repeated sample counted once. Its
   blowdown, cycles, makeup and evaporation are what the table of columns says, rounding included, and
   are empty just when it says. No volume is negative.

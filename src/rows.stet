@@ -1,7 +1,7 @@
 // Rebuilds every row of the table.
 import ./balance { Flow, Row, Readings, Seconds }
 import ./events { Conductivity, Event, Probe }
-import ./oddities { Oddity, Warning, times_of }
+import ./oddities { Oddity, Warning, times_of, warnings_at }
 import ./schedule { Schedule }
 import ./timeline { Interval, Period, hour_of }
 import ./valve
@@ -50,20 +50,10 @@ pub fn rebuild(log: [Event], flow: Flow, by: Schedule) -> Rebuilt {
 
   // The valve's history is the log's own, with all of its warnings.
   claim if succeeds { result.valve == valve.replay(log) }
-  claim if succeeds {
-    every oddity: Oddity {
-      if oddity is not :unlikely {
-        times_of(result.warnings, oddity) == times_of(result.valve.warnings, oddity)
-      }
-    }
-  }
 
-  // Cycles that no tower would have are never passed in silence, and no others are doubted.
+  // Those are all passed on, and so is every row with unlikely cycles.
   claim if succeeds {
-    times_of(result.warnings, :unlikely)
-      == result.rows
-        .filter(row => row.cycles is some(cycles) and not (100 <= cycles.units <= 2000))
-        .map(row => row.period.start)
+    adds_unlikely_cycles(result.warnings, result.valve.warnings, result.rows)
   }
 
   // A row has cycles just when both probes gave a reading in it.
@@ -108,7 +98,33 @@ pub fn rebuild(log: [Event], flow: Flow, by: Schedule) -> Rebuilt {
   }
 
   rows = balance_each(periods, span, open_micros, events.distinct(log), flow)
-  Rebuilt { rows, valve: history, warnings: history.warnings }
+  prove every row in rows {
+    (row.cycles is not none)
+      == (was_read(log, row.period, :makeup) and was_read(log, row.period, :basin))
+  } by {
+    is_read_if_it_has_readings(log, row.period, :makeup)
+    is_read_if_it_has_readings(log, row.period, :basin)
+  }
+
+  warnings = with_unlikely_cycles(history.warnings, rows)
+  Rebuilt { rows, valve: history, warnings }
+}
+
+fn with_unlikely_cycles(warnings: [Warning], rows: [Row]) -> List<Warning> {
+  proved require warnings.all(warning => warning.oddity is not :unlikely)
+  claim adds_unlikely_cycles(result, warnings, rows)
+
+  unlikely = rows.filter(row => row.cycles is some(cycles) and (cycles < 1 or cycles > 20))
+  warnings + warnings_at(unlikely.map(row => row.period.start), :unlikely)
+}
+
+// Whether `all` has a warning for just the rows whose cycles no tower would have, and is otherwise
+// the same as `others`.
+spec fn adds_unlikely_cycles(all: [Warning], others: [Warning], rows: [Row]) -> Bool {
+  doubted = rows.filter(row => row.cycles is some(cycles) and not (100 <= cycles.units <= 2000))
+  times_of(all, :unlikely) == doubted.map(row => row.period.start) and every oddity: Oddity {
+    if oddity is not :unlikely { times_of(all, oddity) == times_of(others, oddity) }
+  }
 }
 
 // However the logs are cut into rows, they have the same open time in all.
@@ -205,6 +221,12 @@ spec fn readings_in(log: [Event], period: Period, probe: Probe) -> List<Conducti
       []
     }
   })
+}
+
+// Dropping the repeated samples never drops a probe's last reading.
+proof fn is_read_if_it_has_readings(log: [Event], period: Period, probe: Probe) {
+  claim was_read(log, period, probe)
+    == not readings_in(events.distinct(log), period, probe).is_empty()
 }
 
 spec fn readings_of(log: [Event], probe: Probe) -> List<Conductivity> {

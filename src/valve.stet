@@ -96,6 +96,8 @@ pub fn replay(log: [Event]) -> History {
   claim missing.strictly_sorted((a, b) => a < b)
   claim every at: Moment { missing.has(at) == is_missing_from(log, at) }
 
+  claim every warning in result.warnings { warning.oddity is not :unlikely }
+
   span = events.span(log) else return History { open: [], warnings: [] }
   moves = moves_in(log)
   prove every move in moves { span.from <= move.at <= span.to } by { has_event(log, move.at) }
