@@ -43,6 +43,10 @@ fn unlikely(times: Str) -> Text {
   "blowdown: warning: at {times}, the cycles are unlikely: they're below 1.00 or above 20.00, so a probe may be faulty"
 }
 
+fn stuck(times: Str) -> Text {
+  "blowdown: warning: at {times}, the valve may be stuck, or a time mistyped: it's counted as open for more than 24 hours"
+}
+
 fn warnings_in(result: CommandResult) -> List<Text> {
   result.stderr.lines().filter(line => line.contains("warning")).map(line => copy line)
 }
@@ -270,6 +274,38 @@ test "cycles are unlikely by their printed figure, at their row's start in UTC" 
     expect warnings_in(run_on([log], "--by 04:15,12:00 --zone Europe/Berlin"))
       == [unlikely("2027-01-05T03:15:00.000Z")]
     expect warnings_in(run_on([log], "--by day")).is_empty()
+  })
+}
+
+test "an open in the wrong year is warned of, and changes no figure" with scenarios {
+  log = "2026-01-05T08:00:00Z,valve,open\n2027-01-05T08:10:00Z,valve,close\n"
+  with_tool(() => {
+    result = run_on([log])
+    expect result.exit_code == 0
+    expect result.stderr.contains("blowdown 21024400.0 l")
+    expect warnings_in(result) == [stuck("2026-01-05T08:00:00.000Z")]
+  })
+}
+
+test "a valve is stuck once it's open for more than 24 hours without a break" with scenarios {
+  log = """
+    2027-01-05T08:00:00Z,valve,open
+    2027-01-05T20:00:00Z,valve,close
+    2027-01-05T20:00:00Z,valve,open
+    2027-01-06T08:00:01Z,valve,close
+
+    """
+  expected = """
+    start                 span_s  open_s  makeup_m3  blowdown_m3  evaporation_m3  makeup_us  basin_us  cycles
+    2027-01-05T00:00:00Z   57600   57600                  38.400
+    2027-01-06T00:00:00Z   28801   28801                  19.201
+    """
+  with_tool(() => {
+    result = run_on([log], "--by day --units m3")
+    expect_table_and_warnings(result, expected, [stuck("2027-01-05T08:00:00.000Z")])
+    expect warnings_in(run_on([log.replace("08:00:01Z", "08:00:00Z")])).is_empty()
+    expect warnings_in(run_on([log.replace("20:00:00Z,valve,close", "19:59:59Z,valve,close")]))
+      .is_empty()
   })
 }
 
