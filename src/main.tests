@@ -1142,6 +1142,7 @@ test "long stretches match the model, whatever the lines' order, their copies an
   lines = model_stretches.lines_of(steps)
   expected = [
     model_stretches.in_words(model_stretches.missing(lines)).map(times => missing(times)),
+    model_stretches.in_words(model_stretches.stuck(lines)).map(times => stuck(times)),
   ].filter_map(line => line)
 
   var rng = random.new(seed)

@@ -66,6 +66,8 @@ pub fn missing(lines: [Line]) -> List<Moment> {
   lines.first_items(1).map(line => line.at)
 }
 
+pub fn stuck(lines: [Line]) -> List<Moment> { long_stretches(lines, true) }
+
 // As in "1970-01-01T00:00:00.000Z and 2 other times", or none if there are no times.
 pub fn in_words(times: [Moment]) -> Text? {
   first = try times.first()

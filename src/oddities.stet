@@ -7,6 +7,7 @@ pub table Oddity | message: Str {
   never_closed   | "the valve opened and never closed, and is counted as open until the last event"
   missing        | "the valve's log may be missing: the valve is counted as closed for more than 24 hours, or has no events"
   unlikely       | "the cycles are unlikely: they're below 1.00 or above 20.00, so a probe may be faulty"
+  stuck          | "the valve may be stuck, or a time mistyped: it's counted as open for more than 24 hours"
 }
 
 pub data Warning { oddity: Oddity, at: Moment }

@@ -96,6 +96,14 @@ pub fn replay(log: [Event]) -> History {
   claim missing.strictly_sorted((a, b) => a < b)
   claim every at: Moment { missing.has(at) == is_missing_from(log, at) }
 
+  // Nor does the valve stay open for more than 24 hours in silence, whether it closes or not.
+  spec stuck = times_of(result.warnings, :stuck)
+  claim stuck.strictly_sorted((a, b) => a < b)
+  claim every at: Moment {
+    stuck.has(at) == stretches.begins_long(at, micro => was_open(log, micro))
+  }
+
+  // The cycles aren't the valve's business.
   claim every warning in result.warnings { warning.oddity is not :unlikely }
 
   span = events.span(log) else return History { open: [], warnings: [] }
