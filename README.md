@@ -38,7 +38,8 @@ samples in one tick of its clock can't be told from an overlap, so those count o
 
 All the logs together may span at most 200,000 hours, which is nearly 23 years, from the first event's
 hour to the last event's inclusive. More is refused with exit code 1, whatever `--where` says, and the
-message gives the earliest and latest times. A wrong date inside that limit can't be recognized.
+message gives the earliest and latest times. A wrong date inside that limit isn't refused, though it may
+bring one of the warnings below.
 
 A last line with no line ending is trusted, with no warning. So beware of a log that's still being
 written, which may end in a cut figure, such as `12` for `1200`.
@@ -52,15 +53,17 @@ closes. You're also warned of these:
 | missing | each stretch of more than 24 hours in which the valve is counted as closed | the stretch's start |
 | missing | logs with samples but no valve event, however short they are | their first event |
 | unlikely | each row whose printed cycles are below 1.00 or above 20.00, whether it's listed or not | the row's start |
+| stuck | each stretch of more than 24 hours in which the valve is counted as open, even if it never closes | the stretch's start |
 
 A stretch may begin at the first event, or end at the last. Events that leave the valve as it was don't
 end it. Each kind of warning is one line on standard error, with its first time in UTC and a count of the
 others. None changes a figure or the exit code.
 
 **The logs can't show what really happened, so smaller slips go unnoticed.** A gap of 24 hours or less in
-the valve's log reads as no blowdown. A faulty probe is believed if its row's cycles come to between 1.00
-and 20.00, or if the row has none. With `--by`, it's the day's or shift's cycles that count, so good
-readings can hide a bad one. And a valve that really was closed for days gets its warning too.
+the valve's log reads as no blowdown, and a mistyped time that keeps the valve open for 24 hours or less
+reads as real blowdown. A faulty probe is believed if its row's cycles come to between 1.00 and 20.00, or
+if the row has none. With `--by`, it's the day's or shift's cycles that count, so good readings can hide a
+bad one. And a valve that really was closed or open for days gets its warning too.
 
 ## Columns
 | Column | What it is | It's empty if |
@@ -178,8 +181,8 @@ out of memory.
   to just what the hours' does.
 - You're warned of an open while the valve is open, a close while it's closed, and a valve that never
   closes. That's only tested, apart from a proof that the opens, closes, intervals and warnings tally.
-- A "missing" or "unlikely" warning is raised just where the table of warnings says, once for each, and
-  in time order.
+- A "missing", "unlikely" or "stuck" warning is raised just where the table of warnings says, once for
+  each, and in time order.
 - A row's conductivities are the means of its own readings, with a repeated sample counted once. Its
   blowdown, cycles, makeup and evaporation are what the table of columns says, rounding included, and
   are empty just when it says. No volume is negative.

@@ -485,8 +485,11 @@ test "a stuck valve is warned of, even if the reader goes away" with scenarios {
     process = start_command("--flow 40 stuck.csv --sort -blowdown_l")
     process.close_output()
     expect process.wait_for_exit(1m) == 141
-    expect process.stderr()
-      == "blowdown: warning: at 2027-01-05T08:00:00.000Z, the valve opened and never closed, and is counted as open until the last event\n"
+    expect process.stderr() == """
+      blowdown: warning: at 2027-01-05T08:00:00.000Z, the valve opened and never closed, and is counted as open until the last event
+      {stuck("2027-01-05T08:00:00.000Z")}
+
+      """
   })
 }
 

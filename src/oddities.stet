@@ -20,6 +20,16 @@ pub spec fn times_of(warnings: [Warning], oddity: Oddity) -> [Moment] {
   warnings.filter(warning => warning.oddity == oddity).map(warning => warning.at)
 }
 
-pub fn warnings_at(times: [Moment], oddity: Oddity) -> List<Warning> {
-  times.map(at => Warning { oddity, at })
+// Adds a kind of warning that isn't there yet, and leaves the other kinds as they are.
+pub fn with_kind(warnings: [Warning], oddity: Oddity, times: [Moment]) -> List<Warning> {
+  proved require count_of(warnings, oddity) == 0
+  claim times_of(result, oddity) == times
+  claim every other: Oddity {
+    if other != oddity {
+      times_of(result, other) == times_of(warnings, other)
+        and count_of(result, other) == count_of(warnings, other)
+    }
+  }
+
+  warnings + times.map(at => Warning { oddity, at })
 }

@@ -1,7 +1,7 @@
 // Rebuilds every row of the table.
 import ./balance { Flow, Row, Readings, Seconds }
 import ./events { Conductivity, Event, Probe }
-import ./oddities { Oddity, Warning, times_of, warnings_at }
+import ./oddities { Oddity, Warning, times_of, with_kind }
 import ./schedule { Schedule }
 import ./timeline { Interval, Period, hour_of }
 import ./valve
@@ -50,10 +50,20 @@ pub fn rebuild(log: [Event], flow: Flow, by: Schedule) -> Rebuilt {
 
   // The valve's history is the log's own, with all of its warnings.
   claim if succeeds { result.valve == valve.replay(log) }
-
-  // Those are all passed on, and so is every row with unlikely cycles.
   claim if succeeds {
-    adds_unlikely_cycles(result.warnings, result.valve.warnings, result.rows)
+    every oddity: Oddity {
+      if oddity is not :unlikely {
+        times_of(result.warnings, oddity) == times_of(result.valve.warnings, oddity)
+      }
+    }
+  }
+
+  // Cycles that no tower would have are never passed in silence, and no others are doubted.
+  claim if succeeds {
+    times_of(result.warnings, :unlikely)
+      == result.rows
+        .filter(row => row.cycles is some(cycles) and not (100 <= cycles.units <= 2000))
+        .map(row => row.period.start)
   }
 
   // A row has cycles just when both probes gave a reading in it.
@@ -106,25 +116,14 @@ pub fn rebuild(log: [Event], flow: Flow, by: Schedule) -> Rebuilt {
     is_read_if_it_has_readings(log, row.period, :basin)
   }
 
-  warnings = with_unlikely_cycles(history.warnings, rows)
+  warnings = with_kind(history.warnings, :unlikely, unlikely_times(rows))
   Rebuilt { rows, valve: history, warnings }
 }
 
-fn with_unlikely_cycles(warnings: [Warning], rows: [Row]) -> List<Warning> {
-  proved require warnings.all(warning => warning.oddity is not :unlikely)
-  claim adds_unlikely_cycles(result, warnings, rows)
-
-  unlikely = rows.filter(row => row.cycles is some(cycles) and (cycles < 1 or cycles > 20))
-  warnings + warnings_at(unlikely.map(row => row.period.start), :unlikely)
-}
-
-// Whether `all` has a warning for just the rows whose cycles no tower would have, and is otherwise
-// the same as `others`.
-spec fn adds_unlikely_cycles(all: [Warning], others: [Warning], rows: [Row]) -> Bool {
-  doubted = rows.filter(row => row.cycles is some(cycles) and not (100 <= cycles.units <= 2000))
-  times_of(all, :unlikely) == doubted.map(row => row.period.start) and every oddity: Oddity {
-    if oddity is not :unlikely { times_of(all, oddity) == times_of(others, oddity) }
-  }
+fn unlikely_times(rows: [Row]) -> List<Moment> {
+  rows
+    .filter(row => row.cycles is some(cycles) and (cycles < 1 or cycles > 20))
+    .map(row => row.period.start)
 }
 
 // However the logs are cut into rows, they have the same open time in all.

@@ -2,7 +2,7 @@
 import ./events { Event }
 import ./stretches
 import ./timeline { Interval }
-import ./oddities { Warning, count_of, times_of, warnings_at }
+import ./oddities { Oddity, Warning, count_of, times_of, with_kind }
 
 pub data History { open: List<Interval>, warnings: List<Warning> }
 
@@ -55,6 +55,7 @@ spec fn are_moves_of(moves: [Move], log: [Event]) -> Bool {
 fn moves_in(log: [Event]) -> List<Move> {
   claim result.strictly_sorted((a, b) => a.at < b.at)
   claim are_moves_of(result, log)
+  claim if log.is_empty() { result.is_empty() }
 
   var nets = Map<Moment, Int>()
   for done, event in log {
@@ -104,7 +105,7 @@ pub fn replay(log: [Event]) -> History {
   }
 
   // The cycles aren't the valve's business.
-  claim every warning in result.warnings { warning.oddity is not :unlikely }
+  claim count_of(result.warnings, :unlikely) == 0
 
   span = events.span(log) else return History { open: [], warnings: [] }
   moves = moves_in(log)
@@ -114,7 +115,8 @@ pub fn replay(log: [Event]) -> History {
   }
 
   var history = follow(moves, span)
-  history.warnings.append(warnings_at(missing_times(log, history.open, span), :missing))
+  history.warnings = with_kind(history.warnings, :missing, missing_times(log, history.open, span))
+  history.warnings = with_kind(history.warnings, :stuck, stuck_times(log, history.open))
   history
 }
 
@@ -134,6 +136,18 @@ fn missing_times(log: [Event], open: [Interval], span: Interval) -> List<Moment>
   stretches.long_starts(closed)
 }
 
+fn stuck_times(log: [Event], open: [Interval]) -> List<Moment> {
+  proved require stretches.are_those_of(open, micro => was_open(log, micro))
+
+  claim result.strictly_sorted((a, b) => a < b)
+  claim every at: Moment {
+    result.has(at) == stretches.begins_long(at, micro => was_open(log, micro))
+  }
+
+  proof stretches.long_starts_are_right(open, micro => was_open(log, micro))
+  stretches.long_starts(open)
+}
+
 // Pairs each open with the next close.
 fn follow(moves: [Move], span: Interval) -> History {
   proved require moves.strictly_sorted((a, b) => a.at < b.at)
@@ -143,6 +157,16 @@ fn follow(moves: [Move], span: Interval) -> History {
   claim every micro: Int {
     result.open.count(interval => interval.has(micro))
       == Int(last_move_opens(moves, micro) and micro < span.to.micros())
+  }
+
+  claim moves.count(move => move.is_open)
+    == result.open.size + count_of(result.warnings, :opened_twice)
+
+  claim moves.count(move => not move.is_open) + count_of(result.warnings, :never_closed)
+    == result.open.size + count_of(result.warnings, :never_opened)
+
+  claim every oddity: Oddity {
+    if oddity is :missing | :unlikely | :stuck { count_of(result.warnings, oddity) == 0 }
   }
 
   var open = List<Interval>(), warnings = List<Warning>(), open_since: Moment? = none
