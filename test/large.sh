@@ -101,6 +101,36 @@ test "$(wc -l < table)" -eq 200001
 "$PROGRAM" --flow 40 longest.csv --by "$(seq -s , -f '%02g:30' 0 23)" --zone Asia/Tokyo --sort -shift > table
 test "$(wc -l < table)" -eq 200002
 
+# Dates list whole days in it, and a search of cycles says that it passed over every hour.
+"$PROGRAM" --flow 40 longest.csv --where 'hour >= 2030-01-01 and hour <= 2030-01-31' > table
+test "$(wc -l < table)" -eq $((31 * 24 + 1))
+"$PROGRAM" --flow 40 longest.csv --where 'hour in (2049-10-29, 2027-01-05T08:00:00Z)' > table
+test "$(wc -l < table)" -eq $((16 + 1 + 1))
+"$PROGRAM" --flow 40 longest.csv --where 'cycles < 3' > table 2> summary
+grep -qx 'The search skipped 200,000 hours with no cycles.' summary
+
+# The longest span with the most warnings: every hour has a dry probe, and the valve moves every 25 hours.
+awk 'BEGIN {
+  split("31 28 31 30 31 30 31 31 30 31 30 31", days)
+  print "time,source,value"
+  year = 2027; month = 1; day = 1
+  for (i = 0; i < 200000; i++) {
+    stamp = sprintf("%d-%02d-%02dT%02d:00:00Z", year, month, day, i % 24)
+    print stamp ",makeup,0.3\n" stamp ",basin,1200"
+    if (i % 25 == 0) print stamp ",valve," (i % 50 == 0 ? "open" : "close")
+    if (i % 24 == 23 && ++day > days[month] + (month == 2 && year % 4 == 0)) {
+      day = 1
+      if (++month > 12) { month = 1; year++ }
+    }
+  }
+}' > faulty.csv
+"$PROGRAM" --flow 40 faulty.csv --where false > table 2> summary
+grep -q 'at 2027-01-01T00:00:00.000Z and 199,999 other times, .*unlikely' summary
+grep -q 'at 2027-01-01T00:00:00.000Z and 3,999 other times, .*stuck' summary
+
+# The last closed stretch is just 24 hours long.
+grep -q 'at 2027-01-02T01:00:00.000Z and 3,998 other times, .*missing' summary
+
 # A logger whose clock was reset is refused, and so are the furthest times that a log can have.
 for time in 1970-01-01T00:00:00 0000-01-01T00:00:00 9999-12-31T23:59:59; do
   printf 'time,source,value\n%sZ,basin,900\n' "$time" > stray.csv
