@@ -1,5 +1,12 @@
 # Notes
 
+## Open questions
+- Should a copy that ends partway through a moment count as "a second copy of a stretch" of the lines,
+  which must never change the warnings? It's taken to mean a stretch of time, as in rule 12. Say a log has
+  open 08:00, close 08:10, open 08:10 and close 08:20. A copy of just its first two lines gives 08:10 more
+  closes than opens, so the valve closes there, and the close at 08:20 gets a warning. Mending that means
+  changing how one moment's events count, and with it some tables, which were to stay as they are.
+
 ## Rules that must always hold
 A row is an hour, or with `--by` a day or a shift.
 
@@ -58,6 +65,8 @@ A row is an hour, or with `--by` a day or a shift.
   long a valve that never closes stays open.
 - For the "missing" warning, any open or close is a valve event, even one that changes nothing. Logs with
   no valve event get it once however long they are, and logs with no events at all don't get it.
+- The warnings come after the summary, in a fixed order of their kinds. A valve that never closes, and is
+  open for more than 24 hours, gets both of those warnings.
 - The first and last rows aren't scaled up for the part that the logs don't cover.
 - `--flow` has at most three decimal places. If it's given twice, the last one counts.
 - A condition tests the figures as they're printed. No row has a date that the clocks skip.

@@ -182,7 +182,7 @@ out of memory.
 - You're warned of an open while the valve is open, a close while it's closed, and a valve that never
   closes. That's only tested, apart from a proof that the opens, closes, intervals and warnings tally.
 - A "missing", "unlikely" or "stuck" warning is raised just where the table of warnings says, once for
-  each, and in time order.
+  each, and in time order. That its line gives the first time and counts the others is only tested.
 - A row's conductivities are the means of its own readings, with a repeated sample counted once. Its
   blowdown, cycles, makeup and evaporation are what the table of columns says, rounding included, and
   are empty just when it says. No volume is negative.
@@ -233,12 +233,11 @@ out of memory.
 - Reading the text of `--flow`, `--by`, `--zone`, `--units`, `--where` and `--sort`.
 - Which rows a condition matches, apart from the rules above about cycles and a single date.
 - Which columns each kind of table has.
-- The summary's wording and counts, the warnings' times and wording, error messages and which exit code
-  a failure has.
+- The summary's wording, and its counts apart from the skipped rows.
+- What each warning's line says, error messages and which exit code a failure has.
 
 Besides examples, the tests compare all that a run prints with a plain model, on generated logs, sort
 orders, conditions and shifts, in both units. Those logs span up to four hours, some on a night when the
 clocks change. A year of logs goes through the built program, and so does the longest span, by hour in
 both units and by shift. Logs that run for days are generated for the warnings about long stretches.
-Logs are also generated in many layouts, shuffled, overlapped, and with bad rows
-and stray quotes.
+Logs are also generated in many layouts, shuffled, overlapped, and with bad rows and stray quotes.

@@ -1,9 +1,9 @@
 // Words what the operator reads.
 import ./balance { Row }
 import ./columns { Column, Unit }
+import ./oddities { Oddity, Warning }
 import ./schedule { Schedule }
 import ./volumes
-import ./oddities { Oddity, Warning }
 
 // The columns and their widths. A table can have 200,000 rows, so the cells are measured and then
 // made again a row at a time, rather than kept.

@@ -1,8 +1,8 @@
 // Works out when the blowdown valve was open.
 import ./events { Event }
+import ./oddities { Oddity, Warning, count_of, times_of, with_kind }
 import ./stretches
 import ./timeline { Interval }
-import ./oddities { Oddity, Warning, count_of, times_of, with_kind }
 
 pub data History { open: List<Interval>, warnings: List<Warning> }
 
