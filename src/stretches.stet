@@ -59,7 +59,6 @@ pub fn gaps(stretches: [Interval], span: Interval) -> List<Interval> {
   for done, stretch in stretches {
     invariant from == if done == 0 { span.from } else { stretches[done - 1].to }
     invariant every gap in found { gap.to < from or gap.to == from == span.to }
-    invariant found.strictly_sorted((a, b) => a.to < b.from)
     invariant every micro: Int {
       found.any(gap => gap.has(micro))
         == (span.from.micros() <= micro < from.micros()

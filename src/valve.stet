@@ -268,8 +268,6 @@ proof fn moves_agree_with_log(log: [Event], moves: [Move], micro: Int) {
 
   prove every move in moves {
     any event in log { event.at == move.at }
-  } by {
-    has_event(log, move.at)
   }
 
   prove every event in log {
