@@ -28,6 +28,9 @@ order. A time needs `Z` or an offset, and conductivity is in µS/cm.
     2027-01-05T08:10:00Z,valve,open
     2027-01-05T10:20:30+02:00,valve,close
 
+The valve is closed until its first open, and is then open until the next close, or else until the last
+event in any log. An open while it's open, or a close while it's closed, changes nothing.
+
 The valve's events at one moment count together, whichever logs they're in. More opens than closes are
 one open, more closes than opens are one close, and as many of each leave the valve as it was. Two
 times are one moment if they agree to the microsecond, however their offsets are written.
@@ -77,7 +80,7 @@ bad one. And a valve that really was closed or open for days gets its warning to
 | `evaporation_l` | makeup − blowdown | makeup is empty |
 
 Makeup and evaporation are estimates, which assume that the basin is steady and that minerals leave
-only through the valve.
+only through the valve. The first and last rows aren't scaled up for the part that the logs don't cover.
 
 ## Cubic metres
 `--units m3` gives the volumes in cubic metres, for hours, days and shifts alike. `--units l` is the

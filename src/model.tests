@@ -222,7 +222,7 @@ fn in_cubic_metres(litres: Row) -> Row {
   if litres.has(:makeup) and row[:blowdown] > 0 {
     row[:makeup] = (litres[:makeup] + 5) / 10
 
-    // NOTES.md's rule 16.
+    // NOTES.md's rule 3.
     excess = row[:cycles] * row[:blowdown] - 100 * row[:makeup]
     if excess > 0 { row[:makeup] += (excess + 99) / 100 }
     row[:evaporation] = row[:makeup] - row[:blowdown]
