@@ -8,13 +8,13 @@ import ./columns
 import ./condition
 import ./events { Event }
 import ./listing
+import ./oddities { Warnings }
 import ./order
 import ./report
 import ./rows
 import ./schedule
 import ./timeline
 import ./volumes
-import ./oddities { Warning }
 
 // Rebuilds a cooling tower's water balance from its logs, and lists the rows that match.
 data Options {
@@ -104,7 +104,7 @@ fn print_table(listed: [Row], layout: report.Layout) {
   io.write_stdout(pending)
 }
 
-fn print_warnings(warnings: [Warning]) {
+fn print_warnings(warnings: Warnings) {
   claim io.print_error.calls.size == report.warning_lines(warnings).size
 
   for line in report.warning_lines(warnings) { io.print_error("blowdown: warning: {line}") }

@@ -10,26 +10,23 @@ pub table Oddity | message: Str {
   stuck          | "the valve may be stuck, or a time mistyped: it's counted as open for more than 24 hours"
 }
 
-pub data Warning { oddity: Oddity, at: Moment }
-
-pub spec fn count_of(warnings: [Warning], oddity: Oddity) -> Int {
-  warnings.count(warning => warning.oddity == oddity)
+// When each oddity arose, in time order.
+pub data Warnings {
+  opened_twice: List<Moment> = [],
+  never_opened: List<Moment> = [],
+  never_closed: List<Moment> = [],
+  missing: List<Moment> = [],
+  unlikely: List<Moment> = [],
+  stuck: List<Moment> = [],
 }
 
-pub spec fn times_of(warnings: [Warning], oddity: Oddity) -> [Moment] {
-  warnings.filter(warning => warning.oddity == oddity).map(warning => warning.at)
-}
-
-// Adds a kind of warning that isn't there yet, and leaves the other kinds as they are.
-pub fn with_kind(warnings: [Warning], oddity: Oddity, times: [Moment]) -> List<Warning> {
-  proved require count_of(warnings, oddity) == 0
-  claim times_of(result, oddity) == times
-  claim every other: Oddity {
-    if other != oddity {
-      times_of(result, other) == times_of(warnings, other)
-        and count_of(result, other) == count_of(warnings, other)
-    }
+pub fn Warnings.times(self, oddity: Oddity) -> [Moment] {
+  match oddity {
+    :opened_twice => @opened_twice
+    :never_opened => @never_opened
+    :never_closed => @never_closed
+    :missing => @missing
+    :unlikely => @unlikely
+    :stuck => @stuck
   }
-
-  warnings + times.map(at => Warning { oddity, at })
 }

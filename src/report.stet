@@ -1,7 +1,7 @@
 // Words what the operator reads.
 import ./balance { Row }
 import ./columns { Column, Unit }
-import ./oddities { Oddity, Warning }
+import ./oddities { Oddity, Warnings }
 import ./schedule { Schedule }
 import ./volumes
 
@@ -99,13 +99,21 @@ fn total_lines(listed: [Row], row_count: Int, by: Schedule, unit: Unit) -> List<
 }
 
 // Returns one line for each kind of warning, however often it arose.
-pub fn warning_lines(warnings: [Warning]) -> List<Text> {
-  claim result.size == Oddity.all.count(oddity => warnings.any(warning => warning.oddity == oddity))
+pub fn warning_lines(warnings: Warnings) -> List<Text> {
+  // This names each kind, so that a slip in `Warnings.times` can't silence one.
+  claim result.size
+    == Int(not warnings.opened_twice.is_empty())
+      + Int(not warnings.never_opened.is_empty())
+      + Int(not warnings.never_closed.is_empty())
+      + Int(not warnings.missing.is_empty())
+      + Int(not warnings.unlikely.is_empty())
+      + Int(not warnings.stuck.is_empty())
 
   Oddity.all.filter_map(oddity => {
-    first = try warnings.first_where(warning => warning.oddity == oddity)
-    others = warnings.count(warning => warning.oddity == oddity) - 1
+    times = warnings.times(oddity)
+    first = try times.first()
+    others = times.size - 1
     also = if others > 0 { " and {others.with_noun("other time", "other times")}" } else { "" }
-    "at {first.at}{also}, {oddity.message}"
+    "at {first}{also}, {oddity.message}"
   })
 }

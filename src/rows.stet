@@ -1,7 +1,7 @@
 // Rebuilds every row of the table.
 import ./balance { Flow, Row, Readings, Seconds }
 import ./events { Conductivity, Event, Probe }
-import ./oddities { Oddity, Warning, times_of, with_kind }
+import ./oddities { Warnings }
 import ./schedule { Schedule }
 import ./timeline { Interval, Period, hour_of }
 import ./valve
@@ -9,7 +9,7 @@ import ./valve
 // Nearly 23 years. Every hour takes memory, so without a limit one mistyped year could use it all.
 pub const max_hours = 200_000
 
-pub data Rebuilt { rows: List<Row>, valve: valve.History, warnings: List<Warning> }
+pub data Rebuilt { rows: List<Row>, warnings: Warnings }
 
 // The logs span more than `max_hours`.
 pub data TooLong { span: Interval }
@@ -40,27 +40,23 @@ pub fn rebuild(log: [Event], flow: Flow, by: Schedule) -> Rebuilt {
   // Each row has just the open time that lies in it, and none is lost.
   claim if succeeds {
     every row in result.rows {
-      row.open.units == result.valve.open.sum(interval => interval.micros_in(row.period))
+      row.open.units == valve.replay(log).open.sum(interval => interval.micros_in(row.period))
     }
   }
 
   claim if succeeds {
-    result.rows.sum(row => row.open.units) == result.valve.open.sum(interval => interval.micros())
+    result.rows.sum(row => row.open.units)
+      == valve.replay(log).open.sum(interval => interval.micros())
   }
 
-  // The valve's history is the log's own, with all of its warnings.
-  claim if succeeds { result.valve == valve.replay(log) }
+  // None of the valve's warnings is lost or changed.
   claim if succeeds {
-    every oddity: Oddity {
-      if oddity is not :unlikely {
-        times_of(result.warnings, oddity) == times_of(result.valve.warnings, oddity)
-      }
-    }
+    result.warnings == Warnings { ..valve.replay(log).warnings, unlikely: result.warnings.unlikely }
   }
 
   // Cycles that no tower would have are never passed in silence, and no others are doubted.
   claim if succeeds {
-    times_of(result.warnings, :unlikely)
+    result.warnings.unlikely
       == result.rows
         .filter(row => row.cycles is some(cycles) and not (100 <= cycles.units <= 2000))
         .map(row => row.period.start)
@@ -95,7 +91,7 @@ pub fn rebuild(log: [Event], flow: Flow, by: Schedule) -> Rebuilt {
     succeeds
   }
 
-  span = events.span(log) else return Rebuilt { rows: [], valve: valve.replay(log), warnings: [] }
+  span = events.span(log) else return Rebuilt { rows: [], warnings: Warnings {} }
   if hour_of(span.to) - hour_of(span.from) + 1 > max_hours { fail TooLong { span } }
 
   periods = by.periods(span)
@@ -116,8 +112,7 @@ pub fn rebuild(log: [Event], flow: Flow, by: Schedule) -> Rebuilt {
     is_read_if_it_has_readings(log, row.period, :basin)
   }
 
-  warnings = with_kind(history.warnings, :unlikely, unlikely_times(rows))
-  Rebuilt { rows, valve: history, warnings }
+  Rebuilt { rows, warnings: Warnings { ..history.warnings, unlikely: unlikely_times(rows) } }
 }
 
 fn unlikely_times(rows: [Row]) -> List<Moment> {

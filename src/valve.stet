@@ -1,10 +1,10 @@
 // Works out when the blowdown valve was open.
 import ./events { Event }
-import ./oddities { Oddity, Warning, count_of, times_of, with_kind }
+import ./oddities { Warnings }
 import ./stretches
 import ./timeline { Interval }
 
-pub data History { open: List<Interval>, warnings: List<Warning> }
+pub data History { open: List<Interval>, warnings: Warnings }
 
 // How many more opens than closes the log has at this moment.
 pub spec fn net_opens(log: [Event], at: Moment) -> Int {
@@ -87,27 +87,24 @@ pub fn replay(log: [Event]) -> History {
 
   // No move is dropped in silence. Each one bounds an interval or has a warning.
   claim moves_in(log).count(move => move.is_open)
-    == result.open.size + count_of(result.warnings, :opened_twice)
+    == result.open.size + result.warnings.opened_twice.size
 
-  claim moves_in(log).count(move => not move.is_open) + count_of(result.warnings, :never_closed)
-    == result.open.size + count_of(result.warnings, :never_opened)
+  claim moves_in(log).count(move => not move.is_open) + result.warnings.never_closed.size
+    == result.open.size + result.warnings.never_opened.size
 
   // No log passes for a closed valve in silence. Each stretch has one warning, in time order.
-  spec missing = times_of(result.warnings, :missing)
+  spec missing = result.warnings.missing
   claim missing.strictly_sorted((a, b) => a < b)
   claim every at: Moment { missing.has(at) == is_missing_from(log, at) }
 
   // Nor does the valve stay open for more than 24 hours in silence, whether it closes or not.
-  spec stuck = times_of(result.warnings, :stuck)
+  spec stuck = result.warnings.stuck
   claim stuck.strictly_sorted((a, b) => a < b)
   claim every at: Moment {
     stuck.has(at) == stretches.begins_long(at, micro => was_open(log, micro))
   }
 
-  // The cycles aren't the valve's business.
-  claim count_of(result.warnings, :unlikely) == 0
-
-  span = events.span(log) else return History { open: [], warnings: [] }
+  span = events.span(log) else return History { open: [], warnings: Warnings {} }
   moves = moves_in(log)
   prove every move in moves { span.from <= move.at <= span.to } by { has_event(log, move.at) }
   prove every micro: Int { last_move_opens(moves, micro) == is_left_open(log, micro) } by {
@@ -115,8 +112,8 @@ pub fn replay(log: [Event]) -> History {
   }
 
   var history = follow(moves, span)
-  history.warnings = with_kind(history.warnings, :missing, missing_times(log, history.open, span))
-  history.warnings = with_kind(history.warnings, :stuck, stuck_times(log, history.open))
+  history.warnings.missing = missing_times(log, history.open, span)
+  history.warnings.stuck = stuck_times(log, history.open)
   history
 }
 
@@ -159,17 +156,12 @@ fn follow(moves: [Move], span: Interval) -> History {
       == Int(last_move_opens(moves, micro) and micro < span.to.micros())
   }
 
-  claim moves.count(move => move.is_open)
-    == result.open.size + count_of(result.warnings, :opened_twice)
+  claim moves.count(move => move.is_open) == result.open.size + result.warnings.opened_twice.size
 
-  claim moves.count(move => not move.is_open) + count_of(result.warnings, :never_closed)
-    == result.open.size + count_of(result.warnings, :never_opened)
+  claim moves.count(move => not move.is_open) + result.warnings.never_closed.size
+    == result.open.size + result.warnings.never_opened.size
 
-  claim every oddity: Oddity {
-    if oddity is :missing | :unlikely | :stuck { count_of(result.warnings, oddity) == 0 }
-  }
-
-  var open = List<Interval>(), warnings = List<Warning>(), open_since: Moment? = none
+  var open = List<Interval>(), warnings = Warnings {}, open_since: Moment? = none
   for done, move in moves {
     invariant if open_since is some(from) { done > 0 and span.from <= from <= moves[done - 1].at }
     invariant every interval in open {
@@ -188,12 +180,10 @@ fn follow(moves: [Move], span: Interval) -> History {
     }
 
     invariant moves[..done].count(seen => seen.is_open)
-      == open.size + Int(open_since is not none) + count_of(warnings, :opened_twice)
+      == open.size + Int(open_since is not none) + warnings.opened_twice.size
 
     invariant moves[..done].count(seen => not seen.is_open)
-      == open.size + count_of(warnings, :never_opened)
-
-    invariant every warning in warnings { warning.oddity is :opened_twice | :never_opened }
+      == open.size + warnings.never_opened.size
 
     prove every micro: Int {
       if micro >= move.at.micros() { open.count(interval => interval.has(micro)) == 0 }
@@ -201,8 +191,8 @@ fn follow(moves: [Move], span: Interval) -> History {
 
     match (move.is_open, open_since) {
       (true, none) => open_since = move.at
-      (true, some(_)) => warnings.push(Warning { oddity: :opened_twice, at: move.at })
-      (false, none) => warnings.push(Warning { oddity: :never_opened, at: move.at })
+      (true, some(_)) => warnings.opened_twice.push(move.at)
+      (false, none) => warnings.never_opened.push(move.at)
       (false, some(from)) => {
         open.push(Interval { from, to: move.at })
         open_since = none
@@ -212,7 +202,7 @@ fn follow(moves: [Move], span: Interval) -> History {
 
   if open_since is some(from) {
     open.push(Interval { from, to: span.to })
-    warnings.push(Warning { oddity: :never_closed, at: from })
+    warnings.never_closed.push(from)
   }
 
   History { open, warnings }

@@ -9,24 +9,24 @@ fn minutes(from: Int, to: Int) -> Interval { Interval { from: minute(from), to: 
 
 test "each open is paired with the next close" {
   expect history_of([:opened, :sampled(:basin, 900), :closed, :opened, :closed])
-    == History { open: [minutes(0, 2), minutes(3, 4)], warnings: [] }
+    == History { open: [minutes(0, 2), minutes(3, 4)], warnings: Warnings {} }
 }
 
 test "a second open doesn't restart the interval" {
   history = history_of([:opened, :opened, :closed])
   expect history.open == [minutes(0, 2)]
-  expect history.warnings == [Warning { oddity: :opened_twice, at: minute(1) }]
+  expect history.warnings == Warnings { opened_twice: [minute(1)] }
 }
 
 test "a close with no open counts nothing" {
   expect history_of([:sampled(:basin, 900), :closed])
-    == History { open: [], warnings: [Warning { oddity: :never_opened, at: minute(1) }] }
+    == History { open: [], warnings: Warnings { never_opened: [minute(1)] } }
 }
 
 test "a valve that's stuck open counts until the last event" {
   history = history_of([:opened, :sampled(:basin, 900), :sampled(:makeup, none)])
   expect history.open == [minutes(0, 2)]
-  expect history.warnings == [Warning { oddity: :never_closed, at: minute(0) }]
+  expect history.warnings == Warnings { never_closed: [minute(0)] }
 }
 
 test "the warnings are about what a moment's events come to" {
@@ -45,11 +45,8 @@ test "the warnings are about what a moment's events come to" {
 
   expect replay(log) == History {
     open: [minutes(0, 3)],
-    warnings: [
-      Warning { oddity: :opened_twice, at: minute(1) },
-      Warning { oddity: :never_opened, at: minute(5) },
-    ],
+    warnings: Warnings { opened_twice: [minute(1)], never_opened: [minute(5)] },
   }
 }
 
-expect history_of([]) == History { open: [], warnings: [] }
+expect history_of([]) == History { open: [], warnings: Warnings {} }
