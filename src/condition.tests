@@ -52,7 +52,7 @@ test "a mistake is refused, even in a part that wouldn't be reached" {
     "cycle < 3",
     "cycle = null",
     "cycles",
-    "`day number` = 0",
+    "`row date` = 0",
     "open_s > 2027-01-05",
     "^cycles < 3",
     "cycles.x = 3",

@@ -82,14 +82,6 @@ pub fn Schedule.periods(self, span: Interval) -> List<Period> {
   }
 }
 
-// Returns the moment that a date begins on the table's clock.
-pub fn Schedule.start_of_day(self, date: time.Date) -> Moment {
-  match self {
-    :hours => date.start_of_day()
-    :days(clock) | :shifts(clock, _) => plant_clock.start_of_day(clock, date)
-  }
-}
-
 // As in "1 day" or "2,000 hours".
 pub fn Schedule.counted(self, rows: Int) -> Text {
   match self {

@@ -27,15 +27,6 @@ pub spec fn Period.is_whole_hour(self) -> Bool {
   @start.micros() % 3_600_000_000 == 0 and @micros() == 3_600_000_000 and @offset == 0
 }
 
-// Returns the date that the plant's clock shows at the start, in days since 1970-01-01. It isn't a
-// `time.Date`, since it can be just outside the years 0 to 9999.
-pub fn Period.day_number(self) -> Int {
-  spec shown = @start.micros() + 1_000_000 * @offset
-  claim result * 86_400_000_000 <= shown < (result + 1) * 86_400_000_000
-
-  (@start.seconds() + @offset).floor_div(86_400)
-}
-
 pub fn Period.overlap_micros(self, interval: Interval) -> Int {
   claim result == interval.micros_in(self)
 
