@@ -1,61 +1,14 @@
 // These tests run the real main on a simulated machine.
 import random
 import server/scenarios { CommandResult, run_command, start_command }
+import ./commands {
+  both, date_in, expect_table_and_no_warning, expect_table_and_warnings, header, missing, refusal,
+  run_on, span_refusal, stuck, unlikely, warnings_in, where_options, with_tool,
+}
 import ./model { Site }
 import ./model_conditions { Sign, Term }
 import ./model_shifts { Plan }
 import ./model_stretches { Steps }
-
-const valve_log: Str = embed "../examples/valve.csv"
-const conductivity_log: Str = embed "../examples/conductivity.csv"
-
-const header = "time,source,value\n"
-const both = "--flow 40 valve.csv conductivity.csv"
-
-fn with_tool(scene: fn()) {
-  files = [("valve.csv", valve_log), ("conductivity.csv", conductivity_log), ("bad.csv", "a,b\n")]
-  scenarios.run(main, autostart: false, files: files.map(x => (x.0, x.1.bytes)), scene)
-}
-
-fn refusal(exit_code: u8, message: Str) -> CommandResult {
-  CommandResult { exit_code, stderr: "blowdown: {message}\n" }
-}
-
-// Gives each log a header and a file of its own, and runs the tool on them.
-fn run_on(logs: [Str], options: Str = "") -> CommandResult {
-  names = List.filled_by(logs.size, i => "{i}.csv")
-  for i, name in names { scenarios.write_file(name, "{header}{logs[i]}") }
-  run_command("--flow 40 {names.join(" ")} {options}")
-}
-
-fn expect_table_and_no_warning(result: CommandResult, expected: Str) {
-  expect result.exit_code == 0
-  expect result.stdout == "{expected}\n"
-  expect not result.stderr.contains("warning")
-}
-
-// `times` is the first time, and the count of any others.
-fn missing(times: Str) -> Text {
-  "blowdown: warning: at {times}, the valve's log may be missing: the valve is counted as closed for more than 24 hours, or has no events"
-}
-
-fn unlikely(times: Str) -> Text {
-  "blowdown: warning: at {times}, the cycles are unlikely: they're below 1.00 or above 20.00, so a probe may be faulty"
-}
-
-fn stuck(times: Str) -> Text {
-  "blowdown: warning: at {times}, the valve may be stuck, or a time mistyped: it's counted as open for more than 24 hours"
-}
-
-fn warnings_in(result: CommandResult) -> List<Text> {
-  result.stderr.lines().filter(line => line.contains("warning")).map(line => copy line)
-}
-
-fn expect_table_and_warnings(result: CommandResult, expected: Str, warnings: [Text]) {
-  expect result.exit_code == 0
-  expect result.stdout == "{expected}\n"
-  expect warnings_in(result) == warnings
-}
 
 test "the logs are merged, and every hour is listed" with scenarios {
   with_tool(() => {
@@ -398,10 +351,6 @@ test "samples are one just when their probe, moment and rounded reading agree" w
   with_tool(() => {
     expect_table_and_warnings(run_on([log]), expected, [missing("2027-01-05T08:00:00.000Z")])
   })
-}
-
-fn span_refusal(earliest: Str, latest: Str) -> CommandResult {
-  refusal(1, "the logs span more than the limit of 200,000 hours, from {earliest} to {latest}")
 }
 
 test "logs that span 200,001 hours between them are refused" with scenarios {
@@ -1054,10 +1003,6 @@ test "cycles stay within the ratio of the printed cubic metres" with scenarios {
   })
 }
 
-fn where_options(conditions: [Text]) -> Text {
-  conditions.map(text => "--where '{text}'").join(" ")
-}
-
 // Runs the tool on a site's logs, and compares all that it prints with the model's.
 fn check_against_model(
   site: Site,
@@ -1247,8 +1192,6 @@ fn starts_listed(site: Site, options: Str) -> List<Text> {
   expect result.exit_code == 0
   result.stdout.lines()[1..].map(line => copy line.cut(' ').0)
 }
-
-fn date_in(start: Str) -> Text { start.cut('T').0 }
 
 type Terms = List<Term> where 1 <= it.size <= 2
 
