@@ -1,14 +1,7 @@
-// These tests run the real main on a simulated machine.
-import random
-import server/scenarios { CommandResult, run_command, start_command }
-import ./commands {
-  both, date_in, expect_table_and_no_warning, header, missing, refusal, run_on, stuck, warnings_in,
-  where_options, with_tool,
-}
-import ./model { Site }
-import ./model_conditions { Sign, Term }
-import ./model_shifts { Plan }
-import ./model_stretches { Steps }
+// Whole runs: the table, searching and sorting it, and its summary. Each other subject has a
+// main_….tests of its own.
+import server/scenarios { run_command, start_command }
+import ./commands { both, expect_table_and_no_warning, refusal, run_on, with_tool }
 
 test "the logs are merged, and every hour is listed" with scenarios {
   with_tool(() => {
@@ -137,222 +130,4 @@ test "a reader that goes away ends the tool with 141" with scenarios {
     process.close_output()
     expect process.wait_for_exit(1m) == 141
   })
-}
-
-// Runs the tool on a site's logs, and compares all that it prints with the model's.
-fn check_against_model(
-  site: Site,
-  conditions: [Text],
-  keys: [model.Key],
-  matching: [model.Row],
-  compares_cycles: Bool = false,
-) {
-  names = model.files.map(file => "{file.name}.csv")
-  logs = model.files.map(file => site.log(file))
-  wheres = where_options(conditions)
-  sorts =
-    keys.chunks(2).map(pair => "--sort " + pair.map(key => key.text(site.unit)).join(",")).join(" ")
-  listed = model.sorted(matching, keys)
-  scenarios.run(main, autostart: false, () => {
-    for i, name in names { scenarios.write_file(name, logs[i]) }
-    flow = model.with_point(site.flow, 3)
-    result = run_command("--flow {flow} {site.unit.option} {names.join(" ")} {wheres} {sorts}")
-    expect result.exit_code == 0
-    expect result.stdout == site.table(listed)
-    expect result.stderr
-      == model.summary(listed, site.rows(), compares_cycles, "hour", site.unit)
-        + site.warnings(site.rows())
-  })
-}
-
-test "every hour, total and warning matches the model" (site: Site, keys: List<model.Key>)
-    with scenarios {
-  check_against_model(site, [], keys, site.rows())
-}
-
-test "events that crowd into a few moments match the model" (site: Site) with scenarios {
-  crowded = site.crowded()
-  check_against_model(crowded, [], [], crowded.rows())
-}
-
-// A generated log seldom has a row where rounding to the nearest would put the cycles above the
-// ratio. Here the cycles are exact, so about half of the hours are such rows.
-test "cubic metres at exact cycles match the model" (flow: model.Flow, keys: List<model.Key>)
-    with scenarios {
-  opening = model.Entry { quarter: 0, offset: :at_start, logged: :open, zone: :utc, file: :a }
-  var entries: List<model.Entry> = [opening]
-  for hour, basin in [404_000, 880_000, 1_200_000, 2_996_000] {
-    logged = model.Logged.both(:usual(400_000), :usual(basin))
-    entries.push(model.Entry { ..opening, quarter: 4 * hour + 1, logged })
-  }
-
-  site = Site { night: :new_year, entries, flow, unit: :m3 }
-  check_against_model(site, [], keys, site.rows())
-}
-
-// Runs the tool on a site's logs. The flow is 40, unless the options give another.
-fn run_on_site(site: Site, options: Str = "") -> CommandResult {
-  logs = model.files.map(file => site.log(file))
-  run_on(logs.map(log => log.trim_prefix(header)), "{site.unit.option} {options}")
-}
-
-test "the order of the logs and of their lines changes nothing" (site: Site, seed: Int)
-    with scenarios {
-  logged = each(site, site.crowded())
-  var shuffled = copy logged, rng = random.new(seed)
-  rng.shuffle(edit shuffled.entries)
-  for edit entry in shuffled.entries { entry.file = model.files[rng.below(model.files.size)] }
-  with_tool(() => { expect run_on_site(shuffled) == run_on_site(logged) })
-}
-
-test "a second copy of the lines up to any moment changes nothing" (site: Site, zone: model.Zone)
-    with scenarios {
-  logged = site.crowded()
-  with_tool(() => {
-    expected = run_on_site(logged)
-    for end in Set.of(logged.entries.map(entry => entry.at())) {
-      copies = logged.entries
-        .filter(entry => entry.at() <= end)
-        .map(entry => model.Entry { ..entry, zone, file: :c })
-      expect run_on_site(Site { ..logged, entries: logged.entries + copies }) == expected
-    }
-  })
-}
-
-test "long stretches match the model, whatever the lines' order, their copies and the unit" (
-  steps: Steps,
-  seed: Int,
-) with scenarios {
-  lines = model_stretches.lines_of(steps)
-  expected = [
-    model_stretches.in_words(model_stretches.missing(lines)).map(times => missing(times)),
-    model_stretches.in_words(model_stretches.stuck(lines)).map(times => stuck(times)),
-  ].filter_map(line => line)
-
-  var rng = random.new(seed)
-  from = rng.choice(lines)?.at else Moment.epoch()
-  var mixed = lines + lines.filter(line => from <= line.at <= from + 24h)
-  rng.shuffle(edit mixed)
-  with_tool(() => {
-    found = warnings_in(run_on([lines.map(line => line.text()).join("")]))
-    expect found.filter(line => line.contains("24 hours")) == expected
-    expect warnings_in(run_on([mixed.map(line => line.text()).join("")], "--units m3 --by day"))
-      == found
-  })
-}
-
-table Search | in_litres: Str                      | in_cubic_metres: Str {
-  all        | "true"                              | "true"
-  wasteful   | "cycles < 3 and blowdown_l > 400"   | "cycles < 3 and blowdown_m3 > 0.4"
-  not_low    | "not cycles < 1.5"                  | "not cycles < 1.5"
-  either     | "cycles != 1 or open_s > 0"         | "cycles != 1 or open_s > 0"
-  thirsty    | "not makeup_l <= 500 or open_s = 0" | "not makeup_m3 <= 0.5 or open_s = 0"
-  unsampled  | "cycles = null"                     | "cycles = null"
-}
-
-fn Search.text(self, unit: model.Unit) -> Text {
-  if unit is :l { @in_litres } else { @in_cubic_metres }
-}
-
-fn Search.compares_cycles(self) -> Bool { self is :wasteful | :not_low | :either }
-
-fn Search.wants(self, row: model.Row, unit: model.Unit) -> Bool {
-  open = row[:open_s]
-  litre = if unit is :l { 10 } else { 1 }  // in a volume's last place
-  match self {
-    :all => true
-    :wasteful => row.get(:cycles) is some(cycles) and cycles < 300 and row[:blowdown] > 400 * litre
-    :not_low => row.get(:cycles) is some(cycles) and cycles >= 150
-    :either => row.get(:cycles) is some(cycles) and (cycles != 100 or open > 0)
-    :thirsty => (row.get(:makeup) is some(makeup) and makeup > 500 * litre) or open == 0
-    :unsampled => not row.has(:cycles)
-  }
-}
-
-test "the usual searches match the model" (site: Site, search: Search, keys: List<model.Key>)
-    with scenarios {
-  matching = site.rows().filter(row => search.wants(row, site.unit))
-  check_against_model(site, [search.text(site.unit)], keys, matching, search.compares_cycles())
-}
-
-test "days and shifts match the model" (
-  drawn: Site,
-  plan: Plan,
-  search: Search,
-  keys: List<model.Key>,
-) with scenarios {
-  site = Site { ..each(drawn, drawn.crowded()), night: plan.plant.night else drawn.night }
-  sort = keys.map(key => key.text(site.unit).replace("hour", "start")).join(",")
-  options = "--flow {model.with_point(site.flow, 3)} {plan.options()} --sort '{sort}'"
-  all = plan.rows(site)
-  with_tool(() => {
-    for wanted in [Search.all, search] {
-      listed = model.sorted(all.filter(row => wanted.wants(row, site.unit)), keys)
-      result = run_on_site(site, "{options} --where '{wanted.text(site.unit)}'")
-      expect result.exit_code == 0
-      expect result.stdout == plan.table(site, listed)
-      expect result.stderr
-        == model.summary(listed, all, wanted.compares_cycles(), plan.noun(), site.unit)
-          + site.warnings(all, tick: 1)
-    }
-  })
-}
-
-// The dates that are tried are those in the table, and the first and last that can be typed.
-test "a date compares with the date that's printed in each row" (drawn: Site, plan: Plan?)
-    with scenarios {
-  site = Site { ..drawn, night: plan?.plant.night else drawn.night }
-  (options, name) = if plan is some(by) { (by.options(), "start") } else { (Text(), "hour") }
-  with_tool(() => {
-    all = starts_listed(site, options)
-    dates = all.map(start => date_in(start)).filter(date => not date.starts_with("-"))
-    for date in Set.of(dates + ["0000-01-01", "9999-12-31"]) {
-      for sign in Sign.all {
-        expected = all.filter(start => sign.holds(date_in(start), date))
-        flipped = "{date} {model_conditions.mirrored(sign).text} {name}"
-        expect starts_listed(site, "{options} -w '{name} {sign.text} {date}'") == expected
-        expect starts_listed(site, "{options} -w '{flipped}'") == expected
-      }
-
-      if all.last() is some(last) and not last.starts_with("-") {
-        expect starts_listed(site, "{options} -w '{name} in ({last}, {date})'")
-          == all.filter(start => start == last or date_in(start) == date)
-      }
-    }
-  })
-}
-
-// Returns the first cell of each row that's printed.
-fn starts_listed(site: Site, options: Str) -> List<Text> {
-  result = run_on_site(site, options)
-  expect result.exit_code == 0
-  result.stdout.lines()[1..].map(line => copy line.cut(' ').0)
-}
-
-type Terms = List<Term> where 1 <= it.size <= 2
-
-fn check_terms(site: Site, terms: [Term], keys: [model.Key]) {
-  rows = site.rows()
-  conditions = terms.map(term => term.text(rows, site.night, site.unit))
-  if terms.any(term => term.is_too_deep()) {
-    with_tool(() => {
-      expect run_command("{both} {where_options(conditions)}")
-        == refusal(2, "--where: the filter is nested more than 100 deep")
-    })
-  } else {
-    matching = rows.filter(row => terms.all(term => term.wants(row, rows, site.unit)))
-    compares_cycles = terms.any(term => term.compares_cycles())
-    check_against_model(site, conditions, keys, matching, compares_cycles)
-  }
-}
-
-test "any conditions match the model" (site: Site, terms: Terms, keys: List<model.Key>)
-    with scenarios {
-  check_terms(site, terms, keys)
-}
-
-test "a condition is answered up to 100 deep, and refused from 101" with scenarios {
-  term = model_conditions.nested(each(100, 101))
-  entry = model.Entry { quarter: 0, offset: :at_start, logged: :open, zone: :utc, file: :a }
-  check_terms(Site { night: :leap_day, entries: [entry], flow: 1, unit: :l }, [term], [])
 }

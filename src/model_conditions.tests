@@ -189,3 +189,32 @@ fn decided_by(decisive: Bool, a: Bool?, b: Bool?) -> Bool? {
 pub fn Term.wants(self, row: Row, rows: [Row], unit: Unit) -> Bool {
   (row.has(:cycles) or not @compares_cycles()) and @verdict(row, rows, unit) == true
 }
+
+// What an operator usually looks for. Each has its meaning written out by hand.
+pub table Search | in_litres: Str                      | in_cubic_metres: Str {
+  all            | "true"                              | "true"
+  wasteful       | "cycles < 3 and blowdown_l > 400"   | "cycles < 3 and blowdown_m3 > 0.4"
+  not_low        | "not cycles < 1.5"                  | "not cycles < 1.5"
+  either         | "cycles != 1 or open_s > 0"         | "cycles != 1 or open_s > 0"
+  thirsty        | "not makeup_l <= 500 or open_s = 0" | "not makeup_m3 <= 0.5 or open_s = 0"
+  unsampled      | "cycles = null"                     | "cycles = null"
+}
+
+pub fn Search.text(self, unit: Unit) -> Text {
+  if unit is :l { @in_litres } else { @in_cubic_metres }
+}
+
+pub fn Search.compares_cycles(self) -> Bool { self is :wasteful | :not_low | :either }
+
+pub fn Search.wants(self, row: Row, unit: Unit) -> Bool {
+  open = row[:open_s]
+  litre = if unit is :l { 10 } else { 1 }  // in a volume's last place
+  match self {
+    :all => true
+    :wasteful => row.get(:cycles) is some(cycles) and cycles < 300 and row[:blowdown] > 400 * litre
+    :not_low => row.get(:cycles) is some(cycles) and cycles >= 150
+    :either => row.get(:cycles) is some(cycles) and (cycles != 100 or open > 0)
+    :thirsty => (row.get(:makeup) is some(makeup) and makeup > 500 * litre) or open == 0
+    :unsampled => not row.has(:cycles)
+  }
+}
