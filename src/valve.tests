@@ -23,7 +23,7 @@ test "a close with no open counts nothing" {
     == History { open: [], warnings: Warnings { never_opened: [minute(1)] } }
 }
 
-test "a valve that's stuck open counts until the last event" {
+test "a valve that never closes counts until the last event" {
   history = history_of([:opened, :sampled(:basin, 900), :sampled(:makeup, none)])
   expect history.open == [minutes(0, 2)]
   expect history.warnings == Warnings { never_closed: [minute(0)] }
