@@ -88,13 +88,13 @@ test "dates among times are answered at the limit of nesting" {
 
 fn row_of(hour: Row, unit: Unit) -> model.Row {
   var row = Map<Field, Int>()
-  for column in columns.of(:hours, unit) {
+  for column in columns.of(:hours, unit)[1..] {
     field = Field.from_name(column.name.trim_suffix("_{unit.name}"))
       else panic("the model has every column")
     if column.units(hour) is some(units) { row[field] = units }
   }
 
-  row[:hour] = number_of(hour) + 24  // The model counts from the midnight before.
+  row[:start] = (number_of(hour) + 24) * model.hour  // The model counts from the midnight before.
   row
 }
 

@@ -20,8 +20,9 @@ fn check_against_model(
   names = model.files.map(file => "{file.name}.csv")
   logs = model.files.map(file => site.log(file))
   wheres = where_options(conditions)
-  sorts =
-    keys.chunks(2).map(pair => "--sort " + pair.map(key => key.text(site.unit)).join(",")).join(" ")
+  sorts = keys.chunks(2)
+    .map(pair => "--sort " + pair.map(key => key.text(site.unit, "hour")).join(","))
+    .join(" ")
   listed = model.sorted(matching, keys)
   with_tool(() => {
     for i, name in names { scenarios.write_file(name, logs[i]) }
@@ -124,7 +125,7 @@ test "days and shifts match the model" (
   keys: List<model.Key>,
 ) with scenarios {
   site = Site { ..each(drawn, drawn.crowded()), night: plan.plant.night else drawn.night }
-  sort = keys.map(key => key.text(site.unit).replace("hour", "start")).join(",")
+  sort = keys.map(key => key.text(site.unit, "start")).join(",")
   options = "--flow {model.with_point(site.flow, 3)} {plan.options()} --sort '{sort}'"
   all = plan.rows(site)
   with_tool(() => {
@@ -135,7 +136,7 @@ test "days and shifts match the model" (
       expect result.stdout == plan.table(site, listed)
       expect result.stderr
         == model.summary(listed, all, wanted.compares_cycles(), plan.noun(), site.unit)
-          + site.warnings(all, tick: 1)
+          + site.warnings(all)
     }
   })
 }

@@ -1,8 +1,8 @@
 // A slow, plain model of the whole tool, for main.tests. It works from SPEC.md, README.md and
 // NOTES.md, and calls none of the code, nor std's calendar or decimals.
 
-const minute = 60_000_000
-const hour = 60 * minute
+pub const minute = 60_000_000
+pub const hour = 60 * minute
 
 // A log runs for four hours, from 22:00 on one day into the next. Times count from that first
 // day's midnight in UTC, in microseconds.
@@ -151,22 +151,27 @@ fn Site.micros_open(self, start: Int, end: Int) -> Int {
   open
 }
 
-pub type Field = hour | open_s | makeup | blowdown | evaporation | makeup_us | basin_us | cycles
+pub type Field = start | open_s | makeup | blowdown | evaporation | makeup_us | basin_us | cycles
 
-pub fn Field.heading(self, unit: Unit) -> Text {
-  if self is :makeup | :blowdown | :evaporation { "{@name}_{unit.name}" } else { copy @name }
+// A table of hours calls its rows' start `hour`, and the other tables don't.
+pub fn Field.heading(self, unit: Unit, start_heading: Str = "hour") -> Text {
+  match self {
+    :start => start_heading
+    :makeup | :blowdown | :evaporation => "{@name}_{unit.name}"
+    else => @name
+  }
 }
 
 pub fn Field.places(self, unit: Unit) -> Int {
   match self {
-    :hour => 0
-    :open_s => 6
+    :start | :open_s => 6
     :makeup | :blowdown | :evaporation => unit.places
     :makeup_us | :basin_us | :cycles => 2
   }
 }
 
-// Each figure counts its last decimal place, and an empty one is left out.
+// Each figure counts its last decimal place, so the start is in microseconds. An empty figure is
+// left out.
 pub type Row = Map<Field, Int>
 
 // Of one probe's samples, each with its time.
@@ -180,17 +185,11 @@ pub fn Site.rows(self) -> List<Row> {
   first = @entries.map(entry => entry.at()).min() else return []
   last = @entries.map(entry => entry.at()).max() else return []
   var rows = List<Row>()
-  for number in first / hour..=last / hour {
-    var row = @figures(number * hour, (number + 1) * hour)
-    row[:hour] = number
-    rows.push(row)
-  }
-
+  for number in first / hour..=last / hour { rows.push(@row(number * hour, (number + 1) * hour)) }
   rows
 }
 
-// Returns all of a row but its first field.
-pub fn Site.figures(self, start: Int, end: Int) -> Row {
+pub fn Site.row(self, start: Int, end: Int) -> Row {
   var fed_levels = List<(Int, Level)>(), basin_levels = List<(Int, Level)>()
   for entry in @entries.filter(entry => start <= entry.at() < end) {
     if entry.logged is :makeup(level) | :both(level, _) { fed_levels.push((entry.at(), level)) }
@@ -200,6 +199,7 @@ pub fn Site.figures(self, start: Int, end: Int) -> Row {
   open = @micros_open(start, end)
   blowdown = (open * @flow / minute + 50) / 100
   var row = Map<Field, Int>()
+  row[:start] = start
   row[:open_s] = open
   row[:blowdown] = blowdown
   if mean(fed_levels) is some(fed) { row[:makeup_us] = fed }
@@ -233,8 +233,8 @@ fn in_cubic_metres(litres: Row) -> Row {
 
 pub data Key { field: Field, descending: Bool }
 
-pub fn Key.text(self, unit: Unit) -> Text {
-  "{if @descending { "-" } else { "" }}{@field.heading(unit)}"
+pub fn Key.text(self, unit: Unit, start_heading: Str) -> Text {
+  "{if @descending { "-" } else { "" }}{@field.heading(unit, start_heading)}"
 }
 
 pub fn sorted(rows: [Row], keys: [Key]) -> List<Row> {
@@ -244,14 +244,14 @@ pub fn sorted(rows: [Row], keys: [Key]) -> List<Row> {
       if key.descending { -figure } else { figure }
     })
 
-    (ranks, row[:hour])
+    (ranks, row[:start])
   })
 }
 
 pub fn Site.cell(self, field: Field, figure: Int) -> Text {
   text = with_point(figure, field.places(@unit))
   match field {
-    :hour => "{@night.clock(figure * hour)}Z"
+    :start => "{@night.clock(figure)}Z"
     :open_s => text.trim_end_chars("0").trim_suffix(".")
     else => text
   }
@@ -316,8 +316,7 @@ fn totals_of(listed: [Row], row_count: Int, noun: Str, unit: Unit) -> Text {
   text
 }
 
-// A row's field `hour` counts in units of `tick` microseconds.
-pub fn Site.warnings(self, rows: [Row], tick: Int = hour) -> Text {
+pub fn Site.warnings(self, rows: [Row]) -> Text {
   var twice = List<Int>(), stray = List<Int>(), unclosed = List<Int>()
   for move in @moves() {
     match (move.is_open, unclosed.is_empty()) {
@@ -344,7 +343,7 @@ pub fn Site.warnings(self, rows: [Row], tick: Int = hour) -> Text {
       "the valve's log may be missing: the valve is counted as closed for more than 24 hours, or has no events",
     )
     + @night.warning(
-      unlikely.map(row => row[:hour] * tick),
+      unlikely.map(row => row[:start]),
       "the cycles are unlikely: they're below 1.00 or above 20.00, so a probe may be faulty",
     )
 }

@@ -1,6 +1,6 @@
 // Generated conditions, and what README.md says that they mean. Like model.tests, this calls none
 // of the code.
-import ./model { Field, Night, Row, Unit }
+import ./model { Field, Night, Row, Unit, hour }
 
 pub table Sign | text: Str {
   equal        | "="
@@ -22,7 +22,8 @@ pub table mirrored(sign: Sign) -> Sign {
 }
 
 // A value to compare with. It's one row's own figure, or a tenth of its last place to either side,
-// since those are where a comparison goes wrong. A time may be cut to its date.
+// since those are where a comparison goes wrong. A time moves by a tenth of an hour instead, and
+// may be cut to its date.
 pub type Pick = Int where 0 <= it <= 3
 pub type Nudge = Int where -1 <= it <= 1
 pub data Near { row: Pick, nudge: Nudge, is_date: Bool }
@@ -56,30 +57,37 @@ fn Name.text(self, unit: Unit) -> Text {
 
 // An hour can't be compared with a number, so the left column stands in for the right one there.
 fn right_of(left: Name, right: Name) -> Name {
-  if (left.field() is :hour) == (right.field() is :hour) { right } else { left }
+  if (left.field() is :start) == (right.field() is :start) { right } else { left }
 }
 
 // In tenths of the field's last place.
-fn Near.value(self, field: Field, rows: [Row]) -> Int {
+fn Near.number(self, field: Field, rows: [Row]) -> Int {
   if rows.is_empty() { return 10 + @nudge }
   10 * (rows[@row % rows.size].get(field) else 0) + @nudge
 }
 
+fn Near.time(self, rows: [Row]) -> Int {
+  start = if rows.is_empty() { hour } else { rows[@row % rows.size][:start] }
+  start + @nudge * hour / 10
+}
+
 fn Near.text(self, field: Field, rows: [Row], night: Night, unit: Unit) -> Text {
-  value = @value(field, rows)
-  if field is not :hour { return model.with_point(value, field.places(unit) + 1) }
-  time = night.clock(value * 360_000_000)
+  if field is not :start {
+    return model.with_point(@number(field, rows), field.places(unit) + 1)
+  }
+
+  time = night.clock(@time(rows))
   if @is_date { time.cut('T').0 } else { "{time}Z" }
 }
 
 // Whether the row's figure, the sign and this value make a true comparison, in that order.
 fn Near.compared(self, field: Field, figure: Int, sign: Sign, rows: [Row]) -> Bool {
-  value = @value(field, rows)
-  if field is :hour and @is_date {
-    return sign.holds(figure.floor_div(24), value.floor_div(240))
+  if field is not :start { return sign.holds(10 * figure, @number(field, rows)) }
+  if @is_date {
+    return sign.holds(figure.floor_div(24 * hour), @time(rows).floor_div(24 * hour))
   }
 
-  sign.holds(10 * figure, value)
+  sign.holds(figure, @time(rows))
 }
 
 pub fn Term.text(self, rows: [Row], night: Night, unit: Unit) -> Text {

@@ -1,8 +1,7 @@
-// The model's days and shifts, from the ticket's words. It has its own offsets, and finds where a
+// The model's days and shifts, from README.md's words. It has its own offsets, and finds where a
 // row begins by watching the clock a minute at a time.
-import ./model { Night, Row, Site }
+import ./model { Night, Row, Site, minute }
 
-const minute = 60_000_000
 const day = 24 * 60     // in minutes, as the other times here are
 const change = 25 * 60  // Europe's clocks change at 01:00 UTC.
 
@@ -85,13 +84,8 @@ fn Plan.shifts(self, site: Site) -> List<Shift> {
   shifts
 }
 
-// The field `hour` holds each row's start, in microseconds.
 pub fn Plan.rows(self, site: Site) -> List<Row> {
-  @shifts(site).map(shift => {
-    var row = site.figures(shift.from, shift.to)
-    row[:hour] = shift.from
-    row
-  })
+  @shifts(site).map(shift => site.row(shift.from, shift.to))
 }
 
 fn Plant.label(self, at: Int, night: Night) -> Text {
@@ -105,7 +99,7 @@ pub fn Plan.table(self, site: Site, listed: [Row]) -> Text {
   by_start = Map.of(@shifts(site), shift => (shift.from, shift))
   var starts: List<Text> = ["start"], places: List<Text> = ["shift"], spans: List<Text> = ["span_s"]
   for row in listed {
-    shift = by_start[row[:hour]]
+    shift = by_start[row[:start]]
     starts.push(@plant.label(shift.from, site.night))
     places.push("{shift.place}")
     spans.push(site.cell(:open_s, shift.span))
