@@ -38,19 +38,6 @@ pub fn expect_table_and_no_warning(result: CommandResult, expected: Str) {
   expect not result.stderr.contains("warning")
 }
 
-// `times` is the first time, and the count of any others.
-pub fn missing(times: Str) -> Text {
-  "blowdown: warning: at {times}, the valve's log may be missing: the valve is counted as closed for more than 24 hours, or has no events"
-}
-
-pub fn unlikely(times: Str) -> Text {
-  "blowdown: warning: at {times}, the cycles are unlikely: they're below 1.00 or above 20.00, so a probe may be faulty"
-}
-
-pub fn stuck(times: Str) -> Text {
-  "blowdown: warning: at {times}, the valve may be stuck, or a time mistyped: it's counted as open for more than 24 hours"
-}
-
 pub fn warnings_in(result: CommandResult) -> List<Text> {
   result.stderr.lines().filter(line => line.contains("warning")).map(line => copy line)
 }

@@ -1,9 +1,10 @@
 // Whole runs: dates in a condition.
 import server/scenarios { run_command }
 import ./commands {
-  both, date_in, expect_table_and_no_warning, expect_table_and_warnings, missing, run_on,
-  where_options, with_tool,
+  both, date_in, expect_table_and_no_warning, expect_table_and_warnings, run_on, where_options,
+  with_tool,
 }
+import ./model_warnings { warning }
 
 test "a date has all of its hours" with scenarios {
   with_tool(() => {
@@ -79,7 +80,7 @@ test "a date in a condition is that day on the plant's clock" with scenarios {
   )
   with_tool(() => {
     result = run_on([a, b], "--by day --zone Asia/Kolkata --where '{wanted}'")
-    expect_table_and_warnings(result, expected, [missing("2027-01-05T18:45:00.000Z")])
+    expect_table_and_warnings(result, expected, [warning(:missing, "2027-01-05T18:45:00.000Z")])
   })
 }
 

@@ -1,9 +1,7 @@
 // Whole runs on generated logs and options, compared with the model or with one another.
 import random
 import server/scenarios { CommandResult, run_command }
-import ./commands {
-  both, date_in, header, missing, refusal, run_on, stuck, warnings_in, where_options, with_tool,
-}
+import ./commands { both, date_in, header, refusal, run_on, warnings_in, where_options, with_tool }
 import ./model { Site }
 import ./model_conditions { Search, Sign, Term }
 import ./model_shifts { Plan }
@@ -95,18 +93,13 @@ test "long stretches match the model, whatever the lines' order, their copies an
   seed: Int,
 ) with scenarios {
   lines = model_stretches.lines_of(steps)
-  expected = [
-    model_stretches.in_words(model_stretches.missing(lines)).map(times => missing(times)),
-    model_stretches.in_words(model_stretches.stuck(lines)).map(times => stuck(times)),
-  ].filter_map(line => line)
-
   var rng = random.new(seed)
   from = rng.choice(lines)?.at else Moment.epoch()
   var mixed = lines + lines.filter(line => from <= line.at <= from + 24h)
   rng.shuffle(edit mixed)
   with_tool(() => {
     found = warnings_in(run_on([lines.map(line => line.text()).join("")]))
-    expect found.filter(line => line.contains("24 hours")) == expected
+    expect found.filter(line => line.contains("24 hours")) == model_stretches.warnings(lines)
     expect warnings_in(run_on([mixed.map(line => line.text()).join("")], "--units m3 --by day"))
       == found
   })

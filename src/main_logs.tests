@@ -1,9 +1,10 @@
 // Whole runs: how logs are joined, and which are refused.
 import server/scenarios { run_command }
 import ./commands {
-  both, expect_table_and_no_warning, expect_table_and_warnings, header, missing, refusal, run_on,
+  both, expect_table_and_no_warning, expect_table_and_warnings, header, refusal, run_on,
   span_refusal, with_tool,
 }
+import ./model_warnings { warning }
 
 test "a log with no events has no hours" with scenarios {
   with_tool(() => {
@@ -99,7 +100,9 @@ test "samples are one just when their probe, moment and rounded reading agree" w
     2027-01-05T08:00:00Z       0                   0.0                    600.00   1400.00    2.33
     """
   with_tool(() => {
-    expect_table_and_warnings(run_on([log]), expected, [missing("2027-01-05T08:00:00.000Z")])
+    expect_table_and_warnings(run_on([log]), expected, [
+      warning(:missing, "2027-01-05T08:00:00.000Z"),
+    ])
   })
 }
 
@@ -120,7 +123,7 @@ test "a log that spans exactly 200,000 hours is accepted" with scenarios {
     """
   with_tool(() => {
     result = run_on([log], "--where 'not (basin_us = null)'")
-    expect_table_and_warnings(result, expected, [missing("2027-01-05T08:00:00.000Z")])
+    expect_table_and_warnings(result, expected, [warning(:missing, "2027-01-05T08:00:00.000Z")])
     expect result.stderr.starts_with("2 of 200,000 hours listed")
   })
 }

@@ -1,8 +1,7 @@
 // Whole runs: days and shifts, with --by and --zone.
 import server/scenarios { CommandResult, run_command }
-import ./commands {
-  both, expect_table_and_no_warning, missing, refusal, run_on, span_refusal, with_tool,
-}
+import ./commands { both, expect_table_and_no_warning, refusal, run_on, span_refusal, with_tool }
+import ./model_warnings { warning }
 
 test "a day is worked out from all of its own readings" with scenarios {
   log = """
@@ -31,7 +30,7 @@ test "a day is worked out from all of its own readings" with scenarios {
     expect result.stderr == """
       4 of 4 days listed: makeup 2100.0 l, blowdown 1200.0 l, evaporation 1500.0 l.
       Makeup and evaporation leave out 3 days with no estimate.
-      {missing("2027-01-06T00:15:00.000Z")}
+      {warning(:missing, "2027-01-06T00:15:00.000Z")}
 
       """
   })

@@ -1,8 +1,7 @@
 // Whole runs: the warnings.
 import server/scenarios { run_command, start_command }
-import ./commands {
-  expect_table_and_warnings, header, missing, run_on, stuck, unlikely, warnings_in, with_tool,
-}
+import ./commands { expect_table_and_warnings, header, run_on, warnings_in, with_tool }
+import ./model_warnings { warning }
 
 test "each kind of gap in the valve's log gets one warning" with scenarios {
   var log = copy header
@@ -14,9 +13,9 @@ test "each kind of gap in the valve's log gets one warning" with scenarios {
     result = run_command("--flow 40", input: log)
     expect result.exit_code == 0
     expect result.stderr.lines().filter(line => line.starts_with("blowdown: warning: ")) == [
-      "blowdown: warning: at 2027-01-05T02:00:00.000Z and 1 other time, the valve opened while already open, and is counted as open throughout",
-      "blowdown: warning: at 2027-01-05T00:00:00.000Z, the valve closed with no open before it, so that time isn't counted",
-      "blowdown: warning: at 2027-01-05T01:00:00.000Z, the valve opened and never closed, and is counted as open until the last event",
+      warning(:opened_twice, "2027-01-05T02:00:00.000Z", others: 1),
+      warning(:never_opened, "2027-01-05T00:00:00.000Z"),
+      warning(:never_closed, "2027-01-05T01:00:00.000Z"),
     ]
   })
 }
@@ -35,11 +34,13 @@ test "logs with no valve event are warned of, however short" with scenarios {
     2027-01-05T09:00:00Z       0                   0.0                    400.00   1000.00    2.50
     """
   with_tool(() => {
-    expect_table_and_warnings(run_on([log]), expected, [missing("2027-01-05T08:00:00.000Z")])
+    expect_table_and_warnings(run_on([log]), expected, [
+      warning(:missing, "2027-01-05T08:00:00.000Z"),
+    ])
     expect warnings_in(run_command("--flow 40 conductivity.csv"))
-      == [missing("2027-01-05T06:00:00.000Z")]
+      == [warning(:missing, "2027-01-05T06:00:00.000Z")]
     expect warnings_in(run_on(["2027-01-05T08:30:00Z,basin,\n"]))
-      == [missing("2027-01-05T08:30:00.000Z")]
+      == [warning(:missing, "2027-01-05T08:30:00.000Z")]
   })
 }
 
@@ -59,7 +60,7 @@ test "a valve that's closed for more than 24 hours is warned of" with scenarios 
     """
   with_tool(() => {
     result = run_on([moves, probes], "--by day")
-    expect_table_and_warnings(result, expected, [missing("2027-01-05T08:10:00.000Z")])
+    expect_table_and_warnings(result, expected, [warning(:missing, "2027-01-05T08:10:00.000Z")])
     expect warnings_in(run_on([moves, probes.replace(":10:01Z", ":10:00Z")])).is_empty()
   })
 }
@@ -82,7 +83,7 @@ test "a dry probe is warned of, even if its row isn't listed" with scenarios {
     """
   with_tool(() => {
     result = run_on([log], "--where 'cycles < 4'")
-    expect_table_and_warnings(result, expected, [unlikely("2027-01-05T08:00:00.000Z")])
+    expect_table_and_warnings(result, expected, [warning(:unlikely, "2027-01-05T08:00:00.000Z")])
   })
 }
 
@@ -96,9 +97,9 @@ test "cycles are unlikely by their printed figure, at their row's start in UTC" 
 
   with_tool(() => {
     expect warnings_in(run_on([log], "--sort -hour"))
-      == [unlikely("2027-01-05T02:00:00.000Z and 1 other time")]
+      == [warning(:unlikely, "2027-01-05T02:00:00.000Z", others: 1)]
     expect warnings_in(run_on([log], "--by 04:15,12:00 --zone Europe/Berlin"))
-      == [unlikely("2027-01-05T03:15:00.000Z")]
+      == [warning(:unlikely, "2027-01-05T03:15:00.000Z")]
     expect warnings_in(run_on([log], "--by day")).is_empty()
   })
 }
@@ -109,7 +110,7 @@ test "an open in the wrong year is warned of, and changes no figure" with scenar
     result = run_on([log])
     expect result.exit_code == 0
     expect result.stderr.contains("blowdown 21024400.0 l")
-    expect warnings_in(result) == [stuck("2026-01-05T08:00:00.000Z")]
+    expect warnings_in(result) == [warning(:stuck, "2026-01-05T08:00:00.000Z")]
   })
 }
 
@@ -128,7 +129,7 @@ test "a valve is stuck once it's open for more than 24 hours without a break" wi
     """
   with_tool(() => {
     result = run_on([log], "--by day --units m3")
-    expect_table_and_warnings(result, expected, [stuck("2027-01-05T08:00:00.000Z")])
+    expect_table_and_warnings(result, expected, [warning(:stuck, "2027-01-05T08:00:00.000Z")])
     expect warnings_in(run_on([log.replace("08:00:01Z", "08:00:00Z")])).is_empty()
     expect warnings_in(run_on([log.replace("20:00:00Z,valve,close", "19:59:59Z,valve,close")]))
       .is_empty()
@@ -143,8 +144,8 @@ test "a stuck valve is warned of, even if the reader goes away" with scenarios {
     process.close_output()
     expect process.wait_for_exit(1m) == 141
     expect process.stderr() == """
-      blowdown: warning: at 2027-01-05T08:00:00.000Z, the valve opened and never closed, and is counted as open until the last event
-      {stuck("2027-01-05T08:00:00.000Z")}
+      {warning(:never_closed, "2027-01-05T08:00:00.000Z")}
+      {warning(:stuck, "2027-01-05T08:00:00.000Z")}
 
       """
   })

@@ -1,5 +1,6 @@
-// A slow, plain model of the whole tool, for main.tests. It works from SPEC.md, README.md and
+// A slow, plain model of the whole tool, for the tests. It works from SPEC.md, README.md and
 // NOTES.md, and calls none of the code, nor std's calendar or decimals.
+import ./model_warnings
 
 pub const minute = 60_000_000
 pub const hour = 60 * minute
@@ -332,25 +333,17 @@ pub fn Site.warnings(self, rows: [Row]) -> Text {
   missing = if has_valve { [] } else { @entries.map(entry => entry.at()).sorted().first_items(1) }
   unlikely = rows.filter(row => row.has(:cycles) and (row[:cycles] < 100 or row[:cycles] > 2000))
 
-  @night.warning(twice, "the valve opened while already open, and is counted as open throughout")
-    + @night.warning(stray, "the valve closed with no open before it, so that time isn't counted")
-    + @night.warning(
-      unclosed,
-      "the valve opened and never closed, and is counted as open until the last event",
-    )
-    + @night.warning(
-      missing,
-      "the valve's log may be missing: the valve is counted as closed for more than 24 hours, or has no events",
-    )
-    + @night.warning(
-      unlikely.map(row => row[:start]),
-      "the cycles are unlikely: they're below 1.00 or above 20.00, so a probe may be faulty",
-    )
+  lines = model_warnings.lines([
+    (:opened_twice, twice.map(at => @night.moment(at))),
+    (:never_opened, stray.map(at => @night.moment(at))),
+    (:never_closed, unclosed.map(at => @night.moment(at))),
+    (:missing, missing.map(at => @night.moment(at))),
+    (:unlikely, unlikely.map(row => @night.moment(row[:start]))),
+  ])
+  lines.map(line => "{line}\n").join("")
 }
 
-fn Night.warning(self, times: [Int], what: Str) -> Text {
-  at = times.first() else return ""
-  fraction = at.floor_mod(1_000_000).zero_pad(6).trim_suffix("000")
-  also = if times.size > 1 { " and {counted(times.size - 1, "other time")}" } else { "" }
-  "blowdown: warning: at {@clock(at)}.{fraction}Z{also}, {what}\n"
+// As a warning gives it.
+fn Night.moment(self, at: Int) -> Text {
+  "{@clock(at)}.{at.floor_mod(1_000_000).zero_pad(6).trim_suffix("000")}Z"
 }

@@ -1,5 +1,6 @@
 // Generated logs that run for days, and the long stretches in them, from README.md's words. The
 // other model's logs are too short to have any. This calls none of the code.
+import ./model_warnings
 
 // Two or three waits often add up to 24 hours, or to a microsecond more or less.
 pub table Wait | length: Duration {
@@ -61,19 +62,14 @@ fn long_stretches(lines: [Line], is_open: Bool) -> List<Moment> {
   starts
 }
 
-pub fn missing(lines: [Line]) -> List<Moment> {
+fn missing(lines: [Line]) -> List<Moment> {
   if lines.any(line => line.said is :open | :close) { return long_stretches(lines, false) }
   lines.first_items(1).map(line => line.at)
 }
 
-pub fn stuck(lines: [Line]) -> List<Moment> { long_stretches(lines, true) }
-
-// As in "1970-01-01T00:00:00.000Z and 2 other times", or none if there are no times.
-pub fn in_words(times: [Moment]) -> Text? {
-  first = try times.first()
-  match times.size {
-    1 => "{first}"
-    2 => "{first} and 1 other time"
-    else => "{first} and {times.size - 1} other times"
-  }
+pub fn warnings(lines: [Line]) -> List<Text> {
+  model_warnings.lines([
+    (:missing, missing(lines).map(at => "{at}")),
+    (:stuck, long_stretches(lines, true).map(at => "{at}")),
+  ])
 }
