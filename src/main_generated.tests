@@ -1,52 +1,60 @@
 // Whole runs on generated logs and options, compared with the model or with one another.
 import random
 import server/scenarios { CommandResult, run_command }
-import ./commands { both, date_in, header, refusal, run_on, warnings_in, where_options, with_tool }
-import ./model { Site }
+import ./commands { both, date_in, refusal, run_on, warnings_in, where_options, with_tool }
+import ./model { Key, Site }
 import ./model_conditions { Search, Sign, Term }
-import ./model_shifts { Plan }
+import ./model_shifts { By, Plan }
 import ./model_stretches { Steps }
 
-// Runs the tool on a site's logs, and compares all that it prints with the model's.
+fn run_on_site(site: Site, options: Str = "") -> CommandResult {
+  names = model.files.map(file => "{file.name}.csv")
+  for i, file in model.files { scenarios.write_file(names[i], site.log(file)) }
+  flow = model.with_point(site.flow, 3)
+  run_command("--flow {flow} {site.unit.option} {names.join(" ")} {options}")
+}
+
+// Runs the tool on a site's logs, and compares all that it prints with the model's. `matching` is
+// the rows that the conditions should list.
 fn check_against_model(
   site: Site,
+  by: By,
   conditions: [Text],
-  keys: [model.Key],
+  keys: [Key],
   matching: [model.Row],
   compares_cycles: Bool = false,
 ) {
-  names = model.files.map(file => "{file.name}.csv")
-  logs = model.files.map(file => site.log(file))
-  wheres = where_options(conditions)
-  sorts = keys.chunks(2)
-    .map(pair => "--sort " + pair.map(key => key.text(site.unit, "hour")).join(","))
-    .join(" ")
+  all = by.rows(site)
   listed = model.sorted(matching, keys)
+  expected = CommandResult {
+    stdout: by.table(site, listed),
+    stderr: model.summary(listed, all, compares_cycles, by.noun(), site.unit) + site.warnings(all),
+  }
+
+  // The keys are typed in one --sort, and then in several.
+  typed = keys.map(key => key.text(site.unit, by.start_heading()))
+  together = "--sort '{typed.join(",")}'"
+  in_pairs = typed.chunks(2).map(pair => "--sort {pair.join(",")}").join(" ")
   with_tool(() => {
-    for i, name in names { scenarios.write_file(name, logs[i]) }
-    flow = model.with_point(site.flow, 3)
-    result = run_command("--flow {flow} {site.unit.option} {names.join(" ")} {wheres} {sorts}")
-    expect result.exit_code == 0
-    expect result.stdout == site.table(listed)
-    expect result.stderr
-      == model.summary(listed, site.rows(), compares_cycles, "hour", site.unit)
-        + site.warnings(site.rows())
+    for sorts in [together, in_pairs] {
+      expect run_on_site(site, "{by.options()} {where_options(conditions)} {sorts}") == expected
+    }
   })
 }
 
-test "every hour, total and warning matches the model" (site: Site, keys: List<model.Key>)
+test "every hour, total and warning matches the model" (site: Site, keys: List<Key>)
     with scenarios {
-  check_against_model(site, [], keys, site.rows())
+  check_against_model(site, :hours, [], keys, site.rows())
 }
 
 test "events that crowd into a few moments match the model" (site: Site) with scenarios {
   crowded = site.crowded()
-  check_against_model(crowded, [], [], crowded.rows())
+  check_against_model(crowded, :hours, [], [], crowded.rows())
 }
 
 // A generated log seldom has a row where rounding to the nearest would put the cycles above the
 // ratio. Here the cycles are exact, so about half of the hours are such rows.
-test "cubic metres at exact cycles match the model" (flow: model.Flow, keys: List<model.Key>)
+test "cubic metres at exact cycles match the model" (flow: model.Flow, keys: List<Key>)
     with scenarios {
   opening = model.Entry { quarter: 0, offset: :at_start, logged: :open, zone: :utc, file: :a }
   var entries: List<model.Entry> = [opening]
@@ -56,13 +64,83 @@ test "cubic metres at exact cycles match the model" (flow: model.Flow, keys: Lis
   }
 
   site = Site { night: :new_year, entries, flow, unit: :m3 }
-  check_against_model(site, [], keys, site.rows())
+  check_against_model(site, :hours, [], keys, site.rows())
 }
 
-// Runs the tool on a site's logs. The flow is 40, unless the options give another.
-fn run_on_site(site: Site, options: Str = "") -> CommandResult {
-  logs = model.files.map(file => site.log(file))
-  run_on(logs.map(log => log.trim_prefix(header)), "{site.unit.option} {options}")
+fn check_search(site: Site, by: By, search: Search, keys: [Key]) {
+  matching = by.rows(site).filter(row => search.wants(row, site.unit))
+  check_against_model(site, by, [search.text(site.unit)], keys, matching, search.compares_cycles())
+}
+
+test "the usual searches match the model" (site: Site, search: Search, keys: List<Key>)
+    with scenarios {
+  check_search(site, :hours, search, keys)
+}
+
+test "days and shifts match the model" (drawn: Site, plan: Plan, search: Search, keys: List<Key>)
+    with scenarios {
+  by = By.plan(plan)
+  site = by.on_its_night(each(drawn, drawn.crowded()))
+  for wanted in [Search.all, search] { check_search(site, by, wanted, keys) }
+}
+
+type Terms = List<Term> where 1 <= it.size <= 2
+
+fn check_terms(site: Site, terms: [Term], keys: [Key]) {
+  rows = site.rows()
+  conditions = terms.map(term => term.text(rows, site.night, site.unit))
+  if terms.any(term => term.is_too_deep()) {
+    with_tool(() => {
+      expect run_command("{both} {where_options(conditions)}")
+        == refusal(2, "--where: the filter is nested more than 100 deep")
+    })
+  } else {
+    matching = rows.filter(row => terms.all(term => term.wants(row, rows, site.unit)))
+    compares_cycles = terms.any(term => term.compares_cycles())
+    check_against_model(site, :hours, conditions, keys, matching, compares_cycles)
+  }
+}
+
+test "any conditions match the model" (site: Site, terms: Terms, keys: List<Key>) with scenarios {
+  check_terms(site, terms, keys)
+}
+
+test "a condition is answered up to 100 deep, and refused from 101" with scenarios {
+  term = model_conditions.nested(each(100, 101))
+  entry = model.Entry { quarter: 0, offset: :at_start, logged: :open, zone: :utc, file: :a }
+  check_terms(Site { night: :leap_day, entries: [entry], flow: 1, unit: :l }, [term], [])
+}
+
+// Returns the first cell of each row that's printed.
+fn starts_listed(site: Site, options: Str) -> List<Text> {
+  result = run_on_site(site, options)
+  expect result.exit_code == 0
+  result.stdout.lines()[1..].map(line => copy line.cut(' ').0)
+}
+
+// The dates that are tried are those in the table, and the first and last that can be typed.
+test "a date compares with the date that's printed in each row" (drawn: Site, by: By)
+    with scenarios {
+  site = by.on_its_night(drawn)
+  options = by.options()
+  name = by.start_heading()
+  with_tool(() => {
+    all = starts_listed(site, options)
+    dates = all.map(start => date_in(start)).filter(date => not date.starts_with("-"))
+    for date in Set.of(dates + ["0000-01-01", "9999-12-31"]) {
+      for sign in Sign.all {
+        expected = all.filter(start => sign.holds(date_in(start), date))
+        flipped = "{date} {model_conditions.mirrored(sign).text} {name}"
+        expect starts_listed(site, "{options} -w '{name} {sign.text} {date}'") == expected
+        expect starts_listed(site, "{options} -w '{flipped}'") == expected
+      }
+
+      if all.last() is some(last) and not last.starts_with("-") {
+        expect starts_listed(site, "{options} -w '{name} in ({last}, {date})'")
+          == all.filter(start => start == last or date_in(start) == date)
+      }
+    }
+  })
 }
 
 test "the order of the logs and of their lines changes nothing" (site: Site, seed: Int)
@@ -103,92 +181,4 @@ test "long stretches match the model, whatever the lines' order, their copies an
     expect warnings_in(run_on([mixed.map(line => line.text()).join("")], "--units m3 --by day"))
       == found
   })
-}
-
-test "the usual searches match the model" (site: Site, search: Search, keys: List<model.Key>)
-    with scenarios {
-  matching = site.rows().filter(row => search.wants(row, site.unit))
-  check_against_model(site, [search.text(site.unit)], keys, matching, search.compares_cycles())
-}
-
-test "days and shifts match the model" (
-  drawn: Site,
-  plan: Plan,
-  search: Search,
-  keys: List<model.Key>,
-) with scenarios {
-  site = Site { ..each(drawn, drawn.crowded()), night: plan.plant.night else drawn.night }
-  sort = keys.map(key => key.text(site.unit, "start")).join(",")
-  options = "--flow {model.with_point(site.flow, 3)} {plan.options()} --sort '{sort}'"
-  all = plan.rows(site)
-  with_tool(() => {
-    for wanted in [Search.all, search] {
-      listed = model.sorted(all.filter(row => wanted.wants(row, site.unit)), keys)
-      result = run_on_site(site, "{options} --where '{wanted.text(site.unit)}'")
-      expect result.exit_code == 0
-      expect result.stdout == plan.table(site, listed)
-      expect result.stderr
-        == model.summary(listed, all, wanted.compares_cycles(), plan.noun(), site.unit)
-          + site.warnings(all)
-    }
-  })
-}
-
-// The dates that are tried are those in the table, and the first and last that can be typed.
-test "a date compares with the date that's printed in each row" (drawn: Site, plan: Plan?)
-    with scenarios {
-  site = Site { ..drawn, night: plan?.plant.night else drawn.night }
-  (options, name) = if plan is some(by) { (by.options(), "start") } else { (Text(), "hour") }
-  with_tool(() => {
-    all = starts_listed(site, options)
-    dates = all.map(start => date_in(start)).filter(date => not date.starts_with("-"))
-    for date in Set.of(dates + ["0000-01-01", "9999-12-31"]) {
-      for sign in Sign.all {
-        expected = all.filter(start => sign.holds(date_in(start), date))
-        flipped = "{date} {model_conditions.mirrored(sign).text} {name}"
-        expect starts_listed(site, "{options} -w '{name} {sign.text} {date}'") == expected
-        expect starts_listed(site, "{options} -w '{flipped}'") == expected
-      }
-
-      if all.last() is some(last) and not last.starts_with("-") {
-        expect starts_listed(site, "{options} -w '{name} in ({last}, {date})'")
-          == all.filter(start => start == last or date_in(start) == date)
-      }
-    }
-  })
-}
-
-// Returns the first cell of each row that's printed.
-fn starts_listed(site: Site, options: Str) -> List<Text> {
-  result = run_on_site(site, options)
-  expect result.exit_code == 0
-  result.stdout.lines()[1..].map(line => copy line.cut(' ').0)
-}
-
-type Terms = List<Term> where 1 <= it.size <= 2
-
-fn check_terms(site: Site, terms: [Term], keys: [model.Key]) {
-  rows = site.rows()
-  conditions = terms.map(term => term.text(rows, site.night, site.unit))
-  if terms.any(term => term.is_too_deep()) {
-    with_tool(() => {
-      expect run_command("{both} {where_options(conditions)}")
-        == refusal(2, "--where: the filter is nested more than 100 deep")
-    })
-  } else {
-    matching = rows.filter(row => terms.all(term => term.wants(row, rows, site.unit)))
-    compares_cycles = terms.any(term => term.compares_cycles())
-    check_against_model(site, conditions, keys, matching, compares_cycles)
-  }
-}
-
-test "any conditions match the model" (site: Site, terms: Terms, keys: List<model.Key>)
-    with scenarios {
-  check_terms(site, terms, keys)
-}
-
-test "a condition is answered up to 100 deep, and refused from 101" with scenarios {
-  term = model_conditions.nested(each(100, 101))
-  entry = model.Entry { quarter: 0, offset: :at_start, logged: :open, zone: :utc, file: :a }
-  check_terms(Site { night: :leap_day, entries: [entry], flow: 1, unit: :l }, [term], [])
 }

@@ -51,12 +51,12 @@ fn hours_and_minutes(minutes: Int) -> Text {
   "{(minutes / 60).zero_pad(2)}:{(minutes % 60).zero_pad(2)}"
 }
 
-pub fn Plan.options(self) -> Text {
+fn Plan.options(self) -> Text {
   times = @start_times().map(at => hours_and_minutes(at)).join(",")
   "--by {if @starts.is_empty() { "day" } else { times }} --zone {@plant.zone}"
 }
 
-pub fn Plan.noun(self) -> Str {
+fn Plan.noun(self) -> Str {
   if @starts.is_empty() { "day" } else { "shift" }
 }
 
@@ -84,7 +84,7 @@ fn Plan.shifts(self, site: Site) -> List<Shift> {
   shifts
 }
 
-pub fn Plan.rows(self, site: Site) -> List<Row> {
+fn Plan.rows(self, site: Site) -> List<Row> {
   @shifts(site).map(shift => site.row(shift.from, shift.to))
 }
 
@@ -95,7 +95,7 @@ fn Plant.label(self, at: Int, night: Night) -> Text {
   "{night.clock(at + offset * minute)}{suffix}"
 }
 
-pub fn Plan.table(self, site: Site, listed: [Row]) -> Text {
+fn Plan.table(self, site: Site, listed: [Row]) -> Text {
   by_start = Map.of(@shifts(site), shift => (shift.from, shift))
   var starts: List<Text> = ["start"], places: List<Text> = ["shift"], spans: List<Text> = ["span_s"]
   for row in listed {
@@ -109,4 +109,33 @@ pub fn Plan.table(self, site: Site, listed: [Row]) -> Text {
   if @starts.is_empty() { columns.remove(1) }
   for field in model.Field.all[1..] { columns.push(site.column(field, listed)) }
   model.lay_out(columns)
+}
+
+// What a table has a row for.
+pub type By = hours | plan(Plan)
+
+pub fn By.options(self) -> Text {
+  if self is :plan(plan) { plan.options() } else { "" }
+}
+
+pub fn By.noun(self) -> Str {
+  if self is :plan(plan) { plan.noun() } else { "hour" }
+}
+
+pub fn By.start_heading(self) -> Str {
+  if self is :hours { "hour" } else { "start" }
+}
+
+// Moves the site to the plant's own night, if it has one.
+pub fn By.on_its_night(self, site: Site) -> Site {
+  :plan(plan) = self else return site
+  Site { ..site, night: plan.plant.night else site.night }
+}
+
+pub fn By.rows(self, site: Site) -> List<Row> {
+  if self is :plan(plan) { plan.rows(site) } else { site.rows() }
+}
+
+pub fn By.table(self, site: Site, listed: [Row]) -> Text {
+  if self is :plan(plan) { plan.table(site, listed) } else { site.table(listed) }
 }
