@@ -44,6 +44,21 @@ test "the matching hours are sorted" with scenarios {
   })
 }
 
+test "an empty figure leaves the match to the rest, and the order to the next key" with scenarios {
+  expected = """
+    hour                  open_s  makeup_l  blowdown_l  evaporation_l  makeup_us  basin_us  cycles
+    2027-01-05T07:00:00Z     720    1393.2       480.0          913.2     410.00   1190.00    2.90
+    2027-01-05T08:00:00Z    1230    1802.0       820.0          982.0     405.00    890.00    2.19
+    2027-01-05T11:00:00Z       0                   0.0                    398.00   2610.00    6.55
+    2027-01-05T10:00:00Z       0                   0.0
+    """
+  with_tool(() => {
+    result = run_command("{both} -w 'not makeup_l < 1000 or open_s = 0' -s evaporation_l -s -hour")
+    expect_table_and_no_warning(result, expected)
+    expect result.stderr.starts_with("4 of 6 hours listed: makeup 3195.2 l, ")
+  })
+}
+
 test "a second --where or --sort adds to the first" with scenarios {
   with_tool(() => {
     expect run_command("{both} -w 'cycles < 3' -w 'blowdown_l > 400'")

@@ -84,6 +84,26 @@ test "a date in a condition is that day on the plant's clock" with scenarios {
   })
 }
 
+test "a date beside a typed time is when its day begins" with scenarios {
+  log = """
+    2027-01-05T23:50:00+05:30,valve,open
+    2027-01-06T00:20:00+05:30,valve,close
+    2027-01-06T23:55:00+05:30,valve,open
+    2027-01-07T00:05:00+05:30,valve,close
+
+    """
+  expected = """
+    start                      span_s  open_s  makeup_l  blowdown_l  evaporation_l  makeup_us  basin_us  cycles
+    2027-01-06T00:00:00+05:30   86400    1500                1000.0
+    """
+  wanted = "start not in (2027-01-05, 2027-01-06T18:30:00Z) and 2027-01-06 = 2027-01-05T18:30:00Z"
+  with_tool(() => {
+    result = run_on([log], "--by day --zone Asia/Kolkata --where '{wanted}'")
+    expect_table_and_no_warning(result, expected)
+    expect result.stderr.starts_with("1 of 3 days listed: blowdown 1000.0 l.\n")
+  })
+}
+
 test "a day whose midnight is skipped is found by its date" with scenarios {
   log = "2017-10-14T12:00:00Z,basin,900\n2017-10-16T12:00:00Z,basin,900\n"
   with_tool(() => {

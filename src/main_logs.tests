@@ -1,5 +1,5 @@
 // Whole runs: how logs are joined, and which are refused.
-import server/scenarios { run_command }
+import server/scenarios { CommandResult, run_command }
 import ./commands {
   both, expect_table_and_no_warning, expect_table_and_warnings, header, refusal, run_on,
   span_refusal, with_tool,
@@ -10,6 +10,25 @@ test "a log with no events has no hours" with scenarios {
   with_tool(() => {
     expect run_command("--flow 40", input: header).stdout
       == "hour  open_s  makeup_l  blowdown_l  evaporation_l  makeup_us  basin_us  cycles\n"
+  })
+}
+
+test "a spreadsheet's export is read from standard input" with scenarios {
+  log = "\u{feff}Value,Note,Time,Source\r\n"
+    + "405,,2027-01-05T08:00:00Z,Makeup\r\n"
+    + " 890 ,\"by hand,\r\nafter dosing\",2027-01-05T10:00:00+02:00,basin\r\n"
+    + "\r\n"
+    + "OPEN,,2027-01-05T08:10:00Z,valve\r\n"
+    + "closed,\"2\"\" pipe\",2027-01-05T08:20:30.5Z,valve\r\n"
+  expected = """
+    hour                  open_s  makeup_l  blowdown_l  evaporation_l  makeup_us  basin_us  cycles
+    2027-01-05T08:00:00Z   630.5     861.5       392.0          469.5     405.00    890.00    2.19
+    """
+  with_tool(() => {
+    expect run_command("--flow 37.3", input: log) == CommandResult {
+      stdout: "{expected}\n",
+      stderr: "1 of 1 hour listed: makeup 861.5 l, blowdown 392.0 l, evaporation 469.5 l.\n",
+    }
   })
 }
 
@@ -85,6 +104,19 @@ test "lines that two logs both hold count once" with scenarios {
   with_tool(() => expect_table_and_no_warning(run_on([first, second]), expected))
 }
 
+test "a copy that ends partway through a moment can change the open time" with scenarios {
+  part = "2027-01-05T08:00:00Z,valve,open\n2027-01-05T08:10:00Z,valve,close\n"
+  whole = "{part}2027-01-05T08:10:00Z,valve,open\n2027-01-05T08:20:00Z,valve,close\n"
+  expected = """
+    hour                  open_s  makeup_l  blowdown_l  evaporation_l  makeup_us  basin_us  cycles
+    2027-01-05T08:00:00Z     600                 400.0
+    """
+  with_tool(() => {
+    warned = warning(:never_opened, "2027-01-05T08:20:00.000Z")
+    expect_table_and_warnings(run_on([whole, part]), expected, [warned])
+  })
+}
+
 // The last line has no line ending, and is trusted.
 test "samples are one just when their probe, moment and rounded reading agree" with scenarios {
   log = """
@@ -148,6 +180,10 @@ test "a bad line is reported before the span" with scenarios {
   with_tool(() => {
     expect run_on([log, "2027-01-05T08:00:00Z,valve,ajar\n"])
       == refusal(1, "1.csv, line 2: expected the valve's value to be open or close")
+
+    moves = "2027-01-05T08:10:00Z,valve,open\n2027-01-05T08:20:00,valve,close\n"
+    expect run_on([log, moves])
+      == refusal(1, "1.csv, line 3: expected a time with its offset, such as 2027-01-05T08:30:00Z")
   })
 }
 

@@ -210,3 +210,28 @@ test "cycles stay within the ratio of the printed cubic metres" with scenarios {
       == "1 of 1 hour listed: makeup 0.741 m3, blowdown 0.247 m3, evaporation 0.494 m3.\n"
   })
 }
+
+test "a raised makeup counts in the totals" with scenarios {
+  log = """
+    2027-01-05T07:00:00Z,makeup,400
+    2027-01-05T07:00:00Z,basin,1200
+    2027-01-05T07:10:00Z,valve,open
+    2027-01-05T07:18:13Z,valve,close
+    2027-01-05T08:00:00Z,makeup,400
+    2027-01-05T08:00:00Z,basin,1200
+    2027-01-05T08:10:00Z,valve,open
+    2027-01-05T08:20:00Z,valve,close
+
+    """
+  expected = """
+    hour                  open_s  makeup_m3  blowdown_m3  evaporation_m3  makeup_us  basin_us  cycles
+    2027-01-05T07:00:00Z     493      0.741        0.247           0.494     400.00   1200.00    3.00
+    2027-01-05T08:00:00Z     600      0.900        0.300           0.600     400.00   1200.00    3.00
+    """
+  with_tool(() => {
+    result = run_on([log], "--flow 30 --units m3")
+    expect_table_and_no_warning(result, expected)
+    expect result.stderr
+      == "2 of 2 hours listed: makeup 1.641 m3, blowdown 0.547 m3, evaporation 1.094 m3.\n"
+  })
+}

@@ -20,6 +20,30 @@ test "each kind of gap in the valve's log gets one warning" with scenarios {
   })
 }
 
+test "the valve's time is counted as its warnings say" with scenarios {
+  log = """
+    2027-01-05T07:10:00Z,valve,close
+    2027-01-05T07:30:00Z,valve,open
+    2027-01-05T07:50:00Z,valve,open
+    2027-01-05T08:05:00Z,valve,close
+    2027-01-05T08:40:00Z,valve,open
+    2027-01-05T09:15:00Z,basin,
+
+    """
+  expected = """
+    hour                  open_s  makeup_l  blowdown_l  evaporation_l  makeup_us  basin_us  cycles
+    2027-01-05T07:00:00Z    1800                1200.0
+    2027-01-05T08:00:00Z    1500                1000.0
+    2027-01-05T09:00:00Z     900                 600.0
+    """
+  warnings = [
+    warning(:opened_twice, "2027-01-05T07:50:00.000Z"),
+    warning(:never_opened, "2027-01-05T07:10:00.000Z"),
+    warning(:never_closed, "2027-01-05T08:40:00.000Z"),
+  ]
+  with_tool(() => expect_table_and_warnings(run_on([log]), expected, warnings))
+}
+
 test "logs with no valve event are warned of, however short" with scenarios {
   log = """
     2027-01-05T08:00:00Z,makeup,400
@@ -84,6 +108,28 @@ test "a dry probe is warned of, even if its row isn't listed" with scenarios {
   with_tool(() => {
     result = run_on([log], "--where 'cycles < 4'")
     expect_table_and_warnings(result, expected, [warning(:unlikely, "2027-01-05T08:00:00.000Z")])
+  })
+}
+
+test "a weak basin is warned of, but a probe that reads 0 isn't" with scenarios {
+  log = """
+    2027-01-05T08:00:00Z,makeup,400
+    2027-01-05T08:30:00Z,makeup,0
+    2027-01-05T08:30:00Z,basin,360
+    2027-01-05T08:40:00Z,valve,open
+    2027-01-05T08:45:00Z,valve,close
+    2027-01-05T09:00:00Z,makeup,0.004
+    2027-01-05T09:00:00Z,basin,1200
+
+    """
+  expected = """
+    hour                  open_s  makeup_l  blowdown_l  evaporation_l  makeup_us  basin_us  cycles
+    2027-01-05T08:00:00Z     300     200.0       200.0            0.0     400.00    360.00    0.90
+    2027-01-05T09:00:00Z       0                   0.0                             1200.00
+    """
+  with_tool(() => {
+    warned = warning(:unlikely, "2027-01-05T08:00:00.000Z")
+    expect_table_and_warnings(run_on([log]), expected, [warned])
   })
 }
 
