@@ -1,6 +1,7 @@
 // Rebuilds every row of the table.
-import ./balance { Flow, Row, Readings, Seconds }
-import ./events { Conductivity, Event, Probe }
+import ./balance { Flow, Row, Seconds }
+import ./events { Event }
+import ./means
 import ./oddities { Warnings }
 import ./schedule { Schedule }
 import ./timeline { Interval, Period, hour_of }
@@ -66,7 +67,7 @@ pub fn rebuild(log: [Event], flow: Flow, by: Schedule) -> Rebuilt {
   claim if succeeds {
     every row in result.rows {
       (row.cycles is not none)
-        == (was_read(log, row.period, :makeup) and was_read(log, row.period, :basin))
+        == (means.was_read(log, row.period, :makeup) and means.was_read(log, row.period, :basin))
     }
   }
 
@@ -106,10 +107,10 @@ pub fn rebuild(log: [Event], flow: Flow, by: Schedule) -> Rebuilt {
   rows = balance_each(periods, span, open_micros, events.distinct(log), flow)
   prove every row in rows {
     (row.cycles is not none)
-      == (was_read(log, row.period, :makeup) and was_read(log, row.period, :basin))
+      == (means.was_read(log, row.period, :makeup) and means.was_read(log, row.period, :basin))
   } by {
-    is_read_if_it_has_readings(log, row.period, :makeup)
-    is_read_if_it_has_readings(log, row.period, :basin)
+    means.is_read_if_it_has_readings(log, row.period, :makeup)
+    means.is_read_if_it_has_readings(log, row.period, :basin)
   }
 
   Rebuilt { rows, warnings: Warnings { ..history.warnings, unlikely: unlikely_times(rows) } }
@@ -198,47 +199,8 @@ spec fn is_plausible(event: Event) -> Bool {
   if event.change is :sampled(_, some(reading)) { reading <= 1_000_000 } else { true }
 }
 
-spec fn was_read(log: [Event], period: Period, probe: Probe) -> Bool {
-  log.any(
-    event => event.change is :sampled(source, some(_)) and source == probe and period.has(event.at)
-  )
-}
-
-// What the probe read in this period.
-spec fn readings_in(log: [Event], period: Period, probe: Probe) -> List<Conductivity> {
-  log.flat_map(event => {
-    if event.change is :sampled(source, some(reading))
-        and source == probe
-        and period.has(event.at) {
-      [reading]
-    } else {
-      []
-    }
-  })
-}
-
-// Dropping the repeated samples never drops a probe's last reading.
-proof fn is_read_if_it_has_readings(log: [Event], period: Period, probe: Probe) {
-  claim was_read(log, period, probe)
-    == not readings_in(events.distinct(log), period, probe).is_empty()
-}
-
-spec fn readings_of(log: [Event], probe: Probe) -> List<Conductivity> {
-  log.flat_map(event => {
-    if event.change is :sampled(source, some(reading)) and source == probe { [reading] } else { [] }
-  })
-}
-
-// The mean is to the nearest hundredth, and a half goes up. Without readings there's none.
-spec fn is_mean(mean: Conductivity?, readings: [Conductivity]) -> Bool {
-  found = mean else return readings.is_empty()
-  total = readings.sum(reading => reading.units)
-  (2 * found.units - 1) * readings.size <= 2 * total < (2 * found.units + 1) * readings.size
-}
-
 spec fn is_measured(row: Row, log: [Event], flow: Flow) -> Bool {
-  is_mean(row.readings.makeup, readings_in(log, row.period, :makeup))
-    and is_mean(row.readings.basin, readings_in(log, row.period, :basin))
+  means.are_those_of(row.readings, log, row.period)
     and row.blowdown.units == balance.exact_blowdown(row.open, flow)
 }
 
@@ -249,7 +211,7 @@ fn balance_each(
   log: [Event],
   flow: Flow,
 ) -> List<Row> {
-  proved require open_micros.size == periods.size, is_in_time_order(log)
+  proved require open_micros.size == periods.size, means.is_in_time_order(log)
 
   claim if succeeds { result.map(row => row.period) == periods }
   claim if succeeds { result.map(row => row.open.units) == open_micros }
@@ -268,49 +230,10 @@ fn balance_each(
   var rows = List<Row>()
   rows.reserve(periods.size)
   for i, period in periods {
-    own = events_in(log, period)
-    readings = Readings { makeup: mean(own, :makeup), basin: mean(own, :basin) }
+    readings = means.of(log, period)
     logged = Seconds.units(period.overlap_micros(span))
     rows.push(Row(period, logged, Seconds.units(open_micros[i]), flow, readings))
   }
 
   rows
-}
-
-spec fn is_in_time_order(log: [Event]) -> Bool {
-  every j in 0..log.size {
-    every i in 0..j { log[i].at <= log[j].at }
-  }
-}
-
-// A reading says nothing about any row but its own.
-fn events_in(log: [Event], period: Period) -> [Event] {
-  proved require is_in_time_order(log)
-
-  claim every probe: Probe {
-    readings_of(result, probe) == readings_in(log, period, probe)
-  }
-
-  first = log.partition_point(event => event.at < period.start)
-  end = log.partition_point(event => event.at < period.end)
-  log[first..end]
-}
-
-// Rounds half up.
-fn mean(log: [Event], probe: Probe) -> Conductivity? {
-  claim is_mean(result, readings_of(log, probe))
-
-  var total: i128 = 0, count = 0
-  for done, event in log {
-    invariant count == readings_of(log[..done], probe).size
-    invariant total == readings_of(log[..done], probe).sum(reading => reading.units)
-
-    if event.change is :sampled(source, some(reading)) and source == probe {
-      total += reading.units
-      count += 1
-    }
-  }
-
-  if count == 0 { return none }
-  Conductivity.units(Int((total + count / 2) / count))
 }
