@@ -1,4 +1,5 @@
 // What the operator is warned of.
+import ./balance { Row }
 
 // A sign that the logs are incomplete or wrong, and anything that was done about it.
 pub table Oddity | message: Str {
@@ -29,4 +30,16 @@ pub fn Warnings.times(self, oddity: Oddity) -> [Moment] {
     :unlikely => @unlikely
     :stuck => @stuck
   }
+}
+
+pub fn unlikely_times(rows: [Row]) -> List<Moment> {
+  // Cycles that no tower would have are never passed in silence, and no others are doubted.
+  claim result
+    == rows
+      .filter(row => row.cycles is some(cycles) and not (100 <= cycles.units <= 2000))
+      .map(row => row.period.start)
+
+  rows
+    .filter(row => row.cycles is some(cycles) and (cycles < 1 or cycles > 20))
+    .map(row => row.period.start)
 }

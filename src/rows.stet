@@ -50,17 +50,10 @@ pub fn rebuild(log: [Event], flow: Flow, by: Schedule) -> Rebuilt {
       == valve.replay(log).open.sum(interval => interval.micros())
   }
 
-  // None of the valve's warnings is lost or changed.
+  // The warnings are all of the valve's, and those about these rows' cycles.
   claim if succeeds {
-    result.warnings == Warnings { ..valve.replay(log).warnings, unlikely: result.warnings.unlikely }
-  }
-
-  // Cycles that no tower would have are never passed in silence, and no others are doubted.
-  claim if succeeds {
-    result.warnings.unlikely
-      == result.rows
-        .filter(row => row.cycles is some(cycles) and not (100 <= cycles.units <= 2000))
-        .map(row => row.period.start)
+    result.warnings
+      == Warnings { ..valve.replay(log).warnings, unlikely: oddities.unlikely_times(result.rows) }
   }
 
   // A row has cycles just when both probes gave a reading in it.
@@ -113,13 +106,10 @@ pub fn rebuild(log: [Event], flow: Flow, by: Schedule) -> Rebuilt {
     means.is_read_if_it_has_readings(log, row.period, :basin)
   }
 
-  Rebuilt { rows, warnings: Warnings { ..history.warnings, unlikely: unlikely_times(rows) } }
-}
-
-fn unlikely_times(rows: [Row]) -> List<Moment> {
-  rows
-    .filter(row => row.cycles is some(cycles) and (cycles < 1 or cycles > 20))
-    .map(row => row.period.start)
+  Rebuilt {
+    rows,
+    warnings: Warnings { ..history.warnings, unlikely: oddities.unlikely_times(rows) },
+  }
 }
 
 // However the logs are cut into rows, they have the same open time in all.
