@@ -101,7 +101,9 @@ pub fn Row.new(
 
   // A row is only refused if a figure really is too large.
   claim succeeds == fits(open, flow, readings)
-  claim if open <= 72 * 3600 and flow <= 1_000_000 and (readings.basin else 1) <= 1_000_000 {
+  claim if open.units <= timeline.max_period_micros
+      and flow <= 1_000_000
+      and (readings.basin else 1) <= 1_000_000 {
     succeeds
   }
 

@@ -93,7 +93,7 @@ pub fn periods(clock: Zone, starts: [StartTime], span: Interval) -> List<Period>
   claim timeline.covers(result, span)
   claim every period in result { is_shift(period, clock, starts) }
   claim if is_within_a_day_of_utc(clock) {
-    every period in result { period.micros() <= 72 * 3_600_000_000 }
+    every period in result { period.micros() <= timeline.max_period_micros }
   }
 
   // Some start time was shown in the day up to the span, so that one has already begun.
@@ -116,7 +116,7 @@ pub fn periods(clock: Zone, starts: [StartTime], span: Interval) -> List<Period>
     (next_wall, next_index) = next_start(starts, wall)
     end = beginning(clock, next_wall)
     if start < end and span.from < end {
-      proof is_at_most_three_days(clock, start, wall, end, next_wall)
+      proof is_within_the_longest(clock, start, wall, end, next_wall)
       found.push(Period { start, end, offset: clock.offset_at(start).seconds, shift: index + 1 })
     }
 
@@ -128,11 +128,12 @@ pub fn periods(clock: Zone, starts: [StartTime], span: Interval) -> List<Period>
   found
 }
 
-// The next start time is at most a day later on the clock, and each end is at most a day off that.
-proof fn is_at_most_three_days(clock: Zone, start: Moment, wall: Int, end: Moment, next: Int) {
+proof fn is_within_the_longest(clock: Zone, start: Moment, wall: Int, end: Moment, next: Int) {
   require has_reached(clock, start, wall), first_reaches(clock, end, next), next <= wall + 86_400
   require start < end
-  claim if is_within_a_day_of_utc(clock) { end.micros() - start.micros() <= 72 * 3_600_000_000 }
+  claim if is_within_a_day_of_utc(clock) {
+    end.micros() - start.micros() <= timeline.max_period_micros
+  }
 
   prove not has_reached(clock, end - 1us, next)
 }

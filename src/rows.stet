@@ -213,7 +213,7 @@ fn balance_each(
 
   claim if flow <= 1_000_000
       and log.all(event => is_plausible(event))
-      and open_micros.all(micros => 0 <= micros <= 72 * 3_600_000_000) {
+      and open_micros.all(micros => 0 <= micros <= timeline.max_period_micros) {
     succeeds
   }
 

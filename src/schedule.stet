@@ -72,7 +72,7 @@ pub fn Schedule.periods(self, span: Interval) -> List<Period> {
   claim every period in result { @has(period) }
   claim if self is :hours { result.size <= 200_000 }
   claim if @is_within_a_day_of_utc() {
-    every period in result { period.micros() <= 72 * 3_600_000_000 }
+    every period in result { period.micros() <= timeline.max_period_micros }
   }
 
   match self {

@@ -19,6 +19,10 @@ pub data Period {
   shift: Int = 1,             // the start time's place in the operator's list, if there is one
 } where start < end
 
+// No hour, day or shift is longer, in any real zone. The next start time is at most a day later on
+// the clock, and each end is at most a day off that. It's why no real tower's figures overflow.
+pub const max_period_micros = 72 * micros_per_hour
+
 pub spec fn Period.has(self, at: Moment) -> Bool { @start <= at < @end }
 
 pub spec fn Period.micros(self) -> Int { @end.micros() - @start.micros() }
