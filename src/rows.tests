@@ -1,3 +1,6 @@
+import ./balance { Readings }
+import ./events { Conductivity }
+
 fn event(since_1970: Duration, change: events.Change) -> Event {
   Event { at: Moment.epoch() + since_1970, change }
 }
@@ -38,7 +41,7 @@ test "an hour has the mean of its own readings, and no others" {
     event(1h, :sampled(:basin, 2000)),
   ])
   expect hours.map(hour => hour.readings)
-    == [balance.Readings { makeup: 400, basin: 1200.01 }, balance.Readings { basin: 2000 }]
+    == [Readings { makeup: 400, basin: 1200.01 }, Readings { basin: 2000 }]
   expect hours[0].cycles == 3 and hours[1].cycles is none
 }
 
@@ -50,7 +53,7 @@ test "equal readings a microsecond apart both count" {
 }
 
 test "the mean of the largest readings doesn't overflow" {
-  largest = events.Conductivity.units(Int.max_value())
+  largest = Conductivity.units(Int.max_value())
   samples = [0s, 1s].map(at => event(at, :sampled(:basin, largest)))
   expect hours_of(samples)[0].readings.basin == largest
 }
