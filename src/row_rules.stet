@@ -1,10 +1,23 @@
-// Rules about the rebuilt rows that follow from `rows.rebuild`'s claims. Nothing here is run.
-import ./balance { Flow }
-import ./events { Event }
-import ./rows { rebuild }
-import ./schedule { Schedule }
-import ./timeline { Interval }
-import ./valve
+// Rules about the rows that follow from `rebuild`'s claims. Nothing here is run, so it's a part and
+// not a module, which a release would leave out of its proofs because nothing imports it.
+part of rows
+
+// Each row has just the part of each open interval that lies in it.
+pub proof fn intervals_are_split_exactly(log: [Event], flow: Flow, by: Schedule) {
+  claim if rebuild(log, flow, by) returns rebuilt and valve.replay(log) returns history {
+    every row in rebuilt.rows {
+      row.open.units == history.open.sum(interval => interval.micros_in(row.period))
+    }
+  }
+
+  if rebuild(log, flow, by) returns rebuilt and valve.replay(log) returns history {
+    prove every row in rebuilt.rows {
+      row.open.units == history.open.sum(interval => interval.micros_in(row.period))
+    } by {
+      timeline.micros_are_counted(history.open, row.period, micro => valve.was_open(log, micro))
+    }
+  }
+}
 
 // However the logs are cut into rows, they have the same open time in all.
 pub proof fn open_time_is_the_hours(log: [Event], flow: Flow, by: Schedule) {
@@ -22,6 +35,26 @@ pub proof fn each_moment_has_one_row(log: [Event], flow: Flow, by: Schedule, at:
 
   if rebuild(log, flow, by) returns rebuilt {
     timeline.has_each_moment_once(rebuilt.rows.map(row => row.period), at)
+  }
+}
+
+// A row has cycles just when both probes gave a reading in it.
+pub proof fn cycles_need_both_probes(log: [Event], flow: Flow, by: Schedule) {
+  claim if rebuild(log, flow, by) returns rebuilt {
+    every row in rebuilt.rows {
+      (row.cycles is not none)
+        == (means.was_read(log, row.period, :makeup) and means.was_read(log, row.period, :basin))
+    }
+  }
+
+  if rebuild(log, flow, by) returns rebuilt {
+    prove every row in rebuilt.rows {
+      (row.cycles is not none)
+        == (means.was_read(log, row.period, :makeup) and means.was_read(log, row.period, :basin))
+    } by {
+      means.is_read_if_it_has_readings(log, row.period, :makeup)
+      means.is_read_if_it_has_readings(log, row.period, :basin)
+    }
   }
 }
 

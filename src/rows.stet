@@ -1,4 +1,6 @@
 // Rebuilds every row of the table. row_rules.stet proves what follows from the claims here.
+part row_rules
+
 import ./balance { Flow, Row, Seconds }
 import ./events { Event }
 import ./means
@@ -23,28 +25,12 @@ pub fn rebuild(log: [Event], flow: Flow, by: Schedule) -> Rebuilt {
     timeline.covers(result.rows.map(row => row.period), span)
   }
 
-  // Each says how much of it lies between those two events.
-  claim if succeeds and events.span(log) is some(span) {
-    every row in result.rows { row.span.units == span.micros_in(row.period) }
-  }
-
-  // Each is one of the hours, days or shifts that were asked for.
+  // Each is one of the hours, days or shifts that were asked for, and has the log's own figures.
   claim if succeeds {
-    every row in result.rows { by.has(row.period) }
+    every row in result.rows { by.has(row.period) and has_figures_of(row, log, flow) }
   }
 
-  // A row's open time counts each of its microseconds in which the log has the valve open.
-  claim if succeeds {
-    every row in result.rows { row.open.units == micros_open(log, row.period) }
-  }
-
-  // Each row has just the open time that lies in it, and none is lost.
-  claim if succeeds {
-    every row in result.rows {
-      row.open.units == valve.replay(log).open.sum(interval => interval.micros_in(row.period))
-    }
-  }
-
+  // No open time is lost.
   claim if succeeds {
     result.rows.sum(row => row.open.units)
       == valve.replay(log).open.sum(interval => interval.micros())
@@ -54,20 +40,6 @@ pub fn rebuild(log: [Event], flow: Flow, by: Schedule) -> Rebuilt {
   claim if succeeds {
     result.warnings
       == Warnings { ..valve.replay(log).warnings, unlikely: oddities.unlikely_times(result.rows) }
-  }
-
-  // A row has cycles just when both probes gave a reading in it.
-  claim if succeeds {
-    every row in result.rows {
-      (row.cycles is not none)
-        == (means.was_read(log, row.period, :makeup) and means.was_read(log, row.period, :basin))
-    }
-  }
-
-  // Its conductivities are the means of those readings, with a repeated sample counted once, and
-  // its blowdown follows from the flow.
-  claim if succeeds {
-    every row in result.rows { is_measured(row, events.distinct(log), flow) }
   }
 
   // No log, however wrong its times, makes more hours than the limit.
@@ -98,20 +70,20 @@ pub fn rebuild(log: [Event], flow: Flow, by: Schedule) -> Rebuilt {
   }
 
   rows = balance_each(periods, span, open_micros, events.distinct(log), flow)
-  prove every row in rows {
-    (row.cycles is not none)
-      == (means.was_read(log, row.period, :makeup) and means.was_read(log, row.period, :basin))
-  } by {
-    means.is_read_if_it_has_readings(log, row.period, :makeup)
-    means.is_read_if_it_has_readings(log, row.period, :basin)
-  }
-
-  Rebuilt {
-    rows,
-    warnings: Warnings { ..history.warnings, unlikely: oddities.unlikely_times(rows) },
-  }
+  warnings = Warnings { ..history.warnings, unlikely: oddities.unlikely_times(rows) }
+  Rebuilt { rows, warnings }
 }
 
+// Whether the row's seconds, conductivities and blowdown are the log's, with a repeated sample
+// counted once. The rest of a Row follows from those.
+spec fn has_figures_of(row: Row, log: [Event], flow: Flow) -> Bool {
+  events.span(log) is some(span)
+    and row.span.units == span.micros_in(row.period)
+    and row.open.units == micros_open(log, row.period)
+    and is_measured(row, events.distinct(log), flow)
+}
+
+// Counts each of the period's microseconds in which the log has the valve open.
 spec fn micros_open(log: [Event], period: Period) -> Int {
   claim 0 <= result <= period.micros()
 
@@ -130,6 +102,8 @@ spec fn is_plausible(event: Event) -> Bool {
   if event.change is :sampled(_, some(reading)) { reading <= 1_000_000 } else { true }
 }
 
+// Whether its conductivities are the means of its own readings, and its blowdown follows from the
+// flow.
 spec fn is_measured(row: Row, log: [Event], flow: Flow) -> Bool {
   means.are_those_of(row.readings, log, row.period)
     and row.blowdown.units == balance.exact_blowdown(row.open, flow)
