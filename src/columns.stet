@@ -20,10 +20,18 @@ pub type Column =
   | basin_us
   | cycles
 
-// What the volumes are shown in, and the columns that hold them.
-pub table Unit | makeup: Column | blowdown: Column | evaporation: Column {
-  l            | :makeup_l      | :blowdown_l      | :evaporation_l
-  m3           | :makeup_m3     | :blowdown_m3     | :evaporation_m3
+// What the volumes are shown in, and the columns that hold them. A volume's last place is a *step*.
+pub table Unit | makeup: Column | blowdown: Column | evaporation: Column | steps_per_litre: Int {
+  l            | :makeup_l      | :blowdown_l      | :evaporation_l      | 10
+  m3           | :makeup_m3     | :blowdown_m3     | :evaporation_m3     | 1
+}
+
+// How many steps a reader takes this printed volume for.
+pub spec fn Unit.steps_in(self, printed: Str) -> Int? {
+  match self {
+    :l => Litres.read(printed)?.units
+    :m3 => CubicMetres.read(printed)?.units
+  }
 }
 
 // Returns the columns of the table, from left to right.
@@ -111,27 +119,15 @@ spec fn shows(cell: Str, row: Row, column: Column) -> Bool {
 }
 
 // The rule about cycles, on the three cells that an operator would check it with.
-pub proof fn printed_cycles_are_within_the_ratio(row: Row) {
+pub proof fn printed_cycles_are_within_the_ratio(row: Row, unit: Unit) {
   claim if Column.cycles.cell(row) is some(cycles_cell)
-      and Column.makeup_l.cell(row) is some(makeup_cell) {
-    Column.blowdown_l.cell(row) is some(blowdown_cell)
+      and unit.makeup.cell(row) is some(makeup_cell) {
+    unit.blowdown.cell(row) is some(blowdown_cell)
       and Hundredths.read(cycles_cell) is some(cycles)
-      and Litres.read(makeup_cell) is some(makeup)
-      and Litres.read(blowdown_cell) is some(blowdown)
+      and unit.steps_in(makeup_cell) is some(makeup)
+      and unit.steps_in(blowdown_cell) is some(blowdown)
       and blowdown > 0
-      and cycles.units * blowdown.units <= 100 * makeup.units
-  }
-}
-
-pub proof fn printed_cycles_are_within_the_ratio_in_cubic_metres(row: Row) {
-  claim if Column.cycles.cell(row) is some(cycles_cell)
-      and Column.makeup_m3.cell(row) is some(makeup_cell) {
-    Column.blowdown_m3.cell(row) is some(blowdown_cell)
-      and Hundredths.read(cycles_cell) is some(cycles)
-      and CubicMetres.read(makeup_cell) is some(makeup)
-      and CubicMetres.read(blowdown_cell) is some(blowdown)
-      and blowdown > 0
-      and cycles.units * blowdown.units <= 100 * makeup.units
+      and cycles.units * blowdown <= 100 * makeup
   }
 }
 

@@ -73,35 +73,33 @@ pub fn Volumes.in_words(self, unit: Unit) -> Text {
     + "evaporation {with_unit(@evaporation, unit)}"
 }
 
-fn with_unit(added: F64, unit: Unit) -> Text {
+fn with_unit(added: F64, unit: Unit) -> Text { "{printed(added, unit)} {unit.name}" }
+
+// From this volume on, a total is "about" in either unit. It's where litres stop adding exactly.
+const rough_litres = exact_limit / Unit.l.steps_per_litre
+
+fn printed(added: F64, unit: Unit) -> Text {
+  // That's 100 trillion litres, or 100 billion cubic metres.
+  spec limit = if unit is :l { 1_000_000_000_000_000 } else { 100_000_000_000_000 }
+  claim every sum in 0..limit {
+    if added == F64(sum) { unit.steps_in(result) == sum }
+  }
+
+  claim if added >= F64(limit) { result.starts_with("about ") }
+
+  steps = added.to_int(0, rough_litres * unit.steps_per_litre - 1)
+    else return "about {to_a_litre(added, unit)}"
   match unit {
-    :l => "{in_litres(added)} l"
-    :m3 => "{in_cubic_metres(added)} m3"
+    :l => Litres.units(steps).text()
+    :m3 => CubicMetres.units(steps).text()
   }
 }
 
-fn in_litres(tenths: F64) -> Text {
-  claim every sum in 0..exact_limit {
-    if tenths == F64(sum) { Litres.read(result)?.units == sum }
+fn to_a_litre(added: F64, unit: Unit) -> Text {
+  match unit {
+    :l => (added / 10).to_fixed(0)
+    :m3 => (added / 1000).to_fixed(3)
   }
-
-  claim if tenths >= F64(exact_limit) { result.starts_with("about ") }
-
-  units = tenths.to_int(0, exact_limit - 1) else return "about {(tenths / 10).to_fixed(0)}"
-  Litres.units(units).text()
-}
-
-// A total is "about" from the same volume as in litres.
-fn in_cubic_metres(thousandths: F64) -> Text {
-  claim every sum in 0..100_000_000_000_000 {
-    if thousandths == F64(sum) { CubicMetres.read(result)?.units == sum }
-  }
-
-  claim if thousandths >= 100_000_000_000_000 { result.starts_with("about ") }
-
-  units = thousandths.to_int(0, exact_limit / 10 - 1)
-    else return "about {(thousandths / 1000).to_fixed(3)}"
-  CubicMetres.units(units).text()
 }
 
 proof fn adds_exactly(added: F64, sum: Int, more: Int) {
