@@ -1,10 +1,25 @@
 # Blowdown Log Search
 
-Rebuilds a cooling tower's hourly makeup, blowdown, evaporation and cycles of concentration from its
-valve and conductivity logs, and lists the hours that match your condition. It can list days or shifts
-instead, by the plant's own clock, and give its volumes in litres or cubic metres.
+This command searches a cooling tower's logs for the hours in which it wasted water, or let its minerals
+build up.
 
-Build it with `stet release -o out/blowdown`. Then:
+A tower cools by evaporating water, which leaves that water's minerals behind in the basin.
+- **Blowdown** is the water that's drained from the basin through a valve, to carry those minerals away.
+- **Makeup** is the fresh water that replaces both the blowdown and the evaporation.
+- **Cycles** of concentration say how many times more concentrated the basin is than the makeup. They're
+  measured by comparing the conductivity of the two.
+
+Low cycles with a lot of blowdown mean that good water went down the drain. High cycles mean that minerals
+built up, which can leave scale. The command works out these figures for each hour, from the valve's opens
+and closes and from the conductivity samples, and lists the hours that match your condition.
+
+An hour only has cycles if both the makeup and the basin were sampled in it. **So if your tower is sampled
+by hand, add `--by day`,** which gives a row for each day instead.
+
+## A first search
+Build the program with `stet release -o out/blowdown`, in this folder. This search of the logs in examples/
+then finds the hours that wasted water, and puts the largest blowdown first. `--flow` is always needed,
+and gives the litres a minute that pass through the open valve.
 
     $ out/blowdown --flow 40 examples/*.csv --where 'cycles < 3 and blowdown_l > 400' --sort -blowdown_l
     hour                  open_s  makeup_l  blowdown_l  evaporation_l  makeup_us  basin_us  cycles
@@ -13,14 +28,21 @@ Build it with `stet release -o out/blowdown`. Then:
     2 of 6 hours listed: makeup 3195.2 l, blowdown 1300.0 l, evaporation 1895.2 l.
     The search skipped 2 hours with no cycles.
 
-`--flow` is the litres a minute that pass through the open valve. The totals and any warnings go to
-standard error. The exit code is 0 even if nothing matches, 1 for a bad log, 2 for a bad option or a
-file that can't be read, 3 if the output was lost, and 141 if its reader stopped early, as `head` does.
-A table that's cut short still gets its warnings, but no totals.
+The first row says that in the hour from 08:00 UTC, the valve was open for 1,230 seconds and drained 820
+litres, though the basin was only 2.19 times as concentrated as the makeup. From that, the program
+estimates that the tower took in 1,802 litres, of which 982 evaporated. The line after the table adds up the
+two rows. The last line says that two other hours lacked a sample, so the search couldn't judge them.
+Leave out `--where` to see all six hours.
+
+The table goes to standard output, and the totals and any warnings go to standard error. The exit code is 0
+even if nothing matches, 1 for a bad log, 2 for a bad option or a file that can't be read, 3 if the output
+was lost, and 141 if its reader stopped early, as `head` does. A table that's cut short still gets its
+warnings, but no totals.
 
 ## Logs
 Name any number of CSV files, or none to read standard input. The files and their lines may be in any
-order. A time needs `Z` or an offset, and conductivity is in µS/cm.
+order. Each line is an event of the valve, or a sample from the makeup's probe or the basin's. A time needs
+`Z` or an offset, and conductivity is in µS/cm.
 
     time,source,value
     2027-01-05T08:00:00Z,makeup,405
@@ -44,8 +66,19 @@ hour to the last event's inclusive. More is refused with exit code 1, whatever `
 message gives the earliest and latest times. A wrong date inside that limit isn't refused, though it may
 bring one of the warnings below.
 
-A last line with no line ending is trusted, with no warning. So beware of a log that's still being
-written, which may end in a cut figure, such as `12` for `1200`.
+### Limits to beware of
+- All the logs are taken to be of one tower, since any other column is ignored. Two towers' readings
+  would be averaged, with no warning.
+- Standard input isn't read once a file is named.
+- A valve pulse that's shorter than the logger's tick can count as nothing, since its open and its close
+  then fall at one moment.
+- A copy that ends partway through one moment's valve events can change the open time, since it can
+  change whether that moment has more opens or more closes. So cut an export between two moments.
+- Stray quotes can hide a line whose own time or source is bad. It's then taken for part of a quoted
+  cell, and isn't reported.
+- A last line with no line ending is trusted, with no warning. So a log that's still being written may end
+  in a cut figure, such as `12` for `1200`.
+- A run needs memory of about three to four times the logs' size.
 
 ## Warnings
 You're warned of an open while the valve is open, a close while it's closed, and a valve that never
@@ -166,81 +199,47 @@ and ties stay in time order.
 ## What's proved
 The proofs start once the logs and the options have been read, and end at the table's text. They take
 Stet's libraries and the zones' rules on trust, and say nothing of a run that panics, is killed or runs
-out of memory.
+out of memory. The next section lists what they leave out.
 
-**The rows,** whether they're hours, days or shifts
-- Every log that's named is read, and each event that was found in it is used. It's only tested that
-  joining the logs adds no event, and keeps the number of opens and closes at each moment.
-- The order of the events changes neither the rows nor the warnings. Nor does a second copy of all the
-  events in any stretch of time.
-- Every hour, day or shift from the first event's to the last event's is there once, in time order, and
-  every moment between those events lies in just one row.
-- In any zone, a day or shift begins at the first moment that the clock shows its start time or later,
-  and ends when the next start time begins. None is empty. Its offset, `shift` and `span_s` are what the
-  table of columns says.
-- A row's open time is the time in it that the valve was open, to the microsecond. The valve is open from
-  an open until the next close, or else the last event. Events at one moment count together, as under Logs.
-- An open interval that spans rows is split among them exactly, so the days' or shifts' open time adds up
-  to just what the hours' does.
-- You're warned of an open while the valve is open, a close while it's closed, and a valve that never
-  closes. That's only tested, apart from a proof that the opens, closes, intervals and warnings tally.
-- A "missing", "unlikely" or "stuck" warning is raised just where the table of warnings says, once for
-  each, and in time order. That its line gives the first time and counts the others is only tested.
-- A row's conductivities are the means of its own readings, with a repeated sample counted once. Its
-  blowdown, cycles, makeup and evaporation are what the table of columns says, rounding included, and
-  are empty just when it says. No volume is negative.
-- A row with cycles and a blowdown above 0 has a makeup, and its cycles are at most makeup ÷ blowdown,
-  as they're printed.
-- Logs are refused for their span just when it's more than 200,000 hours. No more hours than that are
-  ever built, even on the way to a refusal.
-- No figure is refused as too large if the flow and the readings are at most a million, and the zone stays
-  within a day of UTC. Beyond that, whether each figure fits in about 19 digits is checked on every run.
-
-**Cubic metres**
-- The three volumes are what their table of columns says, rounding included, and are empty just when it
-  says. None is negative.
-- Where a row has a `makeup_m3`, its cycles are at most that ÷ `blowdown_m3`, as they're printed.
-- Makeup is only above the nearest figure where 0.001 less would break that rule. It's then over
-  `makeup_l` by less than 1 + cycles ÷ 2 litres, so by less than 4 litres at 6.00 cycles. That's for each
-  row, and it adds up in a total.
-- The unit changes only those three columns. The rows and their warnings are worked out without it.
-
-**The listing**
-- If any `--where` compares cycles, however deep inside it, no row without them is printed. The count
-  of skipped rows is then all the rows without them, and otherwise 0. That the summary prints it is only
-  tested.
-- A condition that's one comparison with a date, by `=`, `<`, `<=`, `>` or `>=` and on either side, matches
-  just the rows whose start falls on a date that fits, at the row's own offset. So `<`, `=` and `>` share out
-  the rows, each to just one.
-- The listed rows are just those that every `--where` matches, each once. Apart from the rules above,
-  which rows a condition matches is only tested.
-- They're in the order of the sort keys, with empty figures last and ties in time order.
-
-**What's printed**
-- A run that succeeds prints the headings and one line for each listed row, in order, and nothing else
-  on standard output. There's no table if a log, `--by`, `--zone`, a condition or a sort order was
-  refused, or a log couldn't be read. Apart from `--help`, the exit code is 0 only after a whole table.
-- Once the rows are rebuilt, their warnings are printed, even if the table is cut short. There are as
-  many lines as kinds of warning. What each line says is only tested.
-- Each cell fits its column, and is empty just when its figure is.
-- Volumes, conductivities, cycles and `shift` are printed with nothing rounded away. So are `open_s` and
-  `span_s`, though dropping their trailing zeros is only tested.
-- A printed time is the row's exact start, for a whole second in the years 0 to 9999 and an offset of whole
-  minutes under a day. That it's shown with the plant's offset is only tested.
-- The totals are of the listed rows. One below 100 trillion litres, or 100 billion cubic metres, is the
-  exact sum of its column, and any other is marked "about". That the summary prints them, each with the
-  right name and unit, is only tested.
+- **The rows.** Every hour, day or shift from the first event's to the last event's is there once, in time
+  order. Days and shifts begin and end as described above, in any zone.
+- **The events.** Every log that's named is read, and each event that was found in it is used. The order of
+  the events changes neither the rows nor the warnings. Nor does a second copy of all the events in a
+  stretch of time.
+- **The open time.** Each row has just the time in it that the valve was open, to the microsecond. An
+  opening that spans rows is split exactly, so days or shifts add up to what the hours do.
+- **The figures.** Each is what the tables of columns say, rounding included, and is empty just when they
+  say. No volume is negative, and the unit changes only the three volumes.
+- **The ratio.** Where a row has a makeup, its cycles are at most makeup ÷ blowdown as they're printed, in
+  either unit. `makeup_m3` is raised only as far as that needs, and is then over `makeup_l` by less than
+  1 + cycles ÷ 2 litres in each row.
+- **The warnings.** "Missing", "unlikely" and "stuck" are raised just where the table of warnings says. Each
+  kind that's raised gets a line, even if the table is cut short.
+- **The search.** The listed rows are just those that every `--where` matches, each once, in the order that
+  was asked for. If any `--where` compares cycles, every row without them is left out and counted. A
+  condition that's one comparison with a date, by `=`, `<`, `<=`, `>` or `>=`, goes by the row's own date.
+- **The table.** Standard output has the headings and one line for each listed row, and nothing else.
+  Volumes, conductivities and cycles are printed with nothing rounded away. There's no table if a log, a
+  condition, a sort order, `--by` or `--zone` was refused, and apart from `--help` the exit code is 0 only
+  after a whole table.
+- **The totals.** One below 100 trillion litres is the exact sum of its column, and any other says "about".
+- **The limits.** Logs are refused for their span just when it's more than 200,000 hours. No figure is
+  refused as too large if the flow and the readings are at most a million, and the zone stays within a day
+  of UTC. Beyond that, whether each figure fits in about 19 digits is checked on every run.
 
 ## What's only tested
-- Reading the logs: their CSV, times and numbers, and refusing bad lines.
-- Reading the text of `--flow`, `--by`, `--zone`, `--units`, `--where` and `--sort`.
-- Which rows a condition matches, apart from the rules above about cycles and a single date.
-- Which columns each kind of table has.
-- The summary's wording, and its counts apart from the skipped rows.
-- What each warning's line says, error messages and which exit code a failure has.
+- The logs' CSV, times and numbers are read rightly, and bad lines are refused. Joining the logs adds no
+  event, and keeps the number of opens and closes at each moment.
+- The options are read rightly from their text, and each kind of table has the right columns.
+- A condition matches the right rows, apart from the two proved rules about cycles and a single date.
+- An open while the valve is open, a close while it's closed and a valve that never closes are warned of
+  at the right times.
+- A row's time is written with the plant's offset, and `open_s` and `span_s` without trailing zeros.
+- The summary prints the right counts and totals, each with its name and unit. Warnings and error messages
+  have the right words, times and counts, and each failure has the right exit code.
 
 Besides examples, the tests compare all that a run prints with a plain model, on generated logs, sort
 orders, conditions and shifts, in both units. Those logs span up to four hours, some on a night when the
-clocks change. A year of logs goes through the built program, and so does the longest span, by hour in
-both units and by shift. Logs that run for days are generated for the warnings about long stretches.
-Logs are also generated in many layouts, shuffled, overlapped, and with bad rows and stray quotes.
+clocks change. Logs are also generated to run for days, for the warnings about long stretches, and in many
+layouts, shuffled, overlapped, and with bad rows and stray quotes. A year of logs goes through the built
+program, and so does the longest span.
