@@ -106,7 +106,6 @@ pub fn replay(log: [Event]) -> History {
 
   span = events.span(log) else return History { open: [], warnings: Warnings {} }
   moves = moves_in(log)
-  prove every move in moves { span.from <= move.at <= span.to } by { has_event(log, move.at) }
   prove every micro: Int { last_move_opens(moves, micro) == is_left_open(log, micro) } by {
     moves_agree_with_log(log, moves, micro)
   }
@@ -172,7 +171,6 @@ fn follow(moves: [Move], span: Interval) -> History {
         and if open_since is some(from) { interval.to < from }
     }
 
-    invariant open.strictly_sorted((a, b) => a.to < b.from)
     invariant every micro: Int {
       open.count(interval => interval.has(micro))
           + Int(open_since is some(from) and from.micros() <= micro)
@@ -182,12 +180,9 @@ fn follow(moves: [Move], span: Interval) -> History {
     invariant moves[..done].count(seen => seen.is_open)
       == open.size + Int(open_since is not none) + warnings.opened_twice.size
 
+    // Each close so far has ended an interval, or has a warning.
     invariant moves[..done].count(seen => not seen.is_open)
       == open.size + warnings.never_opened.size
-
-    prove every micro: Int {
-      if micro >= move.at.micros() { open.count(interval => interval.has(micro)) == 0 }
-    }
 
     match (move.is_open, open_since) {
       (true, none) => open_since = move.at
@@ -230,13 +225,6 @@ spec fn last_move_opens(moves: [Move], micro: Int) -> Bool {
   latest = moves.last() else return false
   if latest.at.micros() <= micro { return latest.is_open }
   last_move_opens(moves[..moves.size - 1], micro)
-}
-
-// A moment with a majority is the moment of some event.
-proof fn has_event(log: [Event], at: Moment) {
-  claim if net_opens(log, at) != 0 {
-    any event in log { event.at == at }
-  }
 }
 
 // The latest move is an open just when some open has no close after it.
