@@ -213,15 +213,15 @@ out of memory. The next section lists what they leave out.
 - **The ratio.** Where a row has a makeup, its cycles are at most makeup ÷ blowdown as they're printed, in
   either unit. `makeup_m3` is raised only as far as that needs, and is then over `makeup_l` by less than
   1 + cycles ÷ 2 litres in each row.
-- **The warnings.** "Missing", "unlikely" and "stuck" are raised just where the table of warnings says. Each
-  kind that's raised gets a line, even if the table is cut short.
+- **The warnings.** "Missing", "unlikely" and "stuck" are raised just where the table of warnings says. As
+  many lines are printed as there are kinds of warning in the run, even if the table is cut short.
 - **The search.** The listed rows are just those that every `--where` matches, each once, in the order that
   was asked for. If any `--where` compares cycles, every row without them is left out and counted. A
   condition that's one comparison with a date, by `=`, `<`, `<=`, `>` or `>=`, goes by the row's own date.
-- **The table.** Standard output has the headings and one line for each listed row, and nothing else.
-  Volumes, conductivities and cycles are printed with nothing rounded away. There's no table if a log, a
-  condition, a sort order, `--by` or `--zone` was refused, and apart from `--help` the exit code is 0 only
-  after a whole table.
+- **The table.** A run that succeeds has the headings and one line for each listed row on standard output,
+  and nothing else. Volumes, conductivities and cycles are printed with nothing rounded away. There's no
+  table if a log, a condition, a sort order, `--by` or `--zone` was refused, and apart from `--help` the
+  exit code is 0 only after a whole table.
 - **The totals.** One below 100 trillion litres is the exact sum of its column, and any other says "about".
 - **The limits.** Logs are refused for their span just when it's more than 200,000 hours. No figure is
   refused as too large if the flow and the readings are at most a million, and the zone stays within a day
